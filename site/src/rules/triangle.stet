@@ -1,0 +1,146 @@
+// A triangle of test tiles, and how a finer one is laid out inside it.
+import json { Json }
+import ./blend { Blend, Parts, whole }
+
+// Tiles that differ by less than a thousandth couldn't be told apart after firing.
+pub const finest_spacing = whole / 1000
+
+// How many gaps there are between the tiles along one side.
+pub type Divisions = Int where 2 <= it <= 10
+
+// How many times closer together the next round's tiles are.
+pub type Zoom = Int where 2 <= it <= 4
+
+// Row 0 is corner A. Each row runs from B's side to C's.
+pub data Cell { row: Int, column: Int } where 0 <= column <= row <= 10
+pub Cell is Json
+
+// Tiles are numbered from 1, in reading order.
+pub fn Cell.number(self) -> Int { @row * (@row + 1) / 2 + @column + 1 }
+
+pub fn tile_count(divisions: Divisions) -> Int { (divisions + 1) * (divisions + 2) / 2 }
+
+// Every tile has at least the `least` parts of each base. The rest is shared out among the bases in
+// lots of `spacing` parts.
+pub type Triangle {
+  pub readonly least_a: Parts,
+  pub readonly least_b: Parts,
+  pub readonly least_c: Parts,
+  pub readonly spacing: Parts,
+  pub readonly divisions: Divisions,
+} where spacing >= finest_spacing and least_a + least_b + least_c + spacing * divisions == whole
+
+pub Triangle is Json
+
+// Returns the first round's triangle, which has a pure glaze at each corner.
+pub fn Triangle.full(divisions: Divisions) -> Triangle {
+  claim result.least_a == 0 and result.least_b == 0 and result.least_c == 0
+  claim result.divisions == divisions
+
+  Triangle { least_a: 0, least_b: 0, least_c: 0, spacing: whole / divisions, divisions }
+}
+
+pub fn Triangle.side(self) -> Int { @spacing * @divisions }
+
+pub fn Triangle.has(self, cell: Cell) -> Bool { cell.row <= @divisions }
+
+pub fn Triangle.covers(self, blend: Blend) -> Bool {
+  blend.a >= @least_a and blend.b >= @least_b and blend.c >= @least_c
+}
+
+pub fn Triangle.cells(self) -> List<Cell> {
+  claim every cell in result { @has(cell) }
+
+  var cells = List<Cell>()
+  for row in 0..=@divisions {
+    for column in 0..=row { cells.push(Cell { row, column }) }
+  }
+
+  cells
+}
+
+pub fn Triangle.blend_at(self, cell: Cell) -> Blend {
+  require @has(cell)
+  claim @covers(result)
+
+  Blend {
+    a: @least_a + @spacing * (@divisions - cell.row),
+    b: @least_b + @spacing * (cell.row - cell.column),
+    c: @least_c + @spacing * cell.column,
+  }
+}
+
+// Returns the tile that has exactly this blend, if there is one.
+pub fn Triangle.cell_of(self, blend: Blend) -> Cell? {
+  @cells().first_where(cell => @blend_at(cell) == blend)
+}
+
+pub type ZoomRefusal = not_smaller | too_fine
+
+// Lays out a smaller triangle inside this one, with the blend at `focus` as near to its middle as
+// the edges allow. Also returns the cell that the blend has there.
+pub fn Triangle.zoom_in(self, focus: Cell, zoom: Zoom, divisions: Divisions) -> (Triangle, Cell) {
+  require @has(focus)
+  claim if succeeds {
+    result.0.has(result.1) and result.0.blend_at(result.1) == @blend_at(focus)
+  }
+
+  claim if succeeds {
+    result.0.spacing * zoom == @spacing and result.0.divisions == divisions
+  }
+
+  claim if succeeds { result.0.side() < @side() }
+  claim if succeeds {
+    every blend: Blend {
+      if result.0.covers(blend) { @covers(blend) }
+    }
+  }
+
+  if @spacing % zoom != 0 or @spacing / zoom < finest_spacing { fail ZoomRefusal.too_fine }
+  if divisions >= @divisions * zoom { fail ZoomRefusal.not_smaller }
+
+  spacing = @spacing / zoom
+  blend = @blend_at(focus)
+  room = Rows {
+    a: zoom * (@divisions - focus.row),
+    b: zoom * (focus.row - focus.column),
+    c: zoom * focus.column,
+  }
+
+  rows = share_evenly(divisions, room)
+  smaller = Triangle {
+    least_a: blend.a - spacing * rows.a,
+    least_b: blend.b - spacing * rows.b,
+    least_c: blend.c - spacing * rows.c,
+    spacing,
+    divisions,
+  }
+
+  (smaller, Cell { row: rows.b + rows.c, column: rows.c })
+}
+
+// How many rows of tiles lie between a blend and the side that's opposite each corner.
+data Rows { a: Size, b: Size, c: Size }
+
+// Each row in turn goes to the side that has fewest, of those that have room for it.
+fn share_evenly(count: Divisions, room: Rows) -> Rows {
+  require count <= room.a + room.b + room.c
+  claim result.a + result.b + result.c == count
+  claim result.a <= room.a and result.b <= room.b and result.c <= room.c
+
+  var a = 0, b = 0, c = 0
+  for given in 0..count {
+    invariant a + b + c == given and 0 <= a <= room.a and 0 <= b <= room.b and 0 <= c <= room.c
+
+    (is_b_full, is_c_full) = (b == room.b, c == room.c)
+    if a < room.a and (is_b_full or a <= b) and (is_c_full or a <= c) {
+      a += 1
+    } else if not is_b_full and (is_c_full or b <= c) {
+      b += 1
+    } else {
+      c += 1
+    }
+  }
+
+  Rows { a, b, c }
+}
