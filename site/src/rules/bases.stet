@@ -1,0 +1,98 @@
+// The three base glazes, and the one list of materials that they merge into.
+import json { Json }
+import unicode
+import ./blend { Corner }
+
+// These limits keep exact portions within an i128.
+pub const max_ingredients = 30
+pub type Amount = Decimal(2) where 0.01 <= it <= 10_000, "Enter an amount from 0.01 to 10000."
+
+pub data Ingredient { name: Text, amount: Amount }
+
+// The amounts are relative to each other, so they needn't add up to 100.
+pub data Base { name: Text = "", ingredients: List<Ingredient> = [] }
+  where ingredients.size <= max_ingredients
+
+pub data Bases { a: Base = Base {}, b: Base = Base {}, c: Base = Base {} }
+pub Bases is Json
+
+pub fn Bases.at(self, corner: Corner) -> edit Base {
+  match corner {
+    :a => @a
+    :b => @b
+    :c => @c
+  }
+}
+
+pub fn Bases.name_of(self, corner: Corner) -> Text {
+  name = @at(corner).name
+  if name.is_blank() { "Glaze {corner.letter}" } else { name }
+}
+
+// How much of a material each base has, in hundredths of that base's own units.
+pub data Material { name: Text, a: Size = 0, b: Size = 0, c: Size = 0 }
+
+pub fn Material.amount_in(self, corner: Corner) -> Size {
+  match corner {
+    :a => @a
+    :b => @b
+    :c => @c
+  }
+}
+
+// Names are the same material if they differ only in case or spacing.
+pub fn material_key(name: Str) -> Text { unicode.name_key(name).replace(" ", "") }
+
+// Returns each material once, under its key, with the spelling that it first had.
+pub fn Bases.merged(self) -> Map<Text, Material> {
+  claim every key: Text {
+    every corner: Corner {
+      merged_amount(result, key, corner) == listed_amount(@at(corner).ingredients, key)
+    }
+  }
+
+  var materials = Map<Text, Material>()
+  merge_into(edit materials, :a, @a.ingredients)
+  merge_into(edit materials, :b, @b.ingredients)
+  merge_into(edit materials, :c, @c.ingredients)
+  materials
+}
+
+fn merge_into(edit materials: Map<Text, Material>, corner: Corner, ingredients: [Ingredient]) {
+  claim has_gained(old materials, materials, corner, ingredients)
+
+  for at, ingredient in ingredients {
+    invariant has_gained(old materials, materials, corner, ingredients[..at])
+
+    edit material =
+      materials.get_or_insert(material_key(ingredient.name), Material { name: ingredient.name })
+    match corner {
+      :a => material.a += ingredient.amount.units
+      :b => material.b += ingredient.amount.units
+      :c => material.c += ingredient.amount.units
+    }
+  }
+}
+
+spec fn listed_amount(ingredients: [Ingredient], key: Text) -> Int {
+  ingredients.sum(it => if material_key(it.name) == key { it.amount.units } else { 0 })
+}
+
+spec fn merged_amount(materials: Map<Text, Material>, key: Text, corner: Corner) -> Int {
+  if materials.get(key) is some(material) { material.amount_in(corner) } else { 0 }
+}
+
+spec fn has_gained(
+  before: Map<Text, Material>,
+  after: Map<Text, Material>,
+  corner: Corner,
+  ingredients: [Ingredient],
+) -> Bool {
+  every key: Text {
+    every other: Corner {
+      merged_amount(after, key, other)
+        == merged_amount(before, key, other)
+          + (if other == corner { listed_amount(ingredients, key) } else { 0 })
+    }
+  }
+}

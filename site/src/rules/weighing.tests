@@ -1,0 +1,71 @@
+import ./bases { Amount, Base, Ingredient }
+import ./blend { whole }
+
+pub fn base(ingredients: [(Str, Amount)]) -> Base {
+  Base { ingredients: ingredients.map(((name, amount)) => Ingredient { name, amount }) }
+}
+
+// These have different totals, and spell what they share in different ways.
+pub fn simple_bases() -> Bases {
+  Bases {
+    a: base([("Silica", 60), ("Ball clay", 40)]),
+    b: base([(" silica", 1), ("Whiting", 3)]),
+    c: base([("BALL  CLAY", 150), ("Cobalt", 1), ("ball clay", 49)]),
+  }
+}
+
+pub fn shelf_of(bases: Bases) -> Shelf { Shelf.of(bases) else panic("each base has a recipe") }
+
+const thirds = Blend { a: whole / 3, b: whole / 3, c: whole / 3 }
+
+test "shared ingredients merge, whatever their case and spacing" {
+  expect shelf_of(simple_bases()).materials == [
+    Material { name: "Silica", a: 6000, b: 100 },
+    Material { name: "Ball clay", a: 4000, c: 19_900 },
+    Material { name: "Whiting", b: 300 },
+    Material { name: "Cobalt", c: 100 },
+  ]
+}
+
+test "bases are blended by dry weight, whatever their recipes add up to" {
+  shelf = shelf_of(simple_bases())
+  blend = Blend { a: whole / 2, b: whole * 3 / 10, c: whole / 5 }
+  expect shelf.weigh(blend, Batch { size: 100, scale: :tenth }) == [37.5, 39.9, 22.5, 0.1]
+
+  // The exact weights are 28.33, 46.5, 25 and 0.17.
+  expect shelf.weigh(thirds, Batch { size: 100, scale: :one }) == [28, 47, 25, 0]
+}
+
+expect Shelf.of(Bases { ..simple_bases(), b: Base {} }) is none
+
+expect Scale.all.map(scale => scale.show(scale.step * 3))
+  == ["0.03", "0.06", "0.15", "0.3", "0.6", "1.5", "3", "6", "15"]
+
+test "the largest recipes can be weighed in the largest batch" {
+  largest = Base {
+    ingredients: List.filled(bases.max_ingredients, Ingredient { name: "Frit", amount: 10_000 }),
+  }
+
+  shelf = shelf_of(Bases { a: largest, b: largest, c: largest })
+  expect shelf.weigh(thirds, Batch { size: 100_000, scale: :hundredth }) == [100_000]
+}
+
+test "weights agree with a plain sum in floats" (amounts: [Amount; 6], scale: Scale) {
+  shelf = shelf_of(Bases {
+    a: base([("x", amounts[0]), ("y", amounts[1])]),
+    b: base([("y", amounts[2]), ("z", amounts[3])]),
+    c: base([("z", amounts[4]), ("x", amounts[5])]),
+  })
+
+  firsts = [0, 2, 4].map(i => F64(amounts[i].units) / F64(amounts[i].units + amounts[i + 1].units))
+  expected = [
+    250.0 * firsts[0] + 100.0 * (1.0 - firsts[2]),
+    150.0 * firsts[1] + 250.0 * (1.0 - firsts[0]),
+    100.0 * firsts[2] + 150.0 * (1.0 - firsts[1]),
+  ]
+
+  blend = Blend { a: whole / 2, b: whole * 3 / 10, c: whole / 5 }
+  for i, weight in shelf.weigh(blend, Batch { size: 500, scale }) {
+    expect (F64(weight.units) - expected[i] * 100.0).abs() < F64(scale.step.units)
+  }
+}
