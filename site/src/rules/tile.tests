@@ -30,10 +30,13 @@ test "a color that's exactly at the tolerance is accepted" {
   expect not target.accepts(colors.rgb(244, 244, 244))
 }
 
-test "a second coat changes nothing" (first: Tile, brush: Brush) {
-  var tile = copy first
-  tile.paint(brush)
-  once = copy tile
-  tile.paint(brush)
-  expect tile == once
+test "a second coat changes nothing" (surface: Surface, fault: Fault, faults: List<Fault>) {
+  brushes: List<Brush> = [:color(white), :surface(surface), :fault(fault), :no_faults, :eraser]
+  for brush in brushes {
+    var tile = Tile { color: black, faults }
+    tile.paint(brush)
+    once = copy tile
+    tile.paint(brush)
+    expect tile == once
+  }
 }

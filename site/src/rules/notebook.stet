@@ -1,0 +1,160 @@
+// Everything that's recorded while matching one plate.
+import json { Json }
+import ./bases { Base, Bases }
+import ./blend { Blend, Corner }
+import ./tile { Brush, Target, Tile, Verdict }
+import ./triangle { Cell, Divisions, Triangle, Zoom }
+import ./weighing { Batch }
+
+// `round` counts from 0.
+pub data TileId { round: Size, cell: Cell }
+
+// Returns what to write on the back of the tile, such as "2-14".
+pub fn TileId.label(self) -> Text { "{@round + 1}-{@cell.number()}" }
+
+// One firing. `origin` is the earlier tile that it was laid out around.
+pub data Round {
+  triangle: Triangle,
+  batch: Batch,
+  origin: TileId? = none,
+  tiles: Map<Cell, Tile> = Map(),
+}
+
+pub fn Round.tile_at(self, cell: Cell) -> Tile { @tiles.get(cell) else Tile {} }
+
+pub fn Round.is_blank(self) -> Bool { @tiles.all((_, tile) => tile.is_blank()) }
+
+// Other files can't write the bases or the rounds, so only the functions here could change what a
+// blend means.
+pub type Notebook {
+  pub title: Text = "",
+  pub target: Target = Target {},
+  pub readonly bases: Bases,
+  pub readonly rounds: List<Round>,
+} where rounds.size >= 1
+
+pub Notebook is Json
+
+pub fn Notebook.new(take bases: Bases, divisions: Divisions) -> Notebook {
+  batch = Batch { size: 100, scale: :tenth }
+  Notebook { bases, rounds: [Round { triangle: Triangle.full(divisions), batch }] }
+}
+
+pub fn Notebook.has(self, id: TileId) -> Bool {
+  id.round < @rounds.size and @rounds[id.round].triangle.has(id.cell)
+}
+
+pub fn Notebook.blend_at(self, id: TileId) -> Blend {
+  require @has(id)
+
+  @rounds[id.round].triangle.blend_at(id.cell)
+}
+
+pub fn Notebook.tile_at(self, id: TileId) -> Tile {
+  require @has(id)
+
+  @rounds[id.round].tile_at(id.cell)
+}
+
+pub fn Notebook.verdict_at(self, id: TileId) -> Verdict {
+  require @has(id)
+
+  @target.judge(@tile_at(id))
+}
+
+pub fn Notebook.tiles_of(self, round: Size) -> List<TileId> {
+  require round < @rounds.size
+  claim every id in result { id.round == round and @has(id) }
+
+  @rounds[round].triangle.cells().map(cell => TileId { round, cell })
+}
+
+// Returns the tiles of other rounds that have the same blend as this one.
+pub fn Notebook.twins_of(self, id: TileId) -> List<TileId> {
+  var twins = List<TileId>()
+  for round, other in @rounds {
+    if round != id.round and other.triangle.cell_of(@blend_at(id)) is some(cell) {
+      twins.push(TileId { round, cell })
+    }
+  }
+
+  twins
+}
+
+// Whether any result or later round rests on the first round's recipes.
+pub fn Notebook.is_under_way(self) -> Bool { @rounds.size > 1 or not @rounds[0].is_blank() }
+
+// A recipe that was never entered can still be filled in, for someone who paints first.
+pub fn Notebook.is_locked(self, corner: Corner) -> Bool {
+  @is_under_way() and not @bases.at(corner).ingredients.is_empty()
+}
+
+// Returns false if that would change a locked recipe. Its glaze can still be renamed.
+pub fn Notebook.set_base(edit self, corner: Corner, base: Base) -> Bool {
+  spec recipe = (old @bases).at(corner).ingredients
+  claim result == (not (old self).is_under_way() or recipe.is_empty() or recipe == base.ingredients)
+  claim if result { @bases.at(corner) == base } else { identical(self, old self) }
+  claim every other: Corner {
+    other == corner or @bases.at(other) == (old @bases).at(other)
+  }
+
+  if @is_locked(corner) and base.ingredients != @bases.at(corner).ingredients { return false }
+  @bases.at(corner) = base
+  true
+}
+
+// Does nothing once the notebook is under way, since results would then land on other blends.
+pub fn Notebook.resize_first_round(edit self, divisions: Divisions) {
+  claim if (old self).is_under_way() { identical(self, old self) }
+
+  if not @is_under_way() { @rounds[0].triangle = Triangle.full(divisions) }
+}
+
+pub fn Notebook.set_batch(edit self, round: Size, batch: Batch) {
+  require round < @rounds.size
+  claim keeps_recipes(old self, self)
+
+  @rounds[round].batch = batch
+}
+
+pub fn Notebook.paint(edit self, id: TileId, brush: Brush) {
+  require @has(id)
+  claim keeps_recipes(old self, self)
+
+  var tile = @tile_at(id)
+  tile.paint(brush)
+  edit tiles = @rounds[id.round].tiles
+  if tile.is_blank() { _ = tiles.swap_remove(id.cell) } else { tiles[id.cell] = tile }
+}
+
+// Adds a finer round around a tile, and returns the new tile that has the same blend.
+pub fn Notebook.add_round(edit self, focus: TileId, zoom: Zoom, divisions: Divisions) -> TileId {
+  require @has(focus)
+  claim keeps_recipes(old self, self)
+  claim if succeeds {
+    result.round == old @rounds.size and @has(result) and @blend_at(result) == @blend_at(focus)
+  }
+
+  // A new round inherits no results, even for the blends that were fired before.
+  claim if succeeds {
+    every id: TileId {
+      if id.round == result.round and @has(id) { @verdict_at(id) == :untested }
+    }
+  }
+
+  (triangle, cell) = @rounds[focus.round].triangle.zoom_in(focus.cell, zoom, divisions)
+  @rounds.push(Round { triangle, batch: @rounds[focus.round].batch, origin: focus })
+  TileId { round: @rounds.size - 1, cell }
+}
+
+// Only the last round can go, so that no tile's label ever changes. The first always stays.
+pub fn Notebook.remove_last_round(edit self) {
+  if @rounds.size > 1 { @rounds.pop() }
+}
+
+// Every tile that there was is still the same blend of the same bases.
+spec fn keeps_recipes(before: Notebook, after: Notebook) -> Bool {
+  identical(after.bases, before.bases)
+    and after.rounds.size >= before.rounds.size
+    and every i in 0..before.rounds.size { after.rounds[i].triangle == before.rounds[i].triangle }
+}
