@@ -64,9 +64,22 @@ pub fn Notebook.verdict_at(self, id: TileId) -> Verdict {
 
 pub fn Notebook.tiles_of(self, round: Size) -> List<TileId> {
   require round < @rounds.size
-  claim every id in result { id.round == round and @has(id) }
+  claim every id: TileId { result.has(id) == (id.round == round and @has(id)) }
 
   @rounds[round].triangle.cells().map(cell => TileId { round, cell })
+}
+
+pub fn Notebook.all_tiles(self) -> List<TileId> {
+  claim every id: TileId { result.has(id) == @has(id) }
+
+  var tiles = List<TileId>()
+  for round in 0..@rounds.size {
+    invariant every id: TileId { tiles.has(id) == (id.round < round and @has(id)) }
+
+    tiles.append(@tiles_of(round))
+  }
+
+  tiles
 }
 
 // Returns the tiles of other rounds that have the same blend as this one.

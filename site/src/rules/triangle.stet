@@ -49,11 +49,19 @@ pub fn Triangle.covers(self, blend: Blend) -> Bool {
 }
 
 pub fn Triangle.cells(self) -> List<Cell> {
-  claim every cell in result { @has(cell) }
+  claim every cell: Cell { result.has(cell) == @has(cell) }
 
   var cells = List<Cell>()
   for row in 0..=@divisions {
-    for column in 0..=row { cells.push(Cell { row, column }) }
+    invariant every cell: Cell { cells.has(cell) == (cell.row < row) }
+
+    for column in 0..=row {
+      invariant every cell: Cell {
+        cells.has(cell) == (cell.row < row or (cell.row == row and cell.column < column))
+      }
+
+      cells.push(Cell { row, column })
+    }
   }
 
   cells
