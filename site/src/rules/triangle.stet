@@ -67,6 +67,12 @@ pub fn Triangle.cells(self) -> List<Cell> {
   cells
 }
 
+// Returns the cells that are nearest to A, B and C.
+pub fn Triangle.corner_cells(self) -> [Cell; 3] {
+  last = @divisions
+  [Cell { row: 0, column: 0 }, Cell { row: last, column: 0 }, Cell { row: last, column: last }]
+}
+
 pub fn Triangle.blend_at(self, cell: Cell) -> Blend {
   require @has(cell)
   claim @covers(result)

@@ -3,13 +3,7 @@ fn percents(a: Int, b: Int, c: Int) -> Blend {
 }
 
 fn corners(triangle: Triangle) -> List<Blend> {
-  last = triangle.divisions
-  cells = [
-    Cell { row: 0, column: 0 },
-    Cell { row: last, column: 0 },
-    Cell { row: last, column: last },
-  ]
-  cells.map(cell => triangle.blend_at(cell))
+  triangle.corner_cells().map(cell => triangle.blend_at(cell))
 }
 
 test "the first triangle has a pure glaze at each corner, and numbers its tiles in order" (

@@ -1,0 +1,12 @@
+.board { display: block; width: min(100%, max(30rem, 100dvh - 11.5rem)); margin-inline: auto; user-select: none; }
+.board text { dominant-baseline: central; text-anchor: middle; }
+
+.tile text { font-size: 29px; font-weight: 600; fill: #211a12; }
+.tile .on-dark { fill: #fff; }
+.tile .on-nothing { fill: var(--muted-foreground); font-weight: 400; }
+
+.corner { font: 18px var(--font-heading); fill: var(--foreground); }
+.corner[data-corner="b"] { text-anchor: start; }
+.corner[data-corner="c"] { text-anchor: end; }
+.letter { font-weight: 700; fill: var(--primary-text); }
+.share { font: 14px var(--font-sans); fill: var(--muted-foreground); }

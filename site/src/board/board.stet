@@ -1,0 +1,58 @@
+// The drawing of one round's tiles.
+import ../rules/bases { Bases }
+import ../rules/blend { Corner }
+import ../rules/notebook { Round }
+import ../rules/tile { Tile }
+import ../rules/triangle { Cell, Triangle }
+import ../words
+import ./layout
+import ./tile_art { TileArt }
+
+pub view Board(round: Round, bases: Bases) {
+  <svg
+    class="board"
+    viewBox="0 0 {layout.width} {layout.height}"
+    role="group"
+    aria-label="Test tiles"
+  >
+    for corner in Corner.all {
+      <CornerLabel triangle={round.triangle} corner={corner} name={bases.name_of(corner)}/>
+    }
+    for cell in round.triangle.cells() key cell.number() {
+      <BoardTile triangle={round.triangle} cell={cell} tile={round.tile_at(cell)}/>
+    }
+  </svg>
+}
+
+view BoardTile(triangle: Triangle, cell: Cell, tile: Tile) {
+  center = layout.center(triangle, cell)
+  is_dark = tile.color is some(color) and color.to_oklab().0 < 0.6
+
+  <g
+    id="tile-{cell.number()}"
+    class="tile"
+    role="img"
+    aria-label="Tile {cell.number()}: {words.results(tile)}"
+    transform="translate({center.x} {center.y}) scale({layout.pitch(triangle) * 0.0072})"
+  >
+    <TileArt tile={tile}/>
+    <text class.on-dark={is_dark} class.on-nothing={tile.is_blank()}>"{cell.number()}"</text>
+  </g>
+}
+
+view CornerLabel(triangle: Triangle, corner: Corner, name: Str) {
+  cell = triangle.corner_cells()[Int(corner)]
+  clearance = layout.pitch(triangle) * 0.58 + 18.0
+  y = layout.center(triangle, cell).y + (if corner == :a { -clearance } else { clearance })
+  x = match corner {
+    :a => layout.width / 2.0
+    :b => 24.0
+    :c => layout.width - 24.0
+  }
+
+  <text class="corner" data-corner={corner.name} x={x} y={y}>
+    <tspan class="letter">"{corner.letter} "</tspan>
+    "{name} "
+    <tspan class="share">{words.percent(triangle.blend_at(cell).parts_of(corner))}</tspan>
+  </text>
+}
