@@ -4,6 +4,7 @@
   <meta charset="utf-8">
   <meta name="viewport" content="width=device-width, initial-scale=1">
   <title>Glaze Triangle Notebook</title>
+  <link rel="icon" href="/logo.svg">
   %SCRIPTS%
   %STYLES%
 </head>

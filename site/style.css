@@ -9,4 +9,32 @@
   --clay: #dccbb4;
 }
 
-body { background: var(--paper); }
+html, body { background: var(--paper); }
+
+/* A bench has the triangle in the middle, and panels on either side. */
+.bench { display: grid; grid-template-columns: 18rem minmax(0, 1fr) 21rem; gap: 1rem; align-items: start; }
+.bench > aside { display: grid; grid-template-columns: minmax(0, 1fr); gap: 0.75rem; }
+.bench > figure { margin: 0; }
+.bench figcaption { max-width: 34rem; margin: 0 auto; text-align: center; font-size: 0.9rem; color: var(--muted-foreground); }
+
+.panel { display: grid; grid-template-columns: minmax(0, 1fr); gap: 0.65rem; align-content: start; padding: 0.9rem 1rem; border: 1px solid var(--border); border-radius: 14px; background: var(--card); }
+.panel > * { margin: 0; }
+.panel h2 { font: 700 1.25rem var(--font-heading); }
+.panel h3 { font: 600 0.8rem var(--font-sans); color: var(--muted-foreground); }
+.hint { font-size: 0.82rem; line-height: 1.4; color: var(--muted-foreground); }
+
+.option { border: 1px solid transparent; border-radius: var(--radius); }
+.option:hover { background: var(--muted); }
+.option[aria-pressed="true"] { border-color: var(--primary-text); background: color-mix(in srgb, var(--primary) 9%, var(--card)); }
+
+.color-field { display: flex; align-items: center; gap: 0.75rem; }
+
+@media (width < 70rem) {
+  .bench { grid-template-columns: repeat(auto-fit, minmax(min(100%, 22rem), 1fr)); }
+  .bench > figure { grid-column: 1 / -1; order: -1; }
+}
+
+@media print {
+  html, body { background: none; }
+  .screen-only { display: none !important; }
+}

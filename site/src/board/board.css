@@ -10,3 +10,8 @@
 .corner[data-corner="c"] { text-anchor: end; }
 .letter { font-weight: 700; fill: var(--primary-text); }
 .share { font: 14px var(--font-sans); fill: var(--muted-foreground); }
+
+.tile { cursor: pointer; outline: none; }
+.ring { fill: transparent; stroke-width: 5; }
+.tile:hover .ring { stroke: color-mix(in srgb, var(--foreground) 25%, transparent); }
+.tile:focus-visible .ring { stroke: var(--primary-text); stroke-dasharray: 12 6; }

@@ -8,33 +8,59 @@ import ../words
 import ./layout
 import ./tile_art { TileArt }
 
-pub view Board(round: Round, bases: Bases) {
+// `on.choose` hears a click on a tile, or Enter or Space. The arrow keys move among the tiles.
+pub view Board(round: Round, bases: Bases, on.choose: Cell, ...svg) {
+  var last_focused = Cell { row: 0, column: 0 }
+  live tab_stop = if round.triangle.has(@last_focused) { @last_focused.number() } else { 1 }
+
+  fn press(cell: Cell, event: KeyEvent) {
+    if event.key is "Enter" | " " {
+      on.choose(cell)
+    } else {
+      next = layout.cell_after_key(round.triangle, cell, event.key) else return
+      Window.focus("tile-{next.number()}")
+    }
+
+    event.prevent_default()
+  }
+
   <svg
     class="board"
     viewBox="0 0 {layout.width} {layout.height}"
     role="group"
     aria-label="Test tiles"
+    ...
   >
     for corner in Corner.all {
       <CornerLabel triangle={round.triangle} corner={corner} name={bases.name_of(corner)}/>
     }
     for cell in round.triangle.cells() key cell.number() {
-      <BoardTile triangle={round.triangle} cell={cell} tile={round.tile_at(cell)}/>
+      <BoardTile
+        triangle={round.triangle}
+        cell={cell}
+        tile={round.tile_at(cell)}
+        tabindex={if cell.number() == @tab_stop { 0 } else { -1 }}
+        on.focus={@last_focused = cell}
+        on.click={on.choose(cell)}
+        on.keydown={press(cell, event)}
+      />
     }
   </svg>
 }
 
-view BoardTile(triangle: Triangle, cell: Cell, tile: Tile) {
+view BoardTile(triangle: Triangle, cell: Cell, tile: Tile, ...g) {
   center = layout.center(triangle, cell)
   is_dark = tile.color is some(color) and color.to_oklab().0 < 0.6
 
   <g
     id="tile-{cell.number()}"
     class="tile"
-    role="img"
+    role="button"
     aria-label="Tile {cell.number()}: {words.results(tile)}"
     transform="translate({center.x} {center.y}) scale({layout.pitch(triangle) * 0.0072})"
+    ...
   >
+    <circle class="ring" r="58"/>
     <TileArt tile={tile}/>
     <text class.on-dark={is_dark} class.on-nothing={tile.is_blank()}>"{cell.number()}"</text>
   </g>

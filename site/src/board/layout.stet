@@ -48,6 +48,20 @@ pub fn cells_along(triangle: Triangle, from: Point, to: Point) -> List<Cell> {
   triangle.cells().filter(cell => points.any(it => it.distance_to(center(triangle, cell)) < reach))
 }
 
+// Returns the tile that an arrow key moves to, or none for any other key.
+pub fn cell_after_key(triangle: Triangle, cell: Cell, key: Str) -> Cell? {
+  (down, right) = match key {
+    "ArrowUp" => (-1, 0)
+    "ArrowDown" => (1, 0)
+    "ArrowLeft" => (0, -1)
+    "ArrowRight" => (0, 1)
+    else => return none
+  }
+
+  row = (cell.row + down).clamp(0, triangle.divisions)
+  Cell { row, column: (cell.column + right).clamp(0, row) }
+}
+
 // Returns the path round `inner`, as it lies in the drawing of `outer`.
 pub fn frame(outer: Triangle, inner: Triangle) -> Text {
   corners = inner.corner_cells().map(cell => locate(outer, inner.blend_at(cell)).in_path())

@@ -1,0 +1,78 @@
+// The step in which a firing's results are painted on the tiles.
+import ../board/board { Board }
+import ../board/layout { Point }
+import ../rules/notebook { Notebook, TileId }
+import ../rules/tile { Brush }
+import ../rules/triangle { Cell }
+import ../store
+import ./brushes { ColorBrushes, FinishBrushes }
+
+// Each tile is saved as it's crossed, so a stroke that's cut short loses nothing.
+data Stroke { pointer: Int, reached: Point, has_painted: Bool = false }
+
+pub view PaintStep(notebook: Notebook, round: Size) {
+  var brush = Brush.color(notebook.target.color)
+  var stroke: Stroke? = none
+
+  fn begin_stroke(event: PointerEvent) {
+    if event.button != 0 { return }
+    @stroke = Stroke { pointer: event.id, reached: point_of(event) }
+    continue_stroke(event)
+  }
+
+  fn continue_stroke(event: PointerEvent) {
+    held = copy (@stroke else return)
+    if held.pointer != event.id { return }
+    reached = point_of(event)
+    cells = layout.cells_along(notebook.rounds[round].triangle, held.reached, reached)
+    has_painted = paint(round, cells, @brush, joins_last: held.has_painted) or held.has_painted
+    @stroke = Stroke { ..held, reached, has_painted }
+  }
+
+  <div class="bench">
+    <aside>
+      <ColorBrushes brush={edit @brush} plate={notebook.target.color}/>
+      <Progress notebook={notebook} round={round}/>
+    </aside>
+    <figure>
+      <Board
+        round={notebook.rounds[round]}
+        bases={notebook.bases}
+        style.touch-action="none"
+        on.choose={_ = paint(round, [value], @brush)}
+        on.pointerdown={begin_stroke(event)}
+        on.pointermove={continue_stroke(event)}
+        on.pointerup={@stroke = none}
+        on.pointercancel={@stroke = none}
+      />
+      <figcaption>
+        "Pick a color, a surface or a fault, then click or drag over the tiles."
+      </figcaption>
+    </figure>
+    <aside><FinishBrushes brush={edit @brush} plate={notebook.target.color}/></aside>
+  </div>
+}
+
+fn point_of(event: PointerEvent) -> Point {
+  scale = layout.width / event.width
+  Point { x: event.x * scale, y: event.y * scale }
+}
+
+fn paint(round: Size, cells: [Cell], brush: Brush, joins_last: Bool = false) -> Bool {
+  store.change(it => {
+    for cell in cells { it.paint(TileId { round, cell }, brush) }
+  }, joins_last: joins_last)
+}
+
+view Progress(notebook: Notebook, round: Size) {
+  tiles = notebook.tiles_of(round).map(id => notebook.tile_at(id))
+  done = tiles.count(tile => tile.color is not none and tile.surface is not none)
+
+  <section class="panel">
+    <h2 id="progress">"{done} of {tiles.size} tiles recorded"</h2>
+    <progress aria-labelledby="progress" max={tiles.size} value={done}></progress>
+    <p class="hint">
+      "A tile needs both a color and a surface before it can count as a success. Leave it blank if it wasn't fired."
+    </p>
+  </section>
+}

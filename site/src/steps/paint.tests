@@ -1,0 +1,79 @@
+import test_tabs { BrowserTab, css, open_tab }
+import ../testing { blank_notebook, open_with, tile_label }
+
+with test_tabs
+
+fn open_blank() -> BrowserTab { open_with(blank_notebook()) }
+
+fn point_at_tile(tab: BrowserTab, number: Int) { tab.point_at(css("#tile-{number}"), 40, 40) }
+
+fn painted(tab: BrowserTab) -> List<Text> { tab.texts(css(".tile text:not(.on-nothing)")) }
+
+test "a tile takes a color, a surface and faults, and keeps them after a reload" {
+  tab = open_blank()
+  for brush in ["Teal", "Matte", "Pinholes", "Crazing", "Crazing"] {
+    tab.click(brush)
+    tab.click(css("#tile-5"))
+  }
+
+  tab.type("Any other color", "#102030")
+  tab.click(css("#tile-6"))
+  expect tab.is_visible("1 of 15 tiles recorded")
+  tab.reload()
+  expect tile_label(tab, 5) == "Tile 5: #247b7e, matte, pinholes, crazing"
+  expect tile_label(tab, 6) == "Tile 6: #102030, no surface yet"
+  expect painted(tab) == ["5", "6"]
+}
+
+test "faults can be cleared, and a tile erased" {
+  tab = open_tab("/")
+  tab.click("No faults")
+  tab.click(css("#tile-1"))
+  expect tile_label(tab, 1).ends_with(", gloss")
+  tab.click("Erase tile")
+  tab.click(css("#tile-1"))
+  expect tile_label(tab, 1) == "Tile 1: untested"
+}
+
+test "a quick stroke paints all that it crosses, ends on release, and is one step of Undo" {
+  tab = open_blank()
+  point_at_tile(tab, 11)
+  tab.pointer_down()
+  point_at_tile(tab, 15)
+  tab.pointer_up()
+  point_at_tile(tab, 1)
+  expect painted(tab) == ["11", "12", "13", "14", "15"]
+  tab.click("Undo")
+  expect painted(tab).is_empty() and tab.is_disabled("Undo")
+  tab.click("Redo")
+  expect painted(tab).size == 5
+}
+
+test "what's painted after an Undo in the middle of a stroke can be undone too" {
+  tab = open_blank()
+  point_at_tile(tab, 11)
+  tab.pointer_down()
+  tab.press("ctrl+z")
+  point_at_tile(tab, 12)
+  tab.pointer_up()
+  expect painted(tab) == ["11", "12"] and tab.is_disabled("Redo")
+  tab.click("Undo")
+  expect painted(tab).is_empty()
+}
+
+test "the keyboard can paint" {
+  tab = open_blank()
+  tab.focus(css("#tile-1"))
+  for key in ["up", "down", "down", "right", "enter", "right", "right", "space"] { tab.press(key) }
+  expect painted(tab) == ["5", "6"]
+  tab.press("ctrl+z")
+  expect painted(tab) == ["5"]
+}
+
+test "two tabs keep each other's work, and Undo can't erase it" {
+  first = open_blank()
+  second = open_tab("/")
+  first.click(css("#tile-1"))
+  second.click(css("#tile-2"))
+  expect painted(first) == ["1", "2"] and first.is_disabled("Undo")
+}

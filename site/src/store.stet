@@ -1,0 +1,37 @@
+// The notebook as it's saved in this browser, with Undo and Redo.
+import storage
+import extra/undo
+import ./rules/example { example_notebook }
+import ./rules/notebook { Notebook }
+
+var history = undo.History<Notebook>.new(max_steps: 200)
+
+// Undo mustn't take back another tab's work.
+live saved = storage.slot("notebook", example_notebook(), on.outside_change: @history.clear())
+
+pub live notebook = @saved.value
+pub live is_unreadable = @saved.is_unreadable
+pub live can_undo = @history.can_undo()
+pub live can_redo = @history.can_redo()
+
+// Returns whether anything changed. With `joins_last`, Undo takes this back along with the change
+// before it.
+pub fn change(make_change: pure fn(edit Notebook), joins_last: Bool = false) -> ignorable Bool {
+  before = copy @notebook
+  @saved.change(make_change)
+  if @notebook == before { return false }
+
+  // A change that has been undone is no longer there to join.
+  if not joins_last or @history.can_redo() { @history.record(before) }
+  true
+}
+
+pub fn step_back() {
+  var restored = copy @notebook
+  if @history.undo(edit restored) { @saved.set(restored) }
+}
+
+pub fn step_forward() {
+  var restored = copy @notebook
+  if @history.redo(edit restored) { @saved.set(restored) }
+}
