@@ -7,7 +7,12 @@
   --radius: 10px;
   --paper: light-dark(#f5f0e8, #191614);
   --clay: #dccbb4;
+  --promising: light-dark(#fbe6a6, #6f5613);
 }
+
+[data-quality="color"] { --quality: light-dark(#c23a62, #f58bab); }
+[data-quality="surface"] { --quality: light-dark(#2c5fc0, #8fb4ff); }
+[data-quality="sound"] { --quality: light-dark(#7d7364, #a59b8c); }
 
 html, body { background: var(--paper); }
 
@@ -32,6 +37,7 @@ html, body { background: var(--paper); }
 @media (width < 70rem) {
   .bench { grid-template-columns: repeat(auto-fit, minmax(min(100%, 22rem), 1fr)); }
   .bench > figure { grid-column: 1 / -1; order: -1; }
+  .last-on-phone { order: 1; }
 }
 
 @media print {

@@ -1,7 +1,11 @@
 import icons { Icon }
 import widgets/shortcuts
+import widgets/tabs
 import widgets/tooltips
 import ./board/tile_art { Finishes }
+import ./place { Step }
+import ./rules/notebook { Notebook }
+import ./steps/choose { ChooseStep }
 import ./steps/paint { PaintStep }
 import ./store
 
@@ -29,12 +33,32 @@ view Page() {
         "The notebook that was saved here couldn't be read, so this is the example."
       </p>
     }
+    <nav class="screen-only">
+      <tabs.Tabs
+        id="steps"
+        aria-label="Steps"
+        items={Step.all}
+        selected={place.step}
+        on.select={place.show_step(value)}
+      >
+        view label(step) { {step.label} }
+      </tabs.Tabs>
+    </nav>
     <main>
-      <PaintStep notebook={store.notebook} round={0}/>
+      <tabs.Panel id="steps">
+        <OpenStep key={place.round} notebook={store.notebook} round={place.round}/>
+      </tabs.Panel>
     </main>
     <Finishes/>
     <tooltips.Tooltips/>
   </div>
+}
+
+view OpenStep(notebook: Notebook, round: Size) {
+  match place.step {
+    :paint => <PaintStep notebook={notebook} round={round}/>
+    :choose => <ChooseStep notebook={notebook} round={round}/>
+  }
 }
 
 view TopBar() {

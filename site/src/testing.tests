@@ -1,8 +1,10 @@
 // Helpers that the page tests share.
+import colors
 import json
 import test_tabs { BrowserTab, css, open_tab }
 import ./rules/bases { Amount, Base, Bases, Ingredient }
 import ./rules/notebook { Notebook }
+import ./rules/tile { Brush }
 
 fn base(name: Str, ingredients: [(Str, Amount)]) -> Base {
   Base { name, ingredients: ingredients.map(it => Ingredient { name: it.0, amount: it.1 }) }
@@ -29,4 +31,24 @@ pub fn open_with(notebook: Notebook) -> BrowserTab {
 
 pub fn tile_label(tab: BrowserTab, number: Int) -> Text {
   tab.attribute(css("#tile-{number}"), "aria-label") else panic("every tile has a label")
+}
+
+// The plate is white and satin. Tiles 2 and 7 weren't fired, and 3 and 4 are half painted.
+pub fn fired_notebook() -> Notebook {
+  white = colors.rgb(255, 255, 255)
+  strokes: List<(Brush, List<Int>)> = [
+    (:color(white), [1, 3, 5, 6, 8, 9, 10, 13, 14, 15]),
+    (:color(colors.rgb(221, 221, 221)), [11, 12]),
+    (:surface(:satin), [1, 4, 6, 8, 9, 10, 11, 12, 13, 14, 15]),
+    (:surface(:gloss), [5]),
+    (:fault(:crazing), [1, 8]),
+  ]
+
+  var notebook = blank_notebook()
+  notebook.target.color = white
+  for (brush, numbers) in strokes {
+    for number in numbers { notebook.paint(notebook.tiles_of(0)[number - 1], brush) }
+  }
+
+  notebook
 }

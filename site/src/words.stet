@@ -1,6 +1,7 @@
 // How the page puts blends and results into words.
 import ./rules/blend { Blend, whole }
-import ./rules/tile { Tile }
+import ./rules/picks { Pick }
+import ./rules/tile { Target, Tile }
 
 // Gives up to two decimals, which tells the closest tiles apart.
 pub fn percent(parts: Int) -> Text { "{(F64(parts) * 100.0 / F64(whole)).round_to(2)}%" }
@@ -14,6 +15,32 @@ pub fn results(tile: Tile) -> Text {
   color = tile.color.map(it => "#{(it.rgba >> 8).hex(6)}") else "no color yet"
   surface: Text = tile.surface?.name else "no surface yet"
   ([color, surface] + tile.faults.map(fault => "{fault.name}")).join(", ")
+}
+
+pub fn verdict(target: Target, tile: Tile) -> Text {
+  match target.judge(tile) {
+    :success => "Has every wanted quality."
+    :failure => "Failed: {shortcomings(target, tile).join(", ")}."
+    :untested if tile.is_blank() => "Untested."
+    :untested if tile.color is none => "Untested until its color is painted."
+    :untested => "Untested until its surface is painted."
+  }
+}
+
+fn shortcomings(target: Target, tile: Tile) -> List<Text> {
+  var found = List<Text>()
+  if target.judge_quality(tile, :color) == :failure { found.push("wrong color") }
+  if target.judge_quality(tile, :surface) == :failure { found.push("wrong surface") }
+  found + tile.faults.map(fault => "{fault.name}")
+}
+
+pub fn margin(pick: Pick) -> Text {
+  match pick.nearest_failure {
+    some((id, 0)) => "The same blend failed as {id.label()}"
+    some((_, distance)) if distance == pick.margin => "{percent(distance)} from any failure"
+    _ if pick.margin == whole => "Nothing has failed"
+    _ => "{percent(pick.margin)} from untested blends"
+  }
 }
 
 expect mix(Blend { a: whole / 8, b: whole / 3, c: whole * 13 / 24 })

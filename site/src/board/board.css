@@ -12,6 +12,7 @@
 .share { font: 14px var(--font-sans); fill: var(--muted-foreground); }
 
 .tile { cursor: pointer; outline: none; }
-.ring { fill: transparent; stroke-width: 5; }
+.ring { fill: transparent; stroke-width: 8; }
 .tile:hover .ring { stroke: color-mix(in srgb, var(--foreground) 25%, transparent); }
 .tile:focus-visible .ring { stroke: var(--primary-text); stroke-dasharray: 12 6; }
+.tile[aria-current="true"] .ring { stroke: var(--foreground); }

@@ -9,7 +9,16 @@ import ./layout
 import ./tile_art { TileArt }
 
 // `on.choose` hears a click on a tile, or Enter or Space. The arrow keys move among the tiles.
-pub view Board(round: Round, bases: Bases, on.choose: Cell, ...svg) {
+// `under` and `over` are drawn below and above them.
+pub view Board(
+  round: Round,
+  bases: Bases,
+  selected: Cell? = none,
+  under: view(),
+  over: view(),
+  on.choose: Cell,
+  ...svg,
+) {
   var last_focused = Cell { row: 0, column: 0 }
   live tab_stop = if round.triangle.has(@last_focused) { @last_focused.number() } else { 1 }
 
@@ -31,6 +40,7 @@ pub view Board(round: Round, bases: Bases, on.choose: Cell, ...svg) {
     aria-label="Test tiles"
     ...
   >
+    under()
     for corner in Corner.all {
       <CornerLabel triangle={round.triangle} corner={corner} name={bases.name_of(corner)}/>
     }
@@ -39,12 +49,14 @@ pub view Board(round: Round, bases: Bases, on.choose: Cell, ...svg) {
         triangle={round.triangle}
         cell={cell}
         tile={round.tile_at(cell)}
+        aria-current={selected == cell}
         tabindex={if cell.number() == @tab_stop { 0 } else { -1 }}
         on.focus={@last_focused = cell}
         on.click={on.choose(cell)}
         on.keydown={press(cell, event)}
       />
     }
+    over()
   </svg>
 }
 
@@ -57,10 +69,10 @@ view BoardTile(triangle: Triangle, cell: Cell, tile: Tile, ...g) {
     class="tile"
     role="button"
     aria-label="Tile {cell.number()}: {words.results(tile)}"
-    transform="translate({center.x} {center.y}) scale({layout.pitch(triangle) * 0.0072})"
+    transform="translate({center.x} {center.y}) scale({layout.pitch(triangle) * 0.007})"
     ...
   >
-    <circle class="ring" r="58"/>
+    <circle class="ring" r="52"/>
     <TileArt tile={tile}/>
     <text class.on-dark={is_dark} class.on-nothing={tile.is_blank()}>"{cell.number()}"</text>
   </g>

@@ -71,6 +71,13 @@ pub fn frame(outer: Triangle, inner: Triangle) -> Text {
 // The steps in row and column to each neighbor, clockwise.
 const neighbors = [(0, 1), (1, 1), (1, 0), (0, -1), (-1, -1), (-1, 0)]
 
+pub fn hexagon(triangle: Triangle, cell: Cell) -> Text {
+  here = center(triangle, cell)
+  centers = neighbor_centers(triangle, cell)
+  vertices = List.filled_by(6, side => vertex_between(here, centers[side], centers[(side + 1) % 6]))
+  "M{vertices.map(it => it.in_path()).join("L")}Z"
+}
+
 // Returns the path round a region's hexagons. `inset` moves it inward by that fraction of a
 // hexagon's side, so that the outlines of several regions can run next to each other.
 pub fn outline(triangle: Triangle, region: [Cell], inset: F64) -> Text {
@@ -79,7 +86,7 @@ pub fn outline(triangle: Triangle, region: [Cell], inset: F64) -> Text {
   for cell in region {
     here = center(triangle, cell)
     around = neighbors.map(step => (cell.row + step.0, cell.column + step.1))
-    centers = around.map(it => place(triangle, F64(it.0), F64(it.1)))
+    centers = neighbor_centers(triangle, cell)
     for side in 0..6 {
       if members.has(around[side]) { continue }
       for (command, next) in [("M", (side + 5) % 6), ("L", (side + 1) % 6)] {
@@ -96,6 +103,11 @@ pub fn outline(triangle: Triangle, region: [Cell], inset: F64) -> Text {
   }
 
   path
+}
+
+// Some of these may lie outside the triangle.
+fn neighbor_centers(triangle: Triangle, cell: Cell) -> List<Point> {
+  neighbors.map(step => place(triangle, F64(cell.row + step.0), F64(cell.column + step.1)))
 }
 
 // Three hexagons meet in the middle of their centers.

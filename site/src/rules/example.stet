@@ -33,7 +33,7 @@ table brush_for(letter: u8) -> Brush {
 pub fn example_notebook() -> Notebook {
   var notebook = Notebook(example_bases(), 8)
   notebook.title = "Example: Harbor Kitchen plates"
-  notebook.target = Target { color: colors.rgb(0x9d, 0xb4, 0xa0), tolerance: 9, surfaces: [:satin] }
+  notebook.target = Target { color: colors.rgb(0x99, 0xad, 0x9b), tolerance: 7, surfaces: [:satin] }
 
   marks = results.words().list()
   for i, id in notebook.tiles_of(0) {

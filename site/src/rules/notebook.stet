@@ -2,7 +2,7 @@
 import json { Json }
 import ./bases { Base, Bases }
 import ./blend { Blend, Corner }
-import ./tile { Brush, Target, Tile, Verdict }
+import ./tile { Brush, Quality, Target, Tile, Verdict }
 import ./triangle { Cell, Divisions, Triangle, Zoom }
 import ./weighing { Batch }
 
@@ -80,6 +80,25 @@ pub fn Notebook.all_tiles(self) -> List<TileId> {
   }
 
   tiles
+}
+
+// Returns the cells that are known to have a wanted quality.
+pub fn Notebook.region(self, round: Size, quality: Quality) -> List<Cell> {
+  fired = @rounds[round]
+  fired.triangle.cells().filter(it => @target.judge_quality(fired.tile_at(it), quality) == :success)
+}
+
+// Returns the cells where every quality's region overlaps.
+pub fn Notebook.successes(self, round: Size) -> List<Cell> {
+  require round < @rounds.size
+  claim every cell: Cell {
+    result.has(cell) == (every quality: Quality { @region(round, quality).has(cell) })
+  }
+
+  claim every cell in result { @rounds[round].tile_at(cell).is_recorded() }
+
+  fired = @rounds[round]
+  fired.triangle.cells().filter(it => @target.judge(fired.tile_at(it)) == :success)
 }
 
 // Returns the tiles of other rounds that have the same blend as this one.

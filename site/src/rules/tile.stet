@@ -23,6 +23,8 @@ pub Tile is Json
 
 pub fn Tile.is_blank(self) -> Bool { @color is none and @surface is none and @faults.is_empty() }
 
+pub fn Tile.is_recorded(self) -> Bool { @color is not none and @surface is not none }
+
 pub type Brush = color(Color) | surface(Surface) | fault(Fault) | no_faults | eraser
 
 // A second coat changes nothing, so a stroke may cross a tile as often as it likes.

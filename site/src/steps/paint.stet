@@ -66,7 +66,7 @@ fn paint(round: Size, cells: [Cell], brush: Brush, joins_last: Bool = false) -> 
 
 view Progress(notebook: Notebook, round: Size) {
   tiles = notebook.tiles_of(round).map(id => notebook.tile_at(id))
-  done = tiles.count(tile => tile.color is not none and tile.surface is not none)
+  done = tiles.count(tile => tile.is_recorded())
 
   <section class="panel">
     <h2 id="progress">"{done} of {tiles.size} tiles recorded"</h2>

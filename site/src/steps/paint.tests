@@ -3,7 +3,11 @@ import ../testing { blank_notebook, open_with, tile_label }
 
 with test_tabs
 
-fn open_blank() -> BrowserTab { open_with(blank_notebook()) }
+fn open_blank() -> BrowserTab {
+  tab = open_with(blank_notebook())
+  tab.click("Paint")
+  tab
+}
 
 fn point_at_tile(tab: BrowserTab, number: Int) { tab.point_at(css("#tile-{number}"), 40, 40) }
 
@@ -27,6 +31,7 @@ test "a tile takes a color, a surface and faults, and keeps them after a reload"
 
 test "faults can be cleared, and a tile erased" {
   tab = open_tab("/")
+  tab.click("Paint")
   tab.click("No faults")
   tab.click(css("#tile-1"))
   expect tile_label(tab, 1).ends_with(", gloss")
@@ -73,6 +78,7 @@ test "the keyboard can paint" {
 test "two tabs keep each other's work, and Undo can't erase it" {
   first = open_blank()
   second = open_tab("/")
+  second.click("Paint")
   first.click(css("#tile-1"))
   second.click(css("#tile-2"))
   expect painted(first) == ["1", "2"] and first.is_disabled("Undo")

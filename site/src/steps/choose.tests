@@ -1,0 +1,87 @@
+import test_tabs { BrowserTab, css, open_tab }
+import ../board/layout
+import ../testing { blank_notebook, fired_notebook, open_with }
+
+with test_tabs
+
+fn shaded(tab: BrowserTab) -> List<Int> {
+  List.filled_by(15, i => i + 1).filter(n => tab.count(css(".overlap[data-tile='{n}']")) == 1)
+}
+
+fn facts(tab: BrowserTab, number: Int) -> List<Text> {
+  tab.click(css("#tile-{number}"))
+  tab.texts(css("figcaption p"))
+}
+
+test "the regions and their overlap leave out what's untested" {
+  notebook = fired_notebook()
+  tab = open_with(notebook)
+  expect shaded(tab) == [6, 9, 10, 13, 14, 15]
+  expect tab.texts(css(".legend b")) == ["10", "11", "11", "6 tiles"]
+
+  triangle = notebook.rounds[0].triangle
+  regions: List<(Str, List<Int>)> = [
+    ("color", [1, 3, 5, 6, 8, 9, 10, 13, 14, 15]),
+    ("surface", [1, 4, 6, 8, 9, 10, 11, 12, 13, 14, 15]),
+    ("sound", [3, 4, 5, 6, 9, 10, 11, 12, 13, 14, 15]),
+  ]
+  for i, (name, numbers) in regions {
+    cells = triangle.cells().filter(cell => numbers.has(cell.number()))
+    expect tab.attribute(css(".outline[data-quality={name}]"), "d")
+      == layout.outline(triangle, cells, 0.24 - 0.09 * F64(i))
+  }
+
+  tab.click("Outline: Right color")
+  expect tab.count(css(".outline")) == 2 and tab.count(css(".outline[data-quality=color]")) == 0
+}
+
+test "the safest blends are listed, and the first is selected" {
+  tab = open_with(fired_notebook())
+  expect tab.texts(css(".margin"))
+    == ["1-15 75% from any failure", "1-10 50% from any failure", "1-14 50% from any failure"]
+  expect tab.texts(css(".picks .hint"))[1] == "A 25% · B 0% · C 75%"
+  expect tab.texts(css(".tile[aria-current=true]")) == ["15"]
+  tab.click(css(".picks li:nth-child(3) button"))
+  expect tab.texts(css(".tile[aria-current=true]")) == ["14"]
+}
+
+test "a tile says why it isn't a success" {
+  tab = open_with(fired_notebook())
+  expect facts(tab, 2) == ["Tile 1-2 A 75% · B 25% · C 0%", "Untested."]
+  expect facts(tab, 1)[1] == "Failed: crazing. Satin. Color gap 0."
+  expect facts(tab, 3)[1] == "Untested until its surface is painted. Color gap 0."
+  expect facts(tab, 4)[1] == "Untested until its color is painted. Satin."
+  expect facts(tab, 5)[1] == "Failed: wrong surface. Gloss. Color gap 0."
+  expect facts(tab, 12)[1] == "Failed: wrong color. Satin. Color gap 10.2."
+}
+
+test "the overlap follows what's wanted, and each change is one step of Undo" {
+  tab = open_with(fired_notebook())
+  tab.click("Gloss")
+  expect shaded(tab) == [5, 6, 9, 10, 13, 14, 15]
+  tab.type("Color tolerance", "11")
+  expect shaded(tab) == [5, 6, 9, 10, 11, 12, 13, 14, 15]
+  tab.type("Plate color", "#cccccc")
+  expect shaded(tab) == [11, 12]
+  tab.click("Undo")
+  expect shaded(tab).size == 9
+  tab.click("Gloss")
+  tab.click("Satin")
+  expect tab.is_visible("Tick a surface, or no tile can succeed.")
+  expect tab.is_visible("No tile has all three qualities yet.")
+}
+
+test "a round with no results picks nothing, and points to painting" {
+  tab = open_with(blank_notebook())
+  expect tab.texts(css(".legend b")) == ["0", "0", "0", "0 tiles"]
+  tab.click("Paint the results")
+  tab.press_in(css("#tile-1"), "enter")
+  tab.click("Satin")
+  tab.press_in(css("#tile-1"), "enter")
+  tab.click("Choose")
+  expect tab.texts(css(".margin")) == ["1-1 25% from untested blends"]
+}
+
+test "the example has one blend that's clearly safest" {
+  expect open_tab("/").texts(css(".margin"))[0] == "1-25 25% from any failure"
+}
