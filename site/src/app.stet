@@ -4,6 +4,7 @@ import widgets/tabs
 import widgets/tooltips
 import ./board/tile_art { Finishes }
 import ./place { Step }
+import ./rounds { Rounds }
 import ./rules/notebook { Notebook }
 import ./steps/choose { ChooseStep }
 import ./steps/paint { PaintStep }
@@ -43,6 +44,7 @@ view Page() {
       >
         view label(step) { {step.label} }
       </tabs.Tabs>
+      <Rounds notebook={store.notebook}/>
     </nav>
     <main>
       <tabs.Panel id="steps">

@@ -1,6 +1,6 @@
 // The step that shows where the wanted qualities overlap, and which blends are safest.
 import ../board/board { Board }
-import ../board/regions { Regions }
+import ../board/regions { NextTriangle, Regions }
 import ../board/tile_art { TileIcon }
 import ../place
 import ../rules/notebook { Notebook, TileId }
@@ -8,6 +8,7 @@ import ../rules/picks { Pick, rank }
 import ../rules/tile { Quality }
 import ../rules/triangle { Cell }
 import ../words
+import ./next_round { Grid, NextRound }
 import ./plate { PlatePanel }
 
 const picks_shown = 3
@@ -15,6 +16,7 @@ const picks_shown = 3
 pub view ChooseStep(notebook: Notebook, round: Size) {
   var outlined: List<Quality> = Quality.all
   var clicked: TileId? = none
+  var grid = Grid.suiting(notebook.rounds[round].triangle)
 
   live ranked = rank(notebook, round)
 
@@ -42,6 +44,11 @@ pub view ChooseStep(notebook: Notebook, round: Size) {
         view under() {
           <Regions notebook={notebook} round={round} outlined={@outlined}/>
         }
+        view over() {
+          if @selected is some(id) and @grid.plan(notebook, id) is :ready(smaller) {
+            <NextTriangle outer={notebook.rounds[round].triangle} inner={smaller}/>
+          }
+        }
       </Board>
       <figcaption>
         if @selected is some(id) {
@@ -65,6 +72,9 @@ pub view ChooseStep(notebook: Notebook, round: Size) {
           />
         }
       </section>
+      if @selected is some(id) {
+        <NextRound notebook={notebook} focus={id} grid={edit @grid}/>
+      }
     </aside>
   </div>
 }
