@@ -32,6 +32,8 @@ html, body { background: var(--paper); }
 .option:hover { background: var(--muted); }
 .option[aria-pressed="true"] { border-color: var(--primary-text); background: color-mix(in srgb, var(--primary) 9%, var(--card)); }
 
+.field-pair { display: grid; grid-template-columns: 1fr 1fr; gap: 0.75rem; margin: 0; }
+.field-pair :is(label, input, select) { width: 100%; min-width: 0; margin: 0; }
 .color-field { display: flex; align-items: center; gap: 0.75rem; }
 
 @media (width < 70rem) {

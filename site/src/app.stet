@@ -8,6 +8,7 @@ import ./rounds { Rounds }
 import ./rules/notebook { Notebook }
 import ./steps/choose { ChooseStep }
 import ./steps/paint { PaintStep }
+import ./steps/weigh { WeighStep }
 import ./store
 
 type Shortcut = undo | redo
@@ -58,6 +59,7 @@ view Page() {
 
 view OpenStep(notebook: Notebook, round: Size) {
   match place.step {
+    :weigh => <WeighStep notebook={notebook} round={round}/>
     :paint => <PaintStep notebook={notebook} round={round}/>
     :choose => <ChooseStep notebook={notebook} round={round}/>
   }

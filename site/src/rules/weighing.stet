@@ -37,6 +37,10 @@ pub fn Scale.show(self, weight: Grams) -> Text {
 pub data Batch { size: BatchSize, scale: Scale } where scale.can_read(size)
 pub Batch is Json
 
+pub fn Batch.readable(size: BatchSize?, scale: Scale) -> Batch? {
+  if size is some(grams) and scale.can_read(grams) { Batch { size: grams, scale } } else { none }
+}
+
 // The merged materials of three bases that each have a recipe.
 pub type Shelf { pub readonly materials: List<Material> }
 

@@ -89,5 +89,5 @@ fn lay_out(focus: TileId, grid: Grid) {
   })
 
   place.show_round(store.notebook.rounds.size - 1)
-  place.show_step(:paint)
+  place.show_step(:weigh)
 }

@@ -1,0 +1,51 @@
+// Weighing sheets, and what to warn of when a scale is too coarse for them.
+import ./blend { Blend }
+import ./weighing { Batch, Grams, Shelf }
+
+// A line is rough if rounding moved its weight by more than this.
+pub const rough_percent = 10
+
+// `running_total` is what the scale reads once this line is in the cup. A material that the blend
+// has none of isn't used, but one that only rounds to nothing is.
+pub data Line { name: Text, weight: Grams, running_total: Grams, is_used: Bool, is_rough: Bool }
+
+// A sheet has a line for each of the shelf's materials, in its order.
+pub data Sheet { key label: Text, blend: Blend, lines: List<Line> }
+
+pub fn Sheet.of(shelf: Shelf, label: Str, blend: Blend, batch: Batch) -> Sheet {
+  claim result.lines.sum(line => line.weight) == batch.size
+  claim every line in result.lines { line.weight >= 0 and batch.scale.can_read(line.weight) }
+  claim result.lines.map(line => line.weight) == shelf.weigh(blend, batch)
+
+  portions = shelf.recipe(blend)
+  all_portions: i128 = portions.sum()
+  weights = shelf.weigh(blend, batch)
+  var lines = List<Line>()
+  for i, weight in weights {
+    exact = portions[i] * i128(batch.size.units)
+    error = (all_portions * weight.units - exact).abs()
+    lines.push(Line {
+      name: shelf.materials[i].name,
+      weight,
+      running_total: weights[..i + 1].sum(),
+      is_used: exact > 0,
+      is_rough: error > exact / (100 / rough_percent),
+    })
+  }
+
+  Sheet { label, blend, lines }
+}
+
+// Returns how many of the sheets weigh out just the same as another.
+pub fn count_alike(sheets: [Sheet]) -> Int {
+  weights = sheets.map(sheet => sheet.lines.map(line => line.weight))
+  weights.count(one => weights.count(other => other == one) > 1)
+}
+
+// Returns how much of each material all the sheets take.
+pub fn totals(shelf: Shelf, sheets: [Sheet]) -> List<(Text, Grams)> {
+  List.filled_by(
+    shelf.materials.size,
+    i => (copy shelf.materials[i].name, sheets.sum(sheet => sheet.lines[i].weight)),
+  )
+}

@@ -1,0 +1,83 @@
+// The step that gives a weighing sheet for each of a round's tiles.
+import icons { Icon }
+import ../rules/blend { Corner }
+import ../rules/notebook { Notebook }
+import ../rules/sheets { Sheet, count_alike, totals }
+import ../rules/weighing { Batch, BatchSize, Shelf }
+import ../store
+import ./sheet_card { BatchFields, BatchProblem, RoughWarning, SheetCard }
+
+pub view WeighStep(notebook: Notebook, round: Size) {
+  live shelf = Shelf.of(notebook.bases)
+
+  if @shelf is some(stocked) {
+    <Weighing notebook={notebook} round={round} shelf={stocked}/>
+  } else {
+    <section class="panel empty">
+      <p>"Each of the three glazes needs a recipe before anything can be weighed."</p>
+    </section>
+  }
+}
+
+view Weighing(notebook: Notebook, round: Size, shelf: Shelf) {
+  live saved = notebook.rounds[round].batch
+  var size: BatchSize? = @saved.size
+  var scale = @saved.scale
+
+  // Undo, or another tab, can change the batch while these fields are showing.
+  task follow_saved {
+    restart on @saved
+
+    (@size, @scale) = (@saved.size, @saved.scale)
+  }
+
+  fn save() {
+    batch = Batch.readable(@size, @scale) else return
+    index = round
+    store.change(it => it.set_batch(index, batch))
+  }
+
+  <div class="stack">
+    <div class="controls screen-only">
+      <BatchFields size={edit @size} scale={edit @scale} on.settle={save()}/>
+      <button
+        class="primary"
+        disabled={Batch.readable(@size, @scale) is none}
+        on.click={Window.print()}
+      >
+        <Icon name={icons.printer}/>"Print sheets"
+      </button>
+    </div>
+    if Batch.readable(@size, @scale) is some(batch) {
+      <Sheets notebook={notebook} round={round} shelf={shelf} batch={batch}/>
+    } else {
+      <BatchProblem size={@size} scale={@scale}/>
+    }
+  </div>
+}
+
+view Sheets(notebook: Notebook, round: Size, shelf: Shelf, batch: Batch) {
+  live all_sheets =
+    notebook.tiles_of(round).map(id => Sheet.of(shelf, id.label(), notebook.blend_at(id), batch))
+  live alike = count_alike(@all_sheets)
+
+  <RoughWarning sheets={@all_sheets}/>
+  if @alike > 0 {
+    <p class="alert warning">"On this scale, {@alike} tiles weigh out the same as another tile."</p>
+  }
+  <section class="panel summary">
+    <h2>"Round {round + 1}: {@all_sheets.size} cups of {batch.scale.show(batch.size)} g"</h2>
+    <p class="hint">
+      {Corner.all.map(it => "{it.letter} is {notebook.bases.name_of(it)}").join(", ")}
+      ". What they share is weighed once. In all, you'll need:"
+    </p>
+    <ul class="totals">
+      for i, (name, total) in totals(shelf, @all_sheets) key i {
+        <li>"{name} "<b>"{batch.scale.show(total)} g"</b></li>
+      }
+    </ul>
+  </section>
+  <div class="sheets">
+    for sheet in @all_sheets { <SheetCard sheet={sheet} scale={batch.scale}/> }
+  </div>
+}

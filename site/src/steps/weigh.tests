@@ -1,0 +1,83 @@
+import test_tabs { BrowserTab, css }
+import ../testing { blank_notebook, open_with }
+
+with test_tabs
+
+fn open_sheets(notebook: Notebook) -> BrowserTab {
+  tab = open_with(notebook)
+  tab.click("Weigh")
+  tab
+}
+
+fn lines(tab: BrowserTab, label: Str) -> List<Text> {
+  tab.texts(css("[aria-label='Sheet {label}'] li"))
+}
+
+fn enter_batch(tab: BrowserTab, grams: Str) {
+  tab.type("Dry batch in grams", grams)
+  tab.press("enter")
+}
+
+test "a sheet merges shared materials, leaves out absent ones, and ends on the batch size" {
+  tab = open_sheets(blank_notebook())
+  expect tab.count(css(".sheet")) == 15
+  expect lines(tab, "1-1") == ["Silica 60.0 60.0", "Clay 40.0 100.0"]
+  expect lines(tab, "1-2") == ["Silica 51.3 51.3", "Clay 30.0 81.3", "Whiting 18.7 100.0"]
+
+  enter_batch(tab, "400")
+  expect lines(tab, "1-5")
+    == ["Silica 145.0 145.0", "Clay 179.5 324.5", "Whiting 75.0 399.5", "Cobalt 0.5 400.0"]
+
+  // Over the whole triangle, each base makes up a third of the 6000 g.
+  expect tab.is_visible("Round 1: 15 cups of 400.0 g")
+  expect tab.texts(css(".totals li"))
+    == ["Silica 1700.0 g", "Clay 2790.0 g", "Whiting 1500.0 g", "Cobalt 10.0 g"]
+  expect tab.count(css(".alert")) == 0
+}
+
+test "a blend has the same sheet in a finer round" {
+  tab = open_sheets(blank_notebook())
+  enter_batch(tab, "70")
+  before = lines(tab, "1-8")
+  tab.click("Choose")
+  tab.click(css("#tile-8"))
+  tab.type("Spacing", "3× finer")
+  tab.click("Lay out round 2")
+  expect before.size == 4 and lines(tab, "2-5") == before
+}
+
+test "a coarse scale is warned of, and a trace that rounds to nothing is still listed" {
+  tab = open_sheets(blank_notebook())
+  tab.type("Scale reads to", "5 g")
+  expect lines(tab, "1-15") == ["Clay 100 100", "Cobalt ≈0 100"]
+  expect tab.texts(css(".alert"))[0].starts_with("Rounding moves 12 weights,")
+
+  // One step of the scale can only be silica, clay or whiting.
+  enter_batch(tab, "5")
+  expect tab.is_visible("On this scale, 15 tiles weigh out the same as another tile.")
+}
+
+test "a batch that the scale can't read gets no sheets" {
+  tab = open_sheets(blank_notebook())
+  enter_batch(tab, "50.25")
+  expect tab.texts(css(".alert"))
+    == ["Steps of 0.1 g can't add up to 50.25 g. Change the batch or the scale."]
+  expect tab.count(css(".sheet")) == 0 and tab.is_disabled("Print sheets")
+  tab.type("Scale reads to", "0.05 g")
+  tab.reload()
+  expect lines(tab, "1-1") == ["Silica 30.15 30.15", "Clay 20.10 50.25"]
+
+  for entry in ["", "0", "-5", "lots", "100001"] {
+    enter_batch(tab, entry)
+    expect tab.texts(css(".alert")) == ["Enter a batch from 1 to 100000 g."]
+    expect tab.count(css(".sheet")) == 0
+  }
+}
+
+test "Undo puts back the batch, in the field and on the sheets" {
+  tab = open_sheets(blank_notebook())
+  enter_batch(tab, "200")
+  tab.click("Undo")
+  expect tab.value("Dry batch in grams") == "100.00"
+  expect lines(tab, "1-1") == ["Silica 60.0 60.0", "Clay 40.0 100.0"]
+}
