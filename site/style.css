@@ -32,6 +32,13 @@ html, body { background: var(--paper); }
 .option:hover { background: var(--muted); }
 .option[aria-pressed="true"] { border-color: var(--primary-text); background: color-mix(in srgb, var(--primary) 9%, var(--card)); }
 
+/* A list of names, each with a figure at the right. */
+.pairs { padding: 0; list-style: none; font-size: 0.88rem; }
+.pairs li { display: flex; justify-content: space-between; gap: 1rem; margin: 0; padding-block: 0.2rem; }
+.pairs li + li { border-top: 1px solid var(--border); }
+.pairs span:first-child { color: var(--muted-foreground); overflow-wrap: anywhere; }
+.pairs span:last-child { white-space: nowrap; }
+
 .field-pair { display: grid; grid-template-columns: 1fr 1fr; gap: 0.75rem; margin: 0; }
 .field-pair :is(label, input, select) { width: 100%; min-width: 0; margin: 0; }
 .color-field { display: flex; align-items: center; gap: 0.75rem; }

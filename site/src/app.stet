@@ -8,6 +8,7 @@ import ./rounds { Rounds }
 import ./rules/notebook { Notebook }
 import ./steps/choose { ChooseStep }
 import ./steps/paint { PaintStep }
+import ./steps/setup { SetupStep }
 import ./steps/weigh { WeighStep }
 import ./store
 
@@ -59,6 +60,7 @@ view Page() {
 
 view OpenStep(notebook: Notebook, round: Size) {
   match place.step {
+    :setup => <SetupStep notebook={notebook}/>
     :weigh => <WeighStep notebook={notebook} round={round}/>
     :paint => <PaintStep notebook={notebook} round={round}/>
     :choose => <ChooseStep notebook={notebook} round={round}/>

@@ -4,6 +4,7 @@ import storage
 import ./store
 
 pub table Step | label: Str {
+  setup        | "Set up"
   weigh        | "Weigh"
   paint        | "Paint"
   choose       | "Choose"

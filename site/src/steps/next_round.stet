@@ -39,7 +39,7 @@ pub view NextRound(notebook: Notebook, focus: TileId, edit grid: Grid) {
           for zoom in 2..=4 { <option value="{zoom}">"{zoom}× finer"</option> }
         </select>
       </label>
-      <TileCountField divisions={@grid.divisions} on.pick={@grid.divisions = value}/>
+      <TileCountField label="Tiles" divisions={@grid.divisions} on.pick={@grid.divisions = value}/>
     </div>
     match plan {
       :ready(triangle) => <Ranges triangle={triangle} notebook={notebook}/>
@@ -55,9 +55,9 @@ pub view NextRound(notebook: Notebook, focus: TileId, edit grid: Grid) {
   </section>
 }
 
-pub view TileCountField(divisions: Divisions, on.pick: Divisions, ...select) {
+pub view TileCountField(label: Str, divisions: Divisions, on.pick: Divisions, ...select) {
   <label>
-    "Tiles"
+    {label}
     <select value={divisions} on.change={on.pick(value)} ...>
       for choice in 2..=10 {
         <option value="{choice}">"{tile_count(choice)} tiles"</option>
@@ -68,7 +68,7 @@ pub view TileCountField(divisions: Divisions, on.pick: Divisions, ...select) {
 
 // Shows the least and the most of each base that the new tiles would have.
 view Ranges(triangle: Triangle, notebook: Notebook) {
-  <ul class="ranges">
+  <ul class="pairs ranges">
     for corner in Corner.all {
       most = triangle.blend_at(triangle.corner_cells()[Int(corner)]).parts_of(corner)
       least = most - triangle.side()

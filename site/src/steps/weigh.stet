@@ -1,5 +1,6 @@
 // The step that gives a weighing sheet for each of a round's tiles.
 import icons { Icon }
+import ../place
 import ../rules/blend { Corner }
 import ../rules/notebook { Notebook }
 import ../rules/sheets { Sheet, count_alike, totals }
@@ -15,6 +16,7 @@ pub view WeighStep(notebook: Notebook, round: Size) {
   } else {
     <section class="panel empty">
       <p>"Each of the three glazes needs a recipe before anything can be weighed."</p>
+      <button on.click={place.show_step(:setup)}>"Enter the recipes"</button>
     </section>
   }
 }

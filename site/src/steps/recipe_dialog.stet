@@ -1,0 +1,115 @@
+// Edits one base glaze. Nothing is saved until the whole recipe can be read.
+import icons { Icon }
+import text_search
+import unicode
+import widgets/combobox
+import widgets/dialog
+import ../rules/bases { Amount, Base, Ingredient, max_ingredients }
+import ../rules/blend { Corner }
+import ../rules/notebook { Notebook }
+import ../store
+
+data Entry { name: Text = "", amount: Amount? = none }
+
+pub view RecipeDialog(notebook: Notebook, corner: Corner, on.close) {
+  var name = notebook.bases.at(corner).name
+  var entries = entries_of(notebook.bases.at(corner))
+  var problem: Text? = none
+
+  // Offering the names that are in use keeps one material from being spelled in two ways.
+  live known = notebook.bases.merged().values().map(material => material.name)
+
+  fn submit() {
+    @problem = save(corner, @name, @entries)
+    if @problem is none { on.close() }
+  }
+
+  fn add_entry() {
+    @entries.push(Entry {})
+    Window.focus("material-{@entries.size}")
+  }
+
+  <dialog.AlertDialog aria-label="Glaze {corner.letter}" on.close={on.close()}>
+    <form on.submit={submit()}>
+      <h2>"Glaze {corner.letter}"</h2>
+      <label>"Glaze name" <input maxlength="24" value={edit @name}/></label>
+      if not notebook.is_locked(corner) {
+        <div class="entries">
+          for i in 0..@entries.size {
+            <EntryRow
+              number={i + 1}
+              entry={edit @entries[i]}
+              known={@known}
+              on.remove={_ = @entries.remove(i)}
+            />
+          }
+        </div>
+        <button type="button" disabled={@entries.size >= max_ingredients} on.click={add_entry()}>
+          <Icon name={icons.plus}/>"Add a material"
+        </button>
+        <p class="hint">
+          "Include colorants and other additions. The amounts needn't add up to 100."
+        </p>
+      }
+      if @problem is some(message) { <p class="danger" role="alert">{message}</p> }
+      <footer>
+        <button type="button" on.click={on.close()}>"Cancel"</button>
+        <button class="primary">"Save"</button>
+      </footer>
+    </form>
+  </dialog.AlertDialog>
+}
+
+view EntryRow(number: Int, edit entry: Entry, known: [Text], on.remove) {
+  <div class="entry">
+    <combobox.Combobox
+      id="material-{number}"
+      aria-label="Material {number}"
+      placeholder="Material"
+      text={@entry.name}
+      options={known.filter(
+        name => name != @entry.name and text_search.contains(name, @entry.name)
+      )}
+      on.input={@entry.name = value}
+      on.pick={@entry.name = value}
+    >
+      view row(name) { {name} }
+    </combobox.Combobox>
+    <input
+      inputmode="decimal"
+      aria-label="Amount {number}"
+      placeholder="Amount"
+      value={edit @entry.amount}
+    />
+    <button
+      type="button"
+      class="ghost icon"
+      aria-label="Remove material {number}"
+      on.click={on.remove()}
+    >
+      <Icon name={icons.x}/>
+    </button>
+  </div>
+}
+
+fn entries_of(base: Base) -> List<Entry> {
+  if base.ingredients.is_empty() { return List.filled(4, Entry {}) }
+  base.ingredients.map(it => Entry { name: it.name, amount: it.amount })
+}
+
+// Returns what's wrong, if the glaze can't be saved. Empty rows are skipped.
+fn save(corner: Corner, name: Str, entries: [Entry]) -> Text? {
+  var ingredients = List<Ingredient>()
+  for i, entry in entries {
+    material = unicode.trim(entry.name)
+    if material.is_empty() and entry.amount is none { continue }
+    if material.is_empty() { return "Name the material in row {i + 1}." }
+    amount = entry.amount else return "Enter an amount for {material}."
+    ingredients.push(Ingredient { name: material, amount })
+  }
+
+  base = Base { name: unicode.trim(name), ingredients }
+  store.change(it => _ = it.set_base(corner, base))
+  if store.notebook.bases.at(corner) == base { return none }
+  "Results now rest on this recipe, so it can't be changed."
+}

@@ -1,0 +1,71 @@
+// The step in which the plate, the three glazes and the first triangle are described.
+import icons { Icon }
+import ../rules/blend { Corner }
+import ../rules/notebook { Notebook }
+import ../store
+import ./next_round { TileCountField }
+import ./plate { PlatePanel }
+import ./recipe_dialog { RecipeDialog }
+
+pub view SetupStep(notebook: Notebook) {
+  <div class="setup">
+    <div class="glazes">
+      <section class="panel overview">
+        <h2>"Three glazes, one at each corner"</h2>
+        <p>
+          "Enter their recipes, weigh out the blends, fire them and paint what came out. The notebook finds the safest match for your plate, and lays out a finer triangle around it."
+        </p>
+        <div class="field-pair">
+          <label>
+            "Notebook title"
+            <input value={notebook.title} on.change={store.change(it => it.title = copy value)}/>
+          </label>
+          <TileCountField
+            label="Tiles in round 1"
+            divisions={notebook.rounds[0].triangle.divisions}
+            disabled={notebook.is_under_way()}
+            on.pick={store.change(it => it.resize_first_round(value))}
+          />
+        </div>
+        if notebook.is_under_way() {
+          <p class="hint">
+            <Icon name={icons.lock}/>
+            " Recipes are locked once results or later rounds rest on them. To use others, start a new notebook from the Notebook menu."
+          </p>
+        }
+      </section>
+      for corner in Corner.all { <BaseCard notebook={notebook} corner={corner}/> }
+    </div>
+    <PlatePanel target={notebook.target}/>
+  </div>
+}
+
+view BaseCard(notebook: Notebook, corner: Corner) {
+  var is_editing = false
+  live ingredients = notebook.bases.at(corner).ingredients
+
+  <section class="panel base" data-corner={corner.name}>
+    <h2><span class="letter">"{corner.letter} "</span>{notebook.bases.name_of(corner)}</h2>
+    if @ingredients.is_empty() {
+      <p class="hint">
+        "No recipe yet. For a ready-made dry glaze, enter it as a single material."
+      </p>
+    } else {
+      <ul class="pairs">
+        for i, ingredient in @ingredients key i {
+          <li><span>"{ingredient.name} "</span><span>"{ingredient.amount}"</span></li>
+        }
+      </ul>
+    }
+    <button class.primary={@ingredients.is_empty()} on.click={@is_editing = true}>
+      if notebook.is_locked(corner) {
+        "Rename glaze {corner.letter}"
+      } else {
+        "Edit glaze {corner.letter}"
+      }
+    </button>
+  </section>
+  if @is_editing {
+    <RecipeDialog notebook={notebook} corner={corner} on.close={@is_editing = false}/>
+  }
+}

@@ -1,0 +1,80 @@
+import test_tabs { BrowserTab, css, open_tab }
+import ../rules/bases { Base, Bases }
+import ../testing { blank_notebook, fired_notebook, open_with }
+
+with test_tabs
+
+fn recipe_a(tab: BrowserTab) -> List<Text> { tab.texts(css(".base[data-corner=a] li")) }
+
+fn edit_glaze_a() -> BrowserTab {
+  tab = open_with(blank_notebook())
+  tab.click("Set up")
+  tab.click("Edit glaze A")
+  tab
+}
+
+test "a missing recipe is asked for, and then reaches the sheets" {
+  tab = open_with(Notebook(Bases { ..blank_notebook().bases, a: Base {} }, 4))
+  tab.click("Weigh")
+  tab.click("Enter the recipes")
+  tab.click("Edit glaze A")
+  tab.type("Material 1", "whi")
+  tab.press("down")
+  tab.press("enter")
+  tab.type("Amount 1", "1.5")
+  tab.type("Material 3", "Wood ash")
+  tab.type("Amount 3", "4.5")
+  tab.click("Save")
+  expect recipe_a(tab) == ["Whiting 1.50", "Wood ash 4.50"]
+  tab.type("Tiles in round 1", "10 tiles")
+  tab.click("Weigh")
+  expect tab.count(css(".sheet")) == 10
+  expect tab.texts(css(".sheet:first-child li")) == ["Whiting 25.0 25.0", "Wood ash 75.0 100.0"]
+}
+
+test "a half-filled row isn't saved, and Cancel forgets it" {
+  tab = edit_glaze_a()
+  tab.click("Add a material")
+  expect tab.is_focused("Material 3")
+  tab.type("Amount 3", "5")
+  tab.click("Save")
+  expect tab.is_visible("Name the material in row 3.")
+  tab.type("Material 3", "Talc")
+  tab.type("Amount 3", "")
+  tab.click("Save")
+  expect tab.is_visible("Enter an amount for Talc.")
+  tab.click("Cancel")
+  expect recipe_a(tab) == ["Silica 60.00", "Clay 40.00"]
+  tab.click("Edit glaze A")
+  expect tab.count(css(".entry")) == 2
+}
+
+test "a material can be removed" {
+  tab = edit_glaze_a()
+  tab.click("Remove material 1")
+  tab.click("Save")
+  expect recipe_a(tab) == ["Clay 40.00"]
+}
+
+test "once there are results, a glaze can only be renamed" {
+  tab = open_with(fired_notebook())
+  tab.click("Set up")
+  expect tab.is_disabled("Tiles in round 1")
+  tab.click("Rename glaze A")
+  expect tab.count(css(".entry")) == 0
+  tab.type("Glaze name", "Liner")
+  tab.click("Save")
+  expect tab.is_visible("A Liner") and recipe_a(tab) == ["Silica 60.00", "Clay 40.00"]
+}
+
+test "an edit is refused if another tab has painted a result meanwhile" {
+  tab = edit_glaze_a()
+  tab.type("Amount 1", "10")
+  other = open_tab("/")
+  other.click("Paint")
+  other.press_in(css("#tile-1"), "enter")
+  tab.click("Save")
+  expect tab.is_visible("Results now rest on this recipe, so it can't be changed.")
+  tab.click("Cancel")
+  expect recipe_a(tab) == ["Silica 60.00", "Clay 40.00"]
+}
