@@ -1,8 +1,11 @@
 import icons { Icon }
+import widgets/dialog
 import widgets/shortcuts
 import widgets/tabs
+import widgets/toasts
 import widgets/tooltips
 import ./board/tile_art { Finishes }
+import ./notebook_menu { NotebookMenu }
 import ./place { Step }
 import ./rounds { Rounds }
 import ./rules/notebook { Notebook }
@@ -55,6 +58,8 @@ view Page() {
     </main>
     <Finishes/>
     <tooltips.Tooltips/>
+    <toasts.ToastList/>
+    <dialog.ConfirmDialog/>
   </div>
 }
 
@@ -92,5 +97,6 @@ view TopBar() {
     >
       <Icon name={icons.redo_2}/>
     </button>
+    <NotebookMenu/>
   </header>
 }

@@ -1,0 +1,114 @@
+// Starts, saves and opens whole notebooks.
+import browser
+import icons { Icon }
+import json
+import widgets/dialog
+import widgets/menus
+import widgets/toasts
+import ./place { Step }
+import ./rules/bases { Bases }
+import ./rules/example { example_notebook }
+import ./rules/notebook { Notebook }
+import ./store
+
+// This gives 21 tiles in steps of 20%, which is the usual first triangle.
+const first_divisions = 5
+
+var files_read = 0
+
+pub view NotebookMenu() {
+  <menus.Menu aria-label="Notebook">
+    view label() {
+      <span class="wide-only">"Notebook"</span><Icon name={icons.chevron_down}/>
+    }
+    <menus.MenuItem on.click={replace_with(Notebook(Bases {}, first_divisions), :setup)}>
+      "New notebook"
+    </menus.MenuItem>
+    <menus.MenuItem on.click={replace_with(without_results(store.notebook), :setup)}>
+      "New, with these glazes"
+    </menus.MenuItem>
+    <menus.MenuItem on.click={replace_with(example_notebook(), :choose)}>
+      "Show the example"
+    </menus.MenuItem>
+    <menus.MenuItem on.click={download()}>"Save to a file"</menus.MenuItem>
+    <menus.MenuItem on.click={Window.click_match("#notebook-file", 0)}>
+      "Open a file…"
+    </menus.MenuItem>
+    if store.notebook.rounds.size > 1 {
+      <menus.MenuItem on.click={remove_last_round()}>
+        "Delete round {store.notebook.rounds.size}"
+      </menus.MenuItem>
+    }
+  </menus.Menu>
+
+  // A new key replaces the field, so that the same file can be chosen again.
+  <input
+    type="file"
+    id="notebook-file"
+    class="sr-only"
+    aria-label="Notebook file"
+    tabindex="-1"
+    accept=".json"
+    key={@files_read}
+    on.change={for file in event.files { open_file(file) }}
+  />
+}
+
+fn without_results(notebook: Notebook) -> Notebook {
+  var fresh = Notebook(notebook.bases, first_divisions)
+  fresh.target = notebook.target
+  fresh
+}
+
+action replace_with(notebook: Notebook, step: Step) {
+  skip if running
+
+  if store.notebook != example_notebook() {
+    detail = "This browser keeps one notebook. To keep this one too, save it to a file first."
+    if not await dialog.confirm(
+      "Replace this notebook?",
+      detail: detail,
+      accept: "Replace",
+      is_destructive: true,
+    ) {
+      return
+    }
+  }
+
+  store.change(it => it = copy notebook)
+  place.show_round(notebook.rounds.size - 1)
+  place.show_step(step)
+}
+
+action open_file(file: File) {
+  queue if running
+
+  text = await Files.read_text(file)
+  @files_read += 1
+  if text is some(contents) and json.try_decode<Notebook>(contents) is some(notebook) {
+    replace_with(notebook, :choose)
+  } else {
+    toasts.show("That file isn't a glaze notebook.", kind: :error)
+  }
+}
+
+fn download() {
+  name = if store.notebook.title.is_blank() { "Glaze notebook" } else { store.notebook.title }
+  Files.download(File([json.encode(store.notebook)], "{name}.json"))
+}
+
+action remove_last_round() {
+  skip if running
+
+  count = store.notebook.rounds.size
+  if await dialog.confirm(
+    "Delete round {count} and its results?",
+    accept: "Delete",
+    is_destructive: true,
+  ) {
+    // Another tab may have added or deleted a round while the question was open.
+    store.change(it => {
+      if it.rounds.size == count { it.remove_last_round() }
+    })
+  }
+}

@@ -1,0 +1,61 @@
+import test_tabs { BrowserTab, css, open_tab }
+import ./testing { fired_notebook, open_with }
+
+with test_tabs
+
+fn pick(tab: BrowserTab, item: Str) {
+  tab.click("Notebook")
+  tab.click(item)
+}
+
+fn choose_file(tab: BrowserTab, name: Str, bytes: [u8]) {
+  tab.add_file(name, "application/json", bytes)
+  tab.type("Notebook file", name)
+}
+
+test "the untouched example gives way to a new notebook at once" {
+  tab = open_tab("/")
+  pick(tab, "New notebook")
+  expect tab.texts(css(".base h2")) == ["A Glaze A", "B Glaze B", "C Glaze C"]
+}
+
+test "real work is only replaced after asking, and Undo brings it back" {
+  tab = open_with(fired_notebook())
+  pick(tab, "Show the example")
+  tab.click("Cancel")
+  expect tab.texts(css(".all-three b")) == ["6 tiles"]
+  pick(tab, "New, with these glazes")
+  tab.click("Replace")
+  expect tab.is_visible("A Clear") and tab.is_visible("Edit glaze A")
+  tab.click("Choose")
+  expect tab.texts(css(".all-three b")) == ["0 tiles"]
+  tab.click("Undo")
+  expect tab.texts(css(".all-three b")) == ["6 tiles"]
+}
+
+test "a saved file opens in another browser, and any other file is refused" {
+  tab = open_with(fired_notebook())
+  pick(tab, "Save to a file")
+  other = open_tab("/", browser: "studio")
+  choose_file(other, "wrong.json", `{"rounds":[]}`)
+  expect other.is_visible("That file isn't a glaze notebook.")
+  expect other.count(css(".tile")) == 45
+  choose_file(other, "right.json", tab.downloads()[0].body)
+  expect other.stored(:local, "notebook") == json.encode(fired_notebook())
+}
+
+test "the last round can be deleted" {
+  tab = open_tab("/")
+  tab.click("Lay out round 2")
+  pick(tab, "Delete round 2")
+  tab.click("Delete")
+  expect tab.texts(css(".rounds b")) == ["Round 1"] and tab.count(css(".sheet")) == 45
+}
+
+test "a damaged notebook is reported" {
+  tab = open_tab("/")
+  tab.store(:local, "notebook", "[")
+  expect tab.is_visible(
+    "The notebook that was saved here couldn't be read, so this is the example."
+  )
+}
