@@ -1,7 +1,9 @@
 // How the page puts blends and results into words.
 import ./rules/blend { Blend, whole }
 import ./rules/picks { Pick }
+import ./rules/sheets { Line }
 import ./rules/tile { Target, Tile }
+import ./rules/weighing { Scale }
 
 // Gives up to two decimals, which tells the closest tiles apart.
 pub fn percent(parts: Int) -> Text { "{(F64(parts) * 100.0 / F64(whole)).round_to(2)}%" }
@@ -41,6 +43,11 @@ pub fn margin(pick: Pick) -> Text {
     _ if pick.margin == whole => "Nothing has failed"
     _ => "{percent(pick.margin)} from untested blends"
   }
+}
+
+pub fn weight(line: Line, scale: Scale) -> Text {
+  if not line.is_used { return "–" }
+  if line.is_rough { "≈{scale.show(line.weight)}" } else { scale.show(line.weight) }
 }
 
 expect mix(Blend { a: whole / 8, b: whole / 3, c: whole * 13 / 24 })

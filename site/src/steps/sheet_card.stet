@@ -14,9 +14,7 @@ pub view SheetCard(sheet: Sheet, scale: Scale) {
         if not line.is_used { continue }
         <li class="line" class.rough={line.is_rough}>
           <span>"{line.name} "</span>
-          <b>
-            if line.is_rough { "≈" } "{scale.show(line.weight)} "
-          </b>
+          <b>"{words.weight(line, scale)} "</b>
           <span class="so-far">{scale.show(line.running_total)}</span>
         </li>
       }

@@ -7,6 +7,7 @@ import ../rules/sheets { Sheet, count_alike, totals }
 import ../rules/weighing { Batch, BatchSize, Shelf }
 import ../store
 import ./sheet_card { BatchFields, BatchProblem, RoughWarning, SheetCard }
+import ./sheet_table { SheetTable }
 
 pub view WeighStep(notebook: Notebook, round: Size) {
   live shelf = Shelf.of(notebook.bases)
@@ -25,6 +26,7 @@ view Weighing(notebook: Notebook, round: Size, shelf: Shelf) {
   live saved = notebook.rounds[round].batch
   var size: BatchSize? = @saved.size
   var scale = @saved.scale
+  var is_table = false
 
   // Undo, or another tab, can change the batch while these fields are showing.
   task follow_saved {
@@ -42,6 +44,10 @@ view Weighing(notebook: Notebook, round: Size, shelf: Shelf) {
   <div class="stack">
     <div class="controls screen-only">
       <BatchFields size={edit @size} scale={edit @scale} on.settle={save()}/>
+      <div class="segmented" role="group" aria-label="Layout">
+        <button aria-pressed={not @is_table} on.click={@is_table = false}>"Cards"</button>
+        <button aria-pressed={@is_table} on.click={@is_table = true}>"Table"</button>
+      </div>
       <button
         class="primary"
         disabled={Batch.readable(@size, @scale) is none}
@@ -51,14 +57,14 @@ view Weighing(notebook: Notebook, round: Size, shelf: Shelf) {
       </button>
     </div>
     if Batch.readable(@size, @scale) is some(batch) {
-      <Sheets notebook={notebook} round={round} shelf={shelf} batch={batch}/>
+      <Sheets notebook={notebook} round={round} shelf={shelf} batch={batch} is_table={@is_table}/>
     } else {
       <BatchProblem size={@size} scale={@scale}/>
     }
   </div>
 }
 
-view Sheets(notebook: Notebook, round: Size, shelf: Shelf, batch: Batch) {
+view Sheets(notebook: Notebook, round: Size, shelf: Shelf, batch: Batch, is_table: Bool) {
   live all_sheets =
     notebook.tiles_of(round).map(id => Sheet.of(shelf, id.label(), notebook.blend_at(id), batch))
   live alike = count_alike(@all_sheets)
@@ -79,7 +85,11 @@ view Sheets(notebook: Notebook, round: Size, shelf: Shelf, batch: Batch) {
       }
     </ul>
   </section>
-  <div class="sheets">
-    for sheet in @all_sheets { <SheetCard sheet={sheet} scale={batch.scale}/> }
-  </div>
+  if is_table {
+    <SheetTable shelf={shelf} sheets={@all_sheets} scale={batch.scale}/>
+  } else {
+    <div class="sheets">
+      for sheet in @all_sheets { <SheetCard sheet={sheet} scale={batch.scale}/> }
+    </div>
+  }
 }

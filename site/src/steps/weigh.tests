@@ -81,3 +81,21 @@ test "Undo puts back the batch, in the field and on the sheets" {
   expect tab.value("Dry batch in grams") == "100.00"
   expect lines(tab, "1-1") == ["Silica 60.0 60.0", "Clay 40.0 100.0"]
 }
+
+test "the table has the cards' weights, each under its material" {
+  tab = open_sheets(blank_notebook())
+  tab.click("Table")
+  expect tab.texts(css("thead th")) == ["Tile", "Silica", "Clay", "Whiting", "Cobalt"]
+  expect tab.texts(css("tr[aria-rowindex='3'] > *")) == ["1-2", "51.3", "30.0", "18.7", "–"]
+}
+
+test "the table follows an Undo that takes a material away" {
+  tab = open_with(blank_notebook())
+  for control in ["Set up", "Edit glaze A", "Add a material"] { tab.click(control) }
+  tab.type("Material 3", "Talc")
+  tab.type("Amount 3", "5")
+  for control in ["Save", "Weigh", "Table"] { tab.click(control) }
+  expect tab.count(css("thead th")) == 6
+  tab.click("Undo")
+  expect tab.texts(css("tr[aria-rowindex='2'] > *")) == ["1-1", "60.0", "40.0", "–", "–"]
+}
