@@ -15,6 +15,8 @@
 [data-quality="sound"] { --quality: light-dark(#7d7364, #a59b8c); }
 
 html, body { background: var(--paper); }
+dialog { text-align: start; }
+dialog h2 { font-family: var(--font-heading); }
 
 /* A bench has the triangle in the middle, and panels on either side. */
 .bench { display: grid; grid-template-columns: 18rem minmax(0, 1fr) 21rem; gap: 1rem; align-items: start; }

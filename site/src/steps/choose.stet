@@ -7,7 +7,9 @@ import ../rules/notebook { Notebook, TileId }
 import ../rules/picks { Pick, rank }
 import ../rules/tile { Quality }
 import ../rules/triangle { Cell }
+import ../rules/weighing { Shelf }
 import ../words
+import ./bucket { BucketDialog }
 import ./next_round { Grid, NextRound }
 import ./plate { PlatePanel }
 
@@ -53,6 +55,7 @@ pub view ChooseStep(notebook: Notebook, round: Size) {
       <figcaption>
         if @selected is some(id) {
           <TileFacts notebook={notebook} id={id}/>
+          <BucketButton notebook={notebook} id={id}/>
         } else {
           "Click a tile to see its blend."
         }
@@ -121,7 +124,9 @@ view Picks(notebook: Notebook, ranked: [Pick], selected: TileId?, on.choose: Cel
       </li>
     }
   </ol>
-  <p class="hint">"That's how much of the mix would have to change."</p>
+  <p class="hint">
+    "Distance is how much of the mix would have to change. Click any tile to choose it instead."
+  </p>
 }
 
 view NoPicks(is_blank: Bool) {
@@ -147,4 +152,20 @@ view TileFacts(notebook: Notebook, id: TileId) {
     if tile.color is some(color) { " Color gap {notebook.target.color_gap(color)}." }
     if not twins.is_empty() { " Same blend as {twins.join(" and ")}." }
   </p>
+}
+
+view BucketButton(notebook: Notebook, id: TileId) {
+  var is_open = false
+
+  shelf = Shelf.of(notebook.bases) else return
+
+  <button class="link" on.click={@is_open = true}>"Mix a bucket of this"</button>
+  if @is_open {
+    <BucketDialog
+      shelf={shelf}
+      label={id.label()}
+      blend={notebook.blend_at(id)}
+      on.close={@is_open = false}
+    />
+  }
 }

@@ -32,6 +32,7 @@ pub view NextRound(notebook: Notebook, focus: TileId, edit grid: Grid) {
 
   <section class="panel next-round">
     <h2>"Next firing, around {focus.label()}"</h2>
+    <p class="hint">"The dots on the triangle are the new blends."</p>
     <div class="field-pair">
       <label>
         "Spacing"
