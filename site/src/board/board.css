@@ -4,6 +4,8 @@
 .tile text { font-size: 29px; font-weight: 600; fill: #211a12; }
 .tile .on-dark { fill: #fff; }
 .tile .on-nothing { fill: var(--muted-foreground); font-weight: 400; }
+.unfinished circle { fill: var(--foreground); }
+.unfinished path { fill: none; stroke: var(--paper); stroke-width: 3; stroke-linecap: round; }
 
 .corner { font: 18px var(--font-heading); fill: var(--foreground); }
 .corner[data-corner="b"] { text-anchor: start; }

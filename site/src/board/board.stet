@@ -75,6 +75,15 @@ view BoardTile(triangle: Triangle, cell: Cell, tile: Tile, ...g) {
     <circle class="ring" r="52"/>
     <TileArt tile={tile}/>
     <text class.on-dark={is_dark} class.on-nothing={tile.is_blank()}>"{cell.number()}"</text>
+    if not tile.is_blank() and not tile.is_recorded() { <QuestionMark/> }
+  </g>
+}
+
+// Marks a tile that still lacks its color or its surface.
+view QuestionMark() {
+  <g class="unfinished" transform="translate(37 -37)">
+    <circle r="16"/>
+    <path d="M-5 -4a5 5 0 1 1 7 4.6q-2 1 -2 3M0 9h.1"/>
   </g>
 }
 

@@ -66,14 +66,14 @@ pub table Quality | label: Str {
 
 pub type Verdict = success | failure | untested
 
-// Having no faults painted on it only says something about a tile that has been looked at.
+// Having no faults painted on it only says something about a tile that has been fully recorded.
 pub fn Target.judge_quality(self, tile: Tile, quality: Quality) -> Verdict {
   claim if tile.is_blank() { result == :untested }
 
   is_met = match quality {
     :color => @accepts(tile.color else return :untested)
     :surface => @surfaces.has(tile.surface else return :untested)
-    :sound if tile.is_blank() => return :untested
+    :sound if tile.faults.is_empty() and not tile.is_recorded() => return :untested
     :sound => tile.faults.is_empty()
   }
 

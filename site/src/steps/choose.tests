@@ -17,13 +17,16 @@ test "the regions and their overlap leave out what's untested" {
   notebook = fired_notebook()
   tab = open_with(notebook)
   expect shaded(tab) == [6, 9, 10, 13, 14, 15]
-  expect tab.texts(css(".legend b")) == ["10", "11", "11", "6 tiles"]
+  expect tab.texts(css(".legend b")) == ["10", "11", "9", "6 tiles"]
+
+  expect tab.count(css(".unfinished")) == 2
+  expect tab.count(css("#tile-3 .unfinished, #tile-4 .unfinished")) == 2
 
   triangle = notebook.rounds[0].triangle
   regions: List<(Str, List<Int>)> = [
     ("color", [1, 3, 5, 6, 8, 9, 10, 13, 14, 15]),
     ("surface", [1, 4, 6, 8, 9, 10, 11, 12, 13, 14, 15]),
-    ("sound", [3, 4, 5, 6, 9, 10, 11, 12, 13, 14, 15]),
+    ("sound", [5, 6, 9, 10, 11, 12, 13, 14, 15]),
   ]
   for i, (name, numbers) in regions {
     cells = triangle.cells().filter(cell => numbers.has(cell.number()))

@@ -72,7 +72,7 @@ view Progress(notebook: Notebook, round: Size) {
     <h2 id="progress">"{done} of {tiles.size} tiles recorded"</h2>
     <progress aria-labelledby="progress" max={tiles.size} value={done}></progress>
     <p class="hint">
-      "A tile needs both a color and a surface before it can count as a success. Leave it blank if it wasn't fired."
+      "A tile needs both a color and a surface before it can count as a success, and has a ? while it lacks one. Leave it blank if it wasn't fired."
     </p>
   </section>
 }
