@@ -19,7 +19,7 @@ var files_read = 0
 pub view NotebookMenu() {
   <menus.Menu aria-label="Notebook">
     view label() {
-      <span class="wide-only">"Notebook"</span><Icon name={icons.chevron_down}/>
+      <Icon name={icons.notebook}/><span class="wide-only">"Notebook"</span>
     }
     <menus.MenuItem on.click={replace_with(Notebook(Bases {}, first_divisions), :setup)}>
       "New notebook"

@@ -18,3 +18,8 @@
 .tile:hover .ring { stroke: color-mix(in srgb, var(--foreground) 25%, transparent); }
 .tile:focus-visible .ring { stroke: var(--primary-text); stroke-dasharray: 12 6; }
 .tile[aria-current="true"] .ring { stroke: var(--foreground); }
+
+@media (width < 40rem) {
+  .corner { font-size: 24px; }
+  .share { font-size: 19px; }
+}

@@ -125,7 +125,7 @@ view Picks(notebook: Notebook, ranked: [Pick], selected: TileId?, on.choose: Cel
     }
   </ol>
   <p class="hint">
-    "Distance is how much of the mix would have to change. Click any tile to choose it instead."
+    "Distance is how much of the mix would have to change. You can also click any tile."
   </p>
 }
 

@@ -34,7 +34,7 @@ pub view PaintStep(notebook: Notebook, round: Size) {
       <ColorBrushes brush={edit @brush} plate={notebook.target.color}/>
       <Progress notebook={notebook} round={round}/>
     </aside>
-    <figure>
+    <figure class="easel">
       <Board
         round={notebook.rounds[round]}
         bases={notebook.bases}

@@ -34,7 +34,7 @@ pub view PlatePanel(target: Target) {
         value={target.tolerance}
         on.input={drag_to(Target { ..target, tolerance: value })}
       />
-      <small>"A gap of 2 barely shows, and 10 is plain."</small>
+      <small>"A gap of 2 barely shows, and 10 stands out."</small>
     </label>
     <fieldset class="surfaces">
       <legend>"Surfaces that will do"</legend>

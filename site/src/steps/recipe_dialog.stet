@@ -62,19 +62,21 @@ pub view RecipeDialog(notebook: Notebook, corner: Corner, on.close) {
 
 view EntryRow(number: Int, edit entry: Entry, known: [Text], on.remove) {
   <div class="entry">
-    <combobox.Combobox
-      id="material-{number}"
-      aria-label="Material {number}"
-      placeholder="Material"
-      text={@entry.name}
-      options={known.filter(
-        name => name != @entry.name and text_search.contains(name, @entry.name)
-      )}
-      on.input={@entry.name = value}
-      on.pick={@entry.name = value}
-    >
-      view row(name) { {name} }
-    </combobox.Combobox>
+    <div>
+      <combobox.Combobox
+        id="material-{number}"
+        aria-label="Material {number}"
+        placeholder="Material"
+        text={@entry.name}
+        options={known.filter(
+          name => name != @entry.name and text_search.contains(name, @entry.name)
+        )}
+        on.input={@entry.name = value}
+        on.pick={@entry.name = value}
+      >
+        view row(name) { {name} }
+      </combobox.Combobox>
+    </div>
     <input
       inputmode="decimal"
       aria-label="Amount {number}"

@@ -17,11 +17,13 @@ pub view SheetTable(shelf: Shelf, sheets: [Sheet], scale: Scale) {
   live columns = columns_for(shelf)
   live table = data_table.table(@cups, cup => cup.label, @columns, is_paged: false)
 
-  <data_table.Table table={@table} label="Grams in each cup" cards={false} class="pin-first cups">
-    view cell(cup, field) {
-      if field.to_int() is some(position) { {cup.weights[position]} } else { <b>{cup.label}</b> }
-    }
-  </data_table.Table>
+  <div class="panel">
+    <data_table.Table table={@table} label="Grams in each cup" cards={false} class="pin-first cups">
+      view cell(cup, field) {
+        if field.to_int() is some(position) { {cup.weights[position]} } else { <b>{cup.label}</b> }
+      }
+    </data_table.Table>
+  </div>
 }
 
 // A material's column is named by its position on the shelf.
