@@ -167,6 +167,10 @@ pub fn Notebook.add_round(edit self, focus: TileId, zoom: Zoom, divisions: Divis
     result.round == old @rounds.size and @has(result) and @blend_at(result) == @blend_at(focus)
   }
 
+  claim if succeeds {
+    @rounds[result.round].triangle.is_inside(@rounds[focus.round].triangle)
+  }
+
   // A new round inherits no results, even for the blends that were fired before.
   claim if succeeds {
     every id: TileId {

@@ -15,6 +15,7 @@ pub data Sheet { key label: Text, blend: Blend, lines: List<Line> }
 pub fn Sheet.of(shelf: Shelf, label: Str, blend: Blend, batch: Batch) -> Sheet {
   claim result.lines.sum(line => line.weight) == batch.size
   claim every line in result.lines { line.weight >= 0 and batch.scale.can_read(line.weight) }
+  claim every line in result.lines { line.is_used or line.weight == 0 }
   claim result.lines.map(line => line.weight) == shelf.weigh(blend, batch)
 
   portions = shelf.recipe(blend)
@@ -28,7 +29,7 @@ pub fn Sheet.of(shelf: Shelf, label: Str, blend: Blend, batch: Batch) -> Sheet {
       name: shelf.materials[i].name,
       weight,
       running_total: weights[..i + 1].sum(),
-      is_used: exact > 0,
+      is_used: portions[i] > 0,
       is_rough: error > exact / (100 / rough_percent),
     })
   }

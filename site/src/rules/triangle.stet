@@ -89,6 +89,12 @@ pub fn Triangle.cell_of(self, blend: Blend) -> Cell? {
   @cells().first_where(cell => @blend_at(cell) == blend)
 }
 
+pub spec fn Triangle.is_inside(self, outer: Triangle) -> Bool {
+  @side() < outer.side() and every blend: Blend {
+    if @covers(blend) { outer.covers(blend) }
+  }
+}
+
 pub type ZoomRefusal = not_smaller | too_fine
 
 // Lays out a smaller triangle inside this one, with the blend at `focus` as near to its middle as
@@ -103,12 +109,7 @@ pub fn Triangle.zoom_in(self, focus: Cell, zoom: Zoom, divisions: Divisions) -> 
     result.0.spacing * zoom == @spacing and result.0.divisions == divisions
   }
 
-  claim if succeeds { result.0.side() < @side() }
-  claim if succeeds {
-    every blend: Blend {
-      if result.0.covers(blend) { @covers(blend) }
-    }
-  }
+  claim if succeeds { result.0.is_inside(self) }
 
   if @spacing % zoom != 0 or @spacing / zoom < finest_spacing { fail ZoomRefusal.too_fine }
   if divisions >= @divisions * zoom { fail ZoomRefusal.not_smaller }

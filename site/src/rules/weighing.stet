@@ -76,6 +76,8 @@ pub fn Shelf.weigh(self, blend: Blend, batch: Batch) -> List<Grams> {
       < batch.scale.step.units * exact.sum()
   }
 
+  claim every i in 0..result.size { exact[i] > 0 or result[i] == 0 }
+
   step = batch.scale.step
   apportion(batch.size.units / step.units, @recipe(blend)).map(steps => step * steps)
 }
