@@ -77,3 +77,7 @@ fn touches(one: Cell, other: Cell) -> Bool {
   offsets = [(0, 0), (0, 1), (0, -1), (1, 0), (1, 1), (-1, 0), (-1, -1)]
   offsets.has((one.row - other.row, one.column - other.column))
 }
+
+test "of two blends that are hemmed in by untested tiles, the one farther from a failure wins" {
+  expect margins(fired("o x. ... ..o. ....."), 0) == ["1-9 25", "1-1 25"]
+}

@@ -88,3 +88,30 @@ test "a round with no results picks nothing, and points to painting" {
 test "the example has one blend that's clearly safest" {
   expect open_tab("/").texts(css(".margin"))[0] == "1-25 25% from any failure"
 }
+
+test "a blend that failed in one firing says so when it succeeds in another" {
+  var notebook = fired_notebook()
+  again = notebook.add_round(notebook.tiles_of(0)[7], 2, 3)
+  notebook.paint(again, :color(notebook.target.color))
+  notebook.paint(again, :surface(:satin))
+  expect open_with(notebook).texts(css(".margin")) == ["2-5 The same blend failed as 1-8"]
+}
+
+test "each drag of the tolerance is one step of Undo" {
+  tab = open_with(fired_notebook())
+  var reached = List<Text>()
+  for start in [100.0, 180.0] {
+    tab.point_at("Color tolerance", start, 8)
+    tab.pointer_down()
+    tab.point_at("Color tolerance", start + 25.0, 8)
+    tab.point_at("Color tolerance", start + 50.0, 8)
+    tab.pointer_up()
+    reached.push(tab.value("Color tolerance"))
+  }
+
+  expect reached[0] != "6" and reached[1] != reached[0]
+  tab.click("Undo")
+  expect tab.value("Color tolerance") == reached[0]
+  tab.click("Undo")
+  expect tab.value("Color tolerance") == "6"
+}

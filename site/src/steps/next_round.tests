@@ -22,6 +22,8 @@ test "the plan shows the ranges and the triangle that the next round gets" {
   tab.click("Choose")
   expect tab.texts(css(".corner")) == ["A Clear 50%", "B White 50%", "C Blue 100%"]
   expect tab.texts(css(".rounds .hint")) == ["25% steps", "12.5% steps around 1-15"]
+  expect tab.attribute(css("[aria-pressed=true] .part"), "d")
+    == "M476.9 340.0L350.0 559.8L603.8 559.8Z"
   expect tab.count(css(".tile .unfired")) == 15 and tab.is_visible("0 tiles")
 }
 
