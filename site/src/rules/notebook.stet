@@ -73,11 +73,7 @@ pub fn Notebook.all_tiles(self) -> List<TileId> {
   claim every id: TileId { result.has(id) == @has(id) }
 
   var tiles = List<TileId>()
-  for round in 0..@rounds.size {
-    invariant every id: TileId { tiles.has(id) == (id.round < round and @has(id)) }
-
-    tiles.append(@tiles_of(round))
-  }
+  for round in 0..@rounds.size { tiles.append(@tiles_of(round)) }
 
   tiles
 }

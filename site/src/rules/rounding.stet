@@ -56,8 +56,6 @@ fn position_of_largest(numbers: [i128]) -> Size {
 
   var largest: Size = 0
   for at, number in numbers {
-    invariant largest < numbers.size and every i in 0..at { numbers[i] <= numbers[largest] }
-
     if number > numbers[largest] { largest = at }
   }
 

@@ -53,8 +53,6 @@ pub fn Triangle.cells(self) -> List<Cell> {
 
   var cells = List<Cell>()
   for row in 0..=@divisions {
-    invariant every cell: Cell { cells.has(cell) == (cell.row < row) }
-
     for column in 0..=row {
       invariant every cell: Cell {
         cells.has(cell) == (cell.row < row or (cell.row == row and cell.column < column))
