@@ -50,3 +50,8 @@ pub fn totals(shelf: Shelf, sheets: [Sheet]) -> List<(Text, Grams)> {
     i => (copy shelf.materials[i].name, sheets.sum(sheet => sheet.lines[i].weight)),
   )
 }
+
+test "both sheets of a matching pair count as alike" {
+  sheet = Sheet { label: "1-1", blend: Blend { a: blend.whole, b: 0, c: 0 }, lines: [] }
+  expect count_alike([sheet]) == 0 and count_alike([sheet, sheet]) == 2
+}
