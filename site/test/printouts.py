@@ -1,0 +1,71 @@
+"""Reads a printout as someone weighing from it would, by where its text is on the paper."""
+import re
+
+from printer import MARGIN, PAPERS, read_pages
+
+LABEL = re.compile(r"\d+-\d+")
+
+
+def notebook(recipes, divisions, grams, scale):
+    """Returns an unfired notebook, as it's saved."""
+    return {
+        "bases": {
+            corner: {"ingredients": [{"name": name, "amount": amount} for name, amount in recipe]}
+            for corner, recipe in zip("abc", recipes)
+        },
+        "rounds": [{
+            "triangle": {"least_a": 0, "least_b": 0, "least_c": 0,
+                         "spacing": 13_063_680 // divisions, "divisions": divisions},
+            "batch": {"size": grams, "scale": scale},
+        }],
+    }
+
+
+def expect_equal(found, wanted):
+    assert found == wanted, f"found  {found!s:.600}\nwanted {wanted!s:.600}"
+
+
+def squeezed(text):
+    """A name may wrap anywhere, so names are compared without their spaces."""
+    return "".join(text.split())
+
+
+def show_bucket(browser, tile, grams):
+    browser.click("Choose")
+    browser.run(browser.find(f"#tile-{tile}") + ".dispatchEvent(new MouseEvent('click', {bubbles: true}))")
+    browser.click("Mix a bucket")
+    browser.type("dialog input", str(grams))
+
+
+def print_pages(browser, paper):
+    """Prints what's showing, and checks that all of it is inside the margins and large enough."""
+    pages = read_pages(browser.pdf(paper))
+    width, height = PAPERS[paper]
+    for run in (run for page in pages for run in page):
+        assert MARGIN <= run.left and run.right <= width - MARGIN, f"past a side margin: {run}"
+        assert MARGIN < run.y < height - MARGIN, f"past the top or bottom margin: {run}"
+        assert run.size >= 8, f"under 8 points: {run}"
+    return pages
+
+
+def read_cards(pages, paper, across):
+    """Returns each card's lines under its label. A line is a name, a weight and a running total."""
+    runs = [(page, run) for page in pages for run in page]
+    start = next(at for at, (_, run) in enumerate(runs) if LABEL.fullmatch(run.text))
+    column_width = (PAPERS[paper][0] - 2 * MARGIN) / across
+    cards = {}
+    for column in range(across):
+        for page, run in runs[start:]:
+            if (run.left - MARGIN) // column_width != column:
+                continue
+            if LABEL.fullmatch(run.text):
+                assert run.text not in cards, f"{run.text} is printed twice"
+                lines = cards[run.text] = []
+            elif run.text.startswith("☐"):
+                first = (page, run.y)
+                lines.append([squeezed(run.text[1:])])
+            elif lines and page is first[0] and abs(run.y - first[1]) < 2:
+                lines[-1].append(run.text)
+            elif lines:
+                lines[-1][0] += squeezed(run.text)
+    return cards
