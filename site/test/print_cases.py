@@ -5,10 +5,59 @@ import sys
 
 sys.dont_write_bytecode = True
 from printer import PAPERS, Browser
-from printouts import expect_equal, notebook, print_pages, read_cards, show_bucket, squeezed
+from printouts import (expect_equal, notebook, print_pages, read_cards, read_table, show_bucket,
+                       show_table, squeezed)
 
 NINETY_NAMES = [f"Material {corner}{number}" for corner in "ABC" for number in range(1, 31)]
 NINETY = notebook([[(name, 1) for name in NINETY_NAMES[at:at + 30]] for at in (0, 30, 60)], 3, 900, "tenth")
+
+
+def print_table(browser, paper, saved):
+    browser.open(saved)
+    show_table(browser)
+    return read_table(print_pages(browser, paper))
+
+
+def row(names, weights):
+    return list(zip(map(squeezed, names), weights.split(), strict=True))
+
+
+def the_last_of_fourteen_materials_is_printed(browser, paper, cobalt):
+    cups = print_table(browser, paper, notebook([
+        [("Custer feldspar", 30), ("Frit 3134", 20), ("Silica", 20), ("EPK kaolin", 15),
+         ("Wollastonite", 15), ("Red iron oxide", 2), ("Bentonite", 2)],
+        [("Nepheline syenite", 40), ("Dolomite", 20), ("Ball clay", 15), ("Silica", 25), ("Zircopax", 8)],
+        [("Custer feldspar", 35), ("Whiting", 15), ("Silica", 30), ("EPK kaolin", 20), ("Rutile", 4),
+         (cobalt, 0.25)],
+    ], 5, 100, "tenth"))
+    names = ["Custer feldspar", "Frit 3134", "Silica", "EPK kaolin", "Wollastonite", "Red iron oxide",
+             "Bentonite", "Nepheline syenite", "Dolomite", "Ball clay", "Zircopax", "Whiting", "Rutile",
+             cobalt]
+    expect_equal(list(cups), [f"1-{number}" for number in range(1, 22)])
+
+    # The cobalt's exact weight is 0.24, so it has the mark of a rough one.
+    expect_equal(cups["1-21"], row(names, "33.6 – 28.8 19.2 – – – – – – – 14.4 3.8 ≈0.2"))
+    expect_equal([cups[label][-1] for label in ("1-3", "1-5", "1-16")], row([cobalt] * 3, "≈0.1 ≈0.0 –"))
+
+
+def the_table_has_all_ninety_materials(browser, paper):
+    cups = print_table(browser, paper, NINETY)
+    expect_equal(cups["1-5"], row(NINETY_NAMES, "10.0 " * 90))
+    expect_equal(cups["1-10"], row(NINETY_NAMES, "– " * 60 + "30.0 " * 30))
+
+
+def the_example_is_one_table_with_names_on_each_page(browser, paper):
+    browser.open(None)
+    show_table(browser)
+    pages = print_pages(browser, paper)
+    labels = [f"1-{number}" for number in range(1, 46)]
+    expect_equal([run.text for page in pages for run in page if run.text in labels], labels)
+    names = ["Potash feldspar", "Frit 3134", "Silica", "Kaolin", "Wollastonite", "Red iron oxide",
+             "Dolomite", "Copper carbonate"]
+    cups = read_table(pages)
+    expect_equal(cups["1-1"], row(names, "19.3 19.2 19.2 19.2 19.2 3.9 – –"))
+    for cup in cups.values():
+        expect_equal([name for name, _ in cup], list(map(squeezed, names)))
 
 
 def a_card_and_a_bucket_have_all_ninety_lines(browser, paper):
@@ -28,4 +77,9 @@ def a_card_and_a_bucket_have_all_ninety_lines(browser, paper):
 
 with Browser(os.environ["SITE"]) as browser:
     for paper in PAPERS:
+        for name in ["Cobalt carbonate",
+                     "Cobalt carbonate, the old tub from the top shelf by the kiln room door"]:
+            the_last_of_fourteen_materials_is_printed(browser, paper, name)
+        the_table_has_all_ninety_materials(browser, paper)
+        the_example_is_one_table_with_names_on_each_page(browser, paper)
         a_card_and_a_bucket_have_all_ninety_lines(browser, paper)

@@ -4,6 +4,7 @@ import re
 from printer import MARGIN, PAPERS, read_pages
 
 LABEL = re.compile(r"\d+-\d+")
+WEIGHT = re.compile(r"–|≈?\d+(\.\d+)?")
 
 
 def notebook(recipes, divisions, grams, scale):
@@ -28,6 +29,12 @@ def expect_equal(found, wanted):
 def squeezed(text):
     """A name may wrap anywhere, so names are compared without their spaces."""
     return "".join(text.split())
+
+
+def show_table(browser):
+    browser.click("Weigh")
+    browser.click("Table")
+    browser.find("tbody b")
 
 
 def show_bucket(browser, tile, grams):
@@ -69,3 +76,26 @@ def read_cards(pages, paper, across):
             elif lines:
                 lines[-1][0] += squeezed(run.text)
     return cards
+
+
+def read_table(pages):
+    """Returns each tile's weights in the order printed, each with the heading that's above it.
+
+    Only a label and a heading on the weight's own page count.
+    """
+    cups = {}
+    for page in pages:
+        heading, row = None, None
+        for run in page:
+            if run.text == "Tile":
+                heading, row = [], None
+            elif LABEL.fullmatch(run.text):
+                assert heading, f"{run.text} has no heading on its page"
+                row = run
+            elif row and abs(run.y - row.y) < 2:
+                assert WEIGHT.fullmatch(run.text), f"not a weight: {run}"
+                name = "".join(it.text for it in heading if abs(it.right - run.right) < 4)
+                cups.setdefault(row.text, []).append((squeezed(name), run.text))
+            elif heading is not None and not row:
+                heading.append(run)
+    return cups
