@@ -134,6 +134,8 @@ def read_pages(pdf):
 
     def stream(source):
         packed = re.search(r"stream\n(.*)\nendstream", source, re.S)[1]
+        if "/FlateDecode" not in source:
+            return packed
         return zlib.decompress(packed.encode("latin-1")).decode("latin-1")
 
     @functools.cache
