@@ -1,4 +1,5 @@
 import test_tabs { BrowserTab, css }
+import ../rules/bases { Base, Ingredient }
 import ../testing { blank_notebook, open_with }
 
 with test_tabs
@@ -98,4 +99,20 @@ test "the table follows an Undo that takes a material away" {
   expect tab.count(css("thead th")) == 6
   tab.click("Undo")
   expect tab.texts(css("tr[aria-rowindex='2'] > *")) == ["1-1", "60.0", "40.0", "–", "–"]
+}
+
+test "the screen has one table, in which a long name wraps and hides no weights" {
+  name = each("Cobalt carbonate, the old tub from the top shelf", "W".repeat(4000))
+  var notebook = blank_notebook()
+  _ = notebook.set_base(:a, Base { ingredients: [Ingredient { name, amount: 1 }] })
+  tab = open_sheets(notebook)
+  tab.resize(each(360, 1280), 800)
+  tab.click("Table")
+  expect tab.texts(css("thead th")) == ["Tile", name, "silica", "Whiting", "CLAY", "Cobalt"]
+  expect not tab.overflows_horizontally(css("th, td"))
+  expect tab.bounding_box(css("thead")).height < 200.0
+
+  // The labels 1-1 to 1-15 each take one line.
+  heights = tab.bounding_boxes(css("td b")).map(box => box.height)
+  expect heights.size == 15 and heights.all(height => height < 20.0)
 }
