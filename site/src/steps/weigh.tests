@@ -96,7 +96,7 @@ test "the table follows an Undo that takes a material away" {
   tab.type("Material 3", "Talc")
   tab.type("Amount 3", "5")
   for control in ["Save", "Weigh", "Table"] { tab.click(control) }
-  expect tab.count(css("thead th")) == 6
+  expect tab.texts(css("thead th")).size == 6
   tab.click("Undo")
   expect tab.texts(css("tr[aria-rowindex='2'] > *")) == ["1-1", "60.0", "40.0", "–", "–"]
 }
