@@ -54,4 +54,7 @@ dialog h2 { font-family: var(--font-heading); }
 @media print {
   html, body { background: none; }
   .screen-only { display: none !important; }
+
+  /* A bucket's dialog only covers the bench, which would still take up paper behind it. */
+  .bench:has(dialog) :is(aside, .board, figcaption > :not(dialog)) { display: none; }
 }

@@ -14,6 +14,6 @@ li:last-child .so-far { color: var(--foreground); text-decoration: underline dou
 
 @media print {
   .sheet { padding: 0.5rem; border-color: #888; border-radius: 0; }
-  .line { grid-template-columns: 1fr auto 3.6rem; padding-block: 0.1rem; font-size: 0.72rem; }
+  .line { grid-template-columns: 1fr auto minmax(4.5em, auto); column-gap: 0.5em; padding-block: 0.1rem; font-size: 8.6pt; }
   li > :first-child::before { content: "☐ "; }
 }
