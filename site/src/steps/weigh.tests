@@ -116,3 +116,12 @@ test "the screen has one table, in which a long name wraps and hides no weights"
   heights = tab.bounding_boxes(css("td b")).map(box => box.height)
   expect heights.size == 15 and heights.all(height => height < 20.0)
 }
+
+test "no weight shows to the left of a tile's label when the table is scrolled" {
+  tab = open_sheets(blank_notebook())
+  tab.resize(360, 800)
+  tab.click("Table")
+  tab.scroll_by(css(".panel > .cups"), 100.0, 0.0)
+  label = tab.bounding_box(css("tr[aria-rowindex='2'] > :first-child"))
+  expect label.x == tab.bounding_box(css(".panel > .cups")).x
+}
