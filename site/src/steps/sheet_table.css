@@ -1,3 +1,4 @@
+.cups { margin: 0; padding: 0; }
 .cups :global(th) { vertical-align: bottom; }
 .cups :global(th.numeric > span) { white-space: normal; overflow-wrap: anywhere; }
 .cups :global(td) { white-space: nowrap; }
@@ -15,7 +16,6 @@
 @media print {
   .paper > :not(:first-child) { margin-top: 1rem; break-inside: avoid; }
   .paper p { margin-bottom: 0; font-size: 9pt; overflow-wrap: anywhere; break-after: avoid; }
-  .cups { margin: 0; padding: 0; }
   .cups :global(table) { width: auto; }
   .cups :global(tr) { height: auto; break-inside: avoid; }
   .cups :global(:is(th, td)) { height: auto; padding: 2px 4px; background: none; font-size: 9pt; line-height: 1.25; }
