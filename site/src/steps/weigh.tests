@@ -125,3 +125,11 @@ test "no weight shows to the left of a tile's label when the table is scrolled" 
   label = tab.bounding_box(css("tr[aria-rowindex='2'] > :first-child"))
   expect label.x == tab.bounding_box(css(".panel > .cups")).x
 }
+
+test "the printed table follows the batch, and takes the place of the screen's" {
+  tab = open_sheets(blank_notebook())
+  tab.click("Table")
+  enter_batch(tab, "400")
+  tab.set_printing(true)
+  expect tab.texts(css("tr[aria-rowindex='6'] > *")) == ["1-5", "145.0", "179.5", "75.0", "0.5"]
+}
