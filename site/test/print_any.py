@@ -52,14 +52,11 @@ def extreme_notebooks():
 
 
 def read_screen(browser):
-    """Returns the names and each tile's weights. Only the rows in view are drawn."""
-    browser.resize(1280, 6000)
-    browser.find("tbody tr:nth-last-child(-n+2) b")
+    """Returns the names and each tile's weights. The screen has to have just one table."""
     [[(_, *names), *rows]] = browser.run("""
         [...document.querySelectorAll('table')].filter(it => it.checkVisibility()).map(table =>
           [...table.querySelectorAll('tr[aria-rowindex]')].map(row => [...row.cells].map(it => it.textContent)))
     """)
-    browser.resize(1280, 800)
     return list(map(squeezed, names)), {label: weights for label, *weights in rows}
 
 

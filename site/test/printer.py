@@ -112,11 +112,6 @@ class Browser:
         self.run(f"{self.find(selector)}.select()")
         self.call("Input.insertText", text=text)
 
-    def resize(self, width, height):
-        self.call("Emulation.setDeviceMetricsOverride",
-                  width=width, height=height, deviceScaleFactor=1, mobile=False)
-        self.run("new Promise(done => requestAnimationFrame(() => requestAnimationFrame(done)))")
-
     def pdf(self, paper):
         # A dialog fades in.
         self.run("document.getAnimations().forEach(it => it.finish())")
