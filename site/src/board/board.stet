@@ -9,11 +9,13 @@ import ./layout
 import ./tile_art { TileArt }
 
 // `on.choose` hears a click on a tile, or Enter or Space. The arrow keys move among the tiles.
-// `under` and `over` are drawn below and above them.
+// `under` and `over` are drawn below and above them. With `ignores_taps`, a finger or a pen doesn't
+// choose.
 pub view Board(
   round: Round,
   bases: Bases,
   selected: Cell? = none,
+  ignores_taps: Bool = false,
   under: view(),
   over: view(),
   on.choose: Cell,
@@ -52,7 +54,7 @@ pub view Board(
         aria-current={selected == cell}
         tabindex={if cell.number() == @tab_stop { 0 } else { -1 }}
         on.focus={@last_focused = cell}
-        on.click={on.choose(cell)}
+        on.click={if not (ignores_taps and (event.touch or event.pen)) { on.choose(cell) }}
         on.keydown={press(cell, event)}
       />
     }

@@ -16,6 +16,9 @@ pub view PaintStep(notebook: Notebook, round: Size) {
 
   fn begin_stroke(event: PointerEvent) {
     if event.button != 0 { return }
+
+    // A second finger that brushes the screen mustn't take over the stroke.
+    if @stroke is some(held) and held.pointer != event.id { return }
     @stroke = Stroke { pointer: event.id, reached: point_of(event) }
     continue_stroke(event)
   }
@@ -29,21 +32,27 @@ pub view PaintStep(notebook: Notebook, round: Size) {
     @stroke = Stroke { ..held, reached, has_painted }
   }
 
+  fn end_stroke(event: PointerEvent) {
+    if @stroke?.pointer == event.id { @stroke = none }
+  }
+
   <div class="bench">
     <aside>
       <ColorBrushes brush={edit @brush} plate={notebook.target.color}/>
       <Progress notebook={notebook} round={round}/>
     </aside>
     <figure class="easel">
+      // A tap paints as a stroke. The browser may aim its click at any tile under the fingertip.
       <Board
         round={notebook.rounds[round]}
         bases={notebook.bases}
+        ignores_taps={true}
         style.touch-action="none"
         on.choose={_ = paint(round, [value], @brush)}
         on.pointerdown={begin_stroke(event)}
         on.pointermove={continue_stroke(event)}
-        on.pointerup={@stroke = none}
-        on.pointercancel={@stroke = none}
+        on.pointerup={end_stroke(event)}
+        on.pointercancel={end_stroke(event)}
       />
       <figcaption>
         "Pick a color, a surface or a fault, then click or drag over the tiles."

@@ -1,4 +1,5 @@
-import test_tabs { BrowserTab, css, open_tab }
+import json
+import test_tabs { BrowserTab, css, open_blank_tab, open_tab }
 import ../testing { blank_notebook, open_with, tile_label }
 
 with test_tabs
@@ -82,4 +83,90 @@ test "two tabs keep each other's work, and Undo can't erase it" {
   first.click(css("#tile-1"))
   second.click(css("#tile-2"))
   expect painted(first) == ["1", "2"] and first.is_disabled("Undo")
+}
+
+fn open_on_phone() -> BrowserTab {
+  tab = open_blank_tab()
+  tab.add_touch_screen()
+  tab.resize(390, 740)
+  tab.visit("/")
+  tab.store(:local, "notebook", json.encode(blank_notebook()))
+  tab.click("Paint")
+  tab
+}
+
+// On the phone, a tile is about 50 pixels across. This touches the part that's redrawn when it's
+// painted, and not its number.
+fn put_finger_on(tab: BrowserTab, number: Int, finger: Int = 1) {
+  tab.finger_down(css("#tile-{number}"), 25, 6, finger: finger)
+}
+
+fn slide_finger_to(tab: BrowserTab, number: Int, finger: Int = 1) {
+  tab.finger_move(css("#tile-{number}"), 25, 6, finger: finger)
+}
+
+test "a tap paints one tile, and is one step of Undo" {
+  tab = open_on_phone()
+  tab.tap("Matte")
+  tab.tap(css("#tile-5"))
+  expect painted(tab) == ["5"] and tile_label(tab, 5) == "Tile 5: no color yet, matte"
+  tab.tap("Undo")
+  expect painted(tab).is_empty() and tab.is_disabled("Undo")
+}
+
+test "a finger paints all that it crosses without scrolling the page, in one step of Undo" {
+  tab = open_on_phone()
+  board = tab.bounding_box(css(".board"))
+  put_finger_on(tab, 11)
+  slide_finger_to(tab, 1)
+  tab.finger_up()
+  expect painted(tab) == ["1", "2", "4", "7", "11"]
+  expect tab.bounding_box(css(".board")) == board
+  tab.tap("Undo")
+  expect painted(tab).is_empty() and tab.is_disabled("Undo")
+}
+
+test "an interrupted touch keeps what it painted, and isn't joined to the next" {
+  tab = open_on_phone()
+  put_finger_on(tab, 11)
+  slide_finger_to(tab, 12)
+  tab.cancel_touch()
+  put_finger_on(tab, 15)
+  tab.finger_up()
+  expect painted(tab) == ["11", "12", "15"]
+  tab.tap("Undo")
+  expect painted(tab) == ["11", "12"]
+}
+
+test "a second finger paints nothing, and doesn't end the first one's stroke" {
+  tab = open_on_phone()
+  put_finger_on(tab, 11)
+  put_finger_on(tab, 1, finger: 2)
+  slide_finger_to(tab, 3, finger: 2)
+  slide_finger_to(tab, 13)
+  tab.finger_up(finger: 2)
+  slide_finger_to(tab, 15)
+  tab.finger_up()
+  expect painted(tab) == ["11", "12", "13", "14", "15"]
+  tab.tap("Undo")
+  expect painted(tab).is_empty() and tab.is_disabled("Undo")
+}
+
+test "a tap isn't passed on to a tile that's merely near it" {
+  tab = open_on_phone()
+
+  // This is in the gap between tiles 5, 6 and 9.
+  tab.finger_down(css(".board"), 413, 354)
+  tab.finger_up()
+  expect painted(tab).is_empty()
+  tab.finger_down(css(".board"), 403, 354)
+  tab.finger_up()
+  expect painted(tab) == ["5"]
+}
+
+test "a tap still selects a tile when choosing" {
+  tab = open_on_phone()
+  tab.tap("Choose")
+  tab.tap(css("#tile-5"))
+  expect tab.texts(css(".tile[aria-current=true]")) == ["5"]
 }
