@@ -29,6 +29,8 @@ pub type Triangle {
   pub readonly spacing: Parts,
   pub readonly divisions: Divisions,
 } where spacing >= finest_spacing and least_a + least_b + least_c + spacing * divisions == whole
+  // The tiles lie on a grid that runs on to the pure glazes.
+  claim @least_a % @spacing == 0 and @least_b % @spacing == 0 and @least_c % @spacing == 0
 
 pub Triangle is Json
 
@@ -46,6 +48,11 @@ pub fn Triangle.has(self, cell: Cell) -> Bool { cell.row <= @divisions }
 
 pub fn Triangle.covers(self, blend: Blend) -> Bool {
   blend.a >= @least_a and blend.b >= @least_b and blend.c >= @least_c
+}
+
+// Whether a blend is on the tiles' grid, which goes on past the triangle's edges.
+pub fn Triangle.is_on_grid(self, blend: Blend) -> Bool {
+  blend.a % @spacing == 0 and blend.b % @spacing == 0 and blend.c % @spacing == 0
 }
 
 pub fn Triangle.cells(self) -> List<Cell> {
@@ -73,7 +80,7 @@ pub fn Triangle.corner_cells(self) -> [Cell; 3] {
 
 pub fn Triangle.blend_at(self, cell: Cell) -> Blend {
   require @has(cell)
-  claim @covers(result)
+  claim @covers(result) and @is_on_grid(result)
 
   Blend {
     a: @least_a + @spacing * (@divisions - cell.row),
@@ -84,7 +91,29 @@ pub fn Triangle.blend_at(self, cell: Cell) -> Blend {
 
 // Returns the tile that has exactly this blend, if there is one.
 pub fn Triangle.cell_of(self, blend: Blend) -> Cell? {
+  claim if result is some(cell) { @has(cell) and @blend_at(cell) == blend }
+  claim (result is not none) == (@covers(blend) and @is_on_grid(blend))
+
+  proof has_tile_for(self, blend)
   @cells().first_where(cell => @blend_at(cell) == blend)
+}
+
+proof fn has_tile_for(triangle: Triangle, blend: Blend) {
+  claim if triangle.covers(blend) and triangle.is_on_grid(blend) {
+    any cell: Cell { triangle.has(cell) and triangle.blend_at(cell) == blend }
+  }
+
+  if triangle.covers(blend) and triangle.is_on_grid(blend) {
+    b = (blend.b - triangle.least_b) / triangle.spacing
+    c = (blend.c - triangle.least_c) / triangle.spacing
+    prove triangle.blend_at(Cell { row: b + c, column: c }) == blend
+  }
+}
+
+// No two tiles of a round have the same blend, or the same number.
+pub proof fn tiles_differ(triangle: Triangle, one: Cell, other: Cell) {
+  require triangle.has(one) and triangle.has(other) and one != other
+  claim triangle.blend_at(one) != triangle.blend_at(other) and one.number() != other.number()
 }
 
 pub spec fn Triangle.is_inside(self, outer: Triangle) -> Bool {
@@ -108,6 +137,19 @@ pub fn Triangle.zoom_in(self, focus: Cell, zoom: Zoom, divisions: Divisions) -> 
   }
 
   claim if succeeds { result.0.is_inside(self) }
+
+  // Every other blend of this triangle that the smaller one covers is a tile of that too.
+  claim if succeeds {
+    every blend: Blend {
+      if @is_on_grid(blend) { result.0.is_on_grid(blend) }
+    }
+  }
+
+  // It's only refused if the tiles would be too close, or the triangle no smaller.
+  claim succeeds
+    == (@spacing % zoom == 0
+      and @spacing >= finest_spacing * zoom
+      and divisions < @divisions * zoom)
 
   if @spacing % zoom != 0 or @spacing / zoom < finest_spacing { fail ZoomRefusal.too_fine }
   if divisions >= @divisions * zoom { fail ZoomRefusal.not_smaller }
