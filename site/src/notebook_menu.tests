@@ -59,3 +59,21 @@ test "a damaged notebook is reported" {
     "The notebook that was saved here couldn't be read, so this is the example."
   )
 }
+
+test "a result outside its triangle is refused, in a file and in the browser" {
+  sound = json.encode(fired_notebook())
+  stray = sound.replace(`{"row":4,"column":4}`, `{"row":5,"column":4}`)
+  tab = open_with(fired_notebook())
+  choose_file(tab, "stray.json", stray)
+  expect tab.is_visible("That file isn't a glaze notebook.")
+  expect tab.stored(:local, "notebook") == sound
+
+  tab.store(:local, "notebook", stray)
+  expect tab.is_visible(
+    "The notebook that was saved here couldn't be read, so this is the example."
+  )
+
+  // What couldn't be read isn't lost at the next save.
+  tab.click("Gloss")
+  expect tab.stored(:local, "notebook.unread") == stray
+}

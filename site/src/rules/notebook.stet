@@ -32,8 +32,24 @@ pub type Notebook {
   pub readonly bases: Bases,
   pub readonly rounds: List<Round>,
 } where rounds.size >= 1
+  // A notebook that's read from a file, or from the browser, is refused unless it meets these too.
+  claim @rounds[0].triangle.is_full() and @rounds[0].origin is none
+  claim every index in 1..@rounds.size { stems_from_earlier(@rounds, index) }
+  claim every round in @rounds {
+    every cell, _ in round.tiles { round.triangle.has(cell) }
+  }
 
 pub Notebook is Json
+
+// Whether a round zooms in on a tile of an earlier one, and has that tile's blend too.
+fn stems_from_earlier(rounds: [Round], index: Size) -> Bool {
+  require index < rounds.size
+
+  origin = rounds[index].origin else return false
+  if origin.round >= index { return false }
+  (inner, outer) = (rounds[index].triangle, rounds[origin.round].triangle)
+  outer.has(origin.cell) and inner.refines(outer) and inner.has_blend(outer.blend_at(origin.cell))
+}
 
 pub fn Notebook.new(take bases: Bases, divisions: Divisions) -> Notebook {
   batch = Batch { size: 100, scale: :tenth }
@@ -135,7 +151,8 @@ pub fn Notebook.set_base(edit self, corner: Corner, base: Base) -> Bool {
 pub fn Notebook.resize_first_round(edit self, divisions: Divisions) {
   claim if (old self).is_under_way() { identical(self, old self) }
 
-  if not @is_under_way() { @rounds[0].triangle = Triangle.full(divisions) }
+  if @is_under_way() { return }
+  @rounds[0] = Round { triangle: Triangle.full(divisions), batch: @rounds[0].batch }
 }
 
 pub fn Notebook.set_batch(edit self, round: Size, batch: Batch) {

@@ -48,3 +48,73 @@ test "a notebook reads back from JSON, unless it breaks a rule" {
   expect json.try_decode<Notebook>(text.replace(`"least_a":0`, `"least_a":1`)) is none
   expect json.try_decode<Notebook>(`{"bases":{},"rounds":[]}`) is none
 }
+
+// Returns a triangle as it's saved. Its lengths are in sixteenths, or in the `parts` given.
+fn grid(a: Int, b: Int, c: Int, spacing: Int, divisions: Int, parts: Int = 16) -> Text {
+  unit = blend.whole / parts
+  """
+    "triangle": \{"least_a": {a * unit}, "least_b": {b * unit}, "least_c": {c * unit},
+      "spacing": {spacing * unit}, "divisions": {divisions}}
+    """
+}
+
+fn around(round: Int, row: Int, column: Int) -> Text {
+  """
+    , "origin": \{"round": {round}, "cell": \{"row": {row}, "column": {column}}}
+    """
+}
+
+fn result_in_row(row: Int) -> Text {
+  """
+    , "tiles": [[\{"row": {row}, "column": 0}, \{"surface": "dry"}]]
+    """
+}
+
+fn can_open(rounds: [Text]) -> Bool {
+  records = rounds.map(fields => "\{{fields}, " + `"batch": {"size": 100, "scale": "one"}}`)
+  json.try_decode<Notebook>(`{"bases": {}, "rounds": [` + records.join(",") + "]}") is not none
+}
+
+const quarters = grid(0, 0, 0, 4, 4)
+
+// This is laid out around 1-5, which is in row 2 and column 1.
+const eighths = grid(6, 2, 2, 2, 3)
+
+test "a saved result has to be on a tile of its own round" {
+  expect can_open([quarters + result_in_row(4), eighths + around(0, 2, 1) + result_in_row(3)])
+  expect not can_open([quarters + result_in_row(5)])
+  expect not can_open([quarters, eighths + around(0, 2, 1) + result_in_row(4)])
+}
+
+test "a saved first round has to be the full triangle, and come from no tile" {
+  expect can_open([quarters])
+  expect not can_open([eighths])
+  expect not can_open([quarters + around(0, 2, 1)])
+}
+
+test "a saved later round has to come from a tile of an earlier one" {
+  sixteenths = grid(7, 3, 3, 1, 3)
+  expect can_open([quarters, eighths + around(0, 2, 1), sixteenths + around(0, 2, 1)])
+  expect can_open([quarters, eighths + around(0, 2, 1), sixteenths + around(1, 2, 1)])
+  expect not can_open([quarters, sixteenths + around(2, 2, 1), eighths + around(0, 2, 1)])
+  for origin in ["", around(0, 5, 1), around(1, 2, 1), around(7, 2, 1)] {
+    expect not can_open([quarters, eighths + origin])
+  }
+}
+
+test "a saved later round has to zoom in on its tile" {
+  misfits = [
+    grid(10, 0, 0, 2, 3),           // This doesn't reach 1-5.
+    grid(7, 1, 2, 2, 3),            // This surrounds it, but has no tile there.
+    grid(0, 0, 0, 2, 8),            // This is no smaller.
+    grid(4, 0, 0, 4, 3),            // This is no finer.
+    grid(2, 0, 0, 1, 4, parts: 6),  // Sixths skip the quarters.
+  ]
+
+  for triangle in misfits { expect not can_open([quarters, triangle + around(0, 2, 1)]) }
+
+  // This third round sticks out of the second, though not out of the first.
+  second = eighths + around(0, 2, 1)
+  expect can_open([quarters, second, grid(5, 4, 4, 1, 3) + around(0, 2, 1)])
+  expect not can_open([quarters, second, grid(5, 4, 4, 1, 3) + around(1, 2, 1)])
+}

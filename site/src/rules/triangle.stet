@@ -44,6 +44,8 @@ pub fn Triangle.full(divisions: Divisions) -> Triangle {
 
 pub fn Triangle.side(self) -> Int { @spacing * @divisions }
 
+pub fn Triangle.is_full(self) -> Bool { @side() == whole }
+
 pub fn Triangle.has(self, cell: Cell) -> Bool { cell.row <= @divisions }
 
 pub fn Triangle.covers(self, blend: Blend) -> Bool {
@@ -54,6 +56,8 @@ pub fn Triangle.covers(self, blend: Blend) -> Bool {
 pub fn Triangle.is_on_grid(self, blend: Blend) -> Bool {
   blend.a % @spacing == 0 and blend.b % @spacing == 0 and blend.c % @spacing == 0
 }
+
+pub fn Triangle.has_blend(self, blend: Blend) -> Bool { @covers(blend) and @is_on_grid(blend) }
 
 pub fn Triangle.cells(self) -> List<Cell> {
   claim every cell: Cell { result.has(cell) == @has(cell) }
@@ -80,7 +84,7 @@ pub fn Triangle.corner_cells(self) -> [Cell; 3] {
 
 pub fn Triangle.blend_at(self, cell: Cell) -> Blend {
   require @has(cell)
-  claim @covers(result) and @is_on_grid(result)
+  claim @has_blend(result)
 
   Blend {
     a: @least_a + @spacing * (@divisions - cell.row),
@@ -92,18 +96,18 @@ pub fn Triangle.blend_at(self, cell: Cell) -> Blend {
 // Returns the tile that has exactly this blend, if there is one.
 pub fn Triangle.cell_of(self, blend: Blend) -> Cell? {
   claim if result is some(cell) { @has(cell) and @blend_at(cell) == blend }
-  claim (result is not none) == (@covers(blend) and @is_on_grid(blend))
+  claim (result is not none) == @has_blend(blend)
 
   proof has_tile_for(self, blend)
   @cells().first_where(cell => @blend_at(cell) == blend)
 }
 
 proof fn has_tile_for(triangle: Triangle, blend: Blend) {
-  claim if triangle.covers(blend) and triangle.is_on_grid(blend) {
+  claim if triangle.has_blend(blend) {
     any cell: Cell { triangle.has(cell) and triangle.blend_at(cell) == blend }
   }
 
-  if triangle.covers(blend) and triangle.is_on_grid(blend) {
+  if triangle.has_blend(blend) {
     b = (blend.b - triangle.least_b) / triangle.spacing
     c = (blend.c - triangle.least_c) / triangle.spacing
     prove triangle.blend_at(Cell { row: b + c, column: c }) == blend
@@ -122,6 +126,18 @@ pub spec fn Triangle.is_inside(self, outer: Triangle) -> Bool {
   }
 }
 
+// Whether this is a smaller triangle inside `outer`, on a finer grid that includes outer's.
+pub fn Triangle.refines(self, outer: Triangle) -> Bool {
+  claim if result { @is_inside(outer) }
+
+  @side() < outer.side()
+    and @least_a >= outer.least_a
+    and @least_b >= outer.least_b
+    and @least_c >= outer.least_c
+    and @spacing < outer.spacing
+    and outer.spacing % @spacing == 0
+}
+
 pub type ZoomRefusal = not_smaller | too_fine
 
 // Lays out a smaller triangle inside this one, with the blend at `focus` as near to its middle as
@@ -136,6 +152,7 @@ pub fn Triangle.zoom_in(self, focus: Cell, zoom: Zoom, divisions: Divisions) -> 
     result.0.spacing * zoom == @spacing and result.0.divisions == divisions
   }
 
+  claim if succeeds { result.0.refines(self) }
   claim if succeeds { result.0.is_inside(self) }
 
   // Every other blend of this triangle that the smaller one covers is a tile of that too.
@@ -171,6 +188,12 @@ pub fn Triangle.zoom_in(self, focus: Cell, zoom: Zoom, divisions: Divisions) -> 
     divisions,
   }
 
+  prove spacing * zoom == @spacing
+  prove smaller.side() < @side()
+  prove smaller.least_a == @least_a + spacing * (room.a - rows.a)
+  prove smaller.least_b == @least_b + spacing * (room.b - rows.b)
+  prove smaller.least_c == @least_c + spacing * (room.c - rows.c)
+  prove smaller.least_a >= @least_a and smaller.least_b >= @least_b and smaller.least_c >= @least_c
   (smaller, Cell { row: rows.b + rows.c, column: rows.c })
 }
 
