@@ -2,7 +2,7 @@
 import json { Json }
 import ./bases { Base, Bases }
 import ./blend { Blend, Corner }
-import ./tile { Brush, Quality, Target, Tile, Verdict }
+import ./tile { Brush, Quality, Target, Tile, Verdict, is_painted }
 import ./triangle { Cell, Divisions, Triangle, Zoom }
 import ./weighing { Batch }
 
@@ -38,6 +38,12 @@ pub type Notebook {
   claim every round in @rounds {
     every cell, _ in round.tiles { round.triangle.has(cell) }
   }
+  // These cover every method, including one that's added later.
+  claim every method except [paint, remove_last_round] { keeps_results(old @rounds, @rounds) }
+  claim every method { keeps_fired_blends(old @rounds, @rounds) }
+  claim every method {
+    if has_results(old @rounds) { keeps_entered(old @bases, @bases) }
+  }
 
 pub Notebook is Json
 
@@ -52,6 +58,9 @@ fn stems_from_earlier(rounds: [Round], index: Size) -> Bool {
 }
 
 pub fn Notebook.new(take bases: Bases, divisions: Divisions) -> Notebook {
+  claim identical(result.bases, old bases) and result.rounds[0].triangle.divisions == divisions
+  claim not result.is_under_way()
+
   batch = Batch { size: 100, scale: :tenth }
   Notebook { bases, rounds: [Round { triangle: Triangle.full(divisions), batch }] }
 }
@@ -126,7 +135,16 @@ pub fn Notebook.twins_of(self, id: TileId) -> List<TileId> {
 }
 
 // Whether any result or later round rests on the first round's recipes.
-pub fn Notebook.is_under_way(self) -> Bool { @rounds.size > 1 or not @rounds[0].is_blank() }
+pub fn Notebook.is_under_way(self) -> Bool {
+  // So whatever locks the recipes can be seen, and can be erased or deleted.
+  claim result == (@rounds.size > 1 or any id: TileId { @has(id) and not @tile_at(id).is_blank() })
+
+  prove every cell, tile in @rounds[0].tiles {
+    @has(TileId { round: 0, cell }) and @tile_at(TileId { round: 0, cell }) == tile
+  }
+
+  @rounds.size > 1 or not @rounds[0].is_blank()
+}
 
 // A recipe that was never entered can still be filled in, for someone who paints first.
 pub fn Notebook.is_locked(self, corner: Corner) -> Bool {
@@ -142,6 +160,8 @@ pub fn Notebook.set_base(edit self, corner: Corner, base: Base) -> Bool {
     other == corner or @bases.at(other) == (old @bases).at(other)
   }
 
+  claim identical(self, Notebook { ..old self, bases: @bases })
+
   if @is_locked(corner) and base.ingredients != @bases.at(corner).ingredients { return false }
   @bases.at(corner) = base
   true
@@ -150,6 +170,11 @@ pub fn Notebook.set_base(edit self, corner: Corner, base: Base) -> Bool {
 // Does nothing once the notebook is under way, since results would then land on other blends.
 pub fn Notebook.resize_first_round(edit self, divisions: Divisions) {
   claim if (old self).is_under_way() { identical(self, old self) }
+  claim if not (old self).is_under_way() {
+    @rounds[0].triangle.divisions == divisions and not @is_under_way()
+  }
+
+  claim changes_only_round(old self, self, 0) and @rounds[0].batch == old @rounds[0].batch
 
   if @is_under_way() { return }
   @rounds[0] = Round { triangle: Triangle.full(divisions), batch: @rounds[0].batch }
@@ -158,6 +183,8 @@ pub fn Notebook.resize_first_round(edit self, divisions: Divisions) {
 pub fn Notebook.set_batch(edit self, round: Size, batch: Batch) {
   require round < @rounds.size
   claim keeps_recipes(old self, self)
+  claim changes_only_round(old self, self, round)
+  claim identical(@rounds[round], Round { ..old @rounds[round], batch })
 
   @rounds[round].batch = batch
 }
@@ -165,6 +192,18 @@ pub fn Notebook.set_batch(edit self, round: Size, batch: Batch) {
 pub fn Notebook.paint(edit self, id: TileId, brush: Brush) {
   require @has(id)
   claim keeps_recipes(old self, self)
+
+  // The brush lands on this tile, and on no other, even one with the same blend.
+  claim is_painted((old self).tile_at(id), @tile_at(id), brush)
+  claim every other: TileId {
+    if @has(other) and other != id { @tile_at(other) == (old self).tile_at(other) }
+  }
+
+  claim changes_only_round(old self, self, id.round)
+  claim identical(@rounds[id.round], Round {
+    ..old @rounds[id.round],
+    tiles: @rounds[id.round].tiles,
+  })
 
   var tile = @tile_at(id)
   tile.paint(brush)
@@ -176,6 +215,17 @@ pub fn Notebook.paint(edit self, id: TileId, brush: Brush) {
 pub fn Notebook.add_round(edit self, focus: TileId, zoom: Zoom, divisions: Divisions) -> TileId {
   require @has(focus)
   claim keeps_recipes(old self, self)
+
+  // It adds the triangle that the plan showed, and changes nothing else.
+  spec parent = old @rounds[focus.round]
+  claim succeeds == (parent.triangle.zoom_in(focus.cell, zoom, divisions) returns _)
+  claim if fails { identical(self, old self) }
+  claim changes_only_rounds(old self, self)
+  claim if succeeds {
+    spec triangle = parent.triangle.zoom_in(focus.cell, zoom, divisions).0
+    identical(@rounds, old @rounds + [Round { triangle, batch: parent.batch, origin: focus }])
+  }
+
   claim if succeeds {
     result.round == old @rounds.size and @has(result) and @blend_at(result) == @blend_at(focus)
   }
@@ -198,6 +248,9 @@ pub fn Notebook.add_round(edit self, focus: TileId, zoom: Zoom, divisions: Divis
 
 // Only the last round can go, so that no tile's label ever changes. The first always stays.
 pub fn Notebook.remove_last_round(edit self) {
+  claim identical(@rounds, (old @rounds)[..max(old @rounds.size - 1, 1)])
+  claim changes_only_rounds(old self, self)
+
   if @rounds.size > 1 { @rounds.pop() }
 }
 
@@ -206,4 +259,45 @@ spec fn keeps_recipes(before: Notebook, after: Notebook) -> Bool {
   identical(after.bases, before.bases)
     and after.rounds.size >= before.rounds.size
     and every i in 0..before.rounds.size { after.rounds[i].triangle == before.rounds[i].triangle }
+}
+
+spec fn result_at(rounds: [Round], id: TileId) -> Tile {
+  if id.round < rounds.size { rounds[id.round].tile_at(id.cell) } else { Tile {} }
+}
+
+spec fn has_results(rounds: [Round]) -> Bool {
+  any id: TileId { not result_at(rounds, id).is_blank() }
+}
+
+// Every result that there was is still on its tile, and no other tile has gained one.
+spec fn keeps_results(before: [Round], after: [Round]) -> Bool {
+  every id: TileId { result_at(after, id) == result_at(before, id) }
+}
+
+// A tile that has a result is the same blend for as long as its round is there.
+spec fn keeps_fired_blends(before: [Round], after: [Round]) -> Bool {
+  every id: TileId {
+    if not result_at(before, id).is_blank() and id.round < after.size {
+      after[id.round].triangle == before[id.round].triangle
+    }
+  }
+}
+
+spec fn keeps_entered(before: Bases, after: Bases) -> Bool {
+  every corner: Corner {
+    recipe = before.at(corner).ingredients
+    recipe.is_empty() or after.at(corner).ingredients == recipe
+  }
+}
+
+spec fn changes_only_rounds(before: Notebook, after: Notebook) -> Bool {
+  after.title == before.title and after.target == before.target and after.bases == before.bases
+}
+
+spec fn changes_only_round(before: Notebook, after: Notebook, round: Size) -> Bool {
+  changes_only_rounds(before, after)
+    and after.rounds.size == before.rounds.size
+    and every i in 0..before.rounds.size {
+      i == round or identical(after.rounds[i], before.rounds[i])
+    }
 }

@@ -118,3 +118,39 @@ test "a saved later round has to zoom in on its tile" {
   expect can_open([quarters, second, grid(5, 4, 4, 1, 3) + around(0, 2, 1)])
   expect not can_open([quarters, second, grid(5, 4, 4, 1, 3) + around(1, 2, 1)])
 }
+
+// A u8 chooses among the tiles that there are by then.
+type Change =
+  | paint(u8, u8)
+  | zoom(u8, Zoom, Divisions)
+  | resize(Divisions)
+  | set_batch(u8, Batch)
+  | remove_round
+
+type Changes = List<Change> where it.size <= 12
+
+const brushes: List<Brush> = [
+  :color(colors.rgb(1, 2, 3)), :surface(:satin), :fault(:crazing), :no_faults, :eraser,
+]
+
+fn tile_for(notebook: Notebook, choice: u8) -> TileId {
+  tiles = notebook.all_tiles()
+  tiles[tiles.size - 1 - Int(choice) % tiles.size]
+}
+
+test "whatever is done to a notebook, it reads back as it was saved" (changes: Changes) {
+  var notebook = Notebook(Bases { a: frit }, 3)
+  for change in changes {
+    match change {
+      :paint(tile, brush) => notebook.paint(tile_for(notebook, tile), brushes[brush % 5])
+      :zoom(tile, zoom, divisions) => {
+        _ = notebook.add_round(tile_for(notebook, tile), zoom, divisions) catch _ { continue }
+      }
+      :resize(divisions) => notebook.resize_first_round(divisions)
+      :set_batch(tile, batch) => notebook.set_batch(tile_for(notebook, tile).round, batch)
+      :remove_round => notebook.remove_last_round()
+    }
+
+    expect json.try_decode<Notebook>(json.encode(notebook)) == notebook
+  }
+}

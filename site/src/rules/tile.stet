@@ -21,7 +21,11 @@ pub table Fault | label: Str {
 pub data Tile { color: Color? = none, surface: Surface? = none, faults: List<Fault> = [] }
 pub Tile is Json
 
-pub fn Tile.is_blank(self) -> Bool { @color is none and @surface is none and @faults.is_empty() }
+pub fn Tile.is_blank(self) -> Bool {
+  claim result == (self == Tile {})
+
+  @color is none and @surface is none and @faults.is_empty()
+}
 
 pub fn Tile.is_recorded(self) -> Bool { @color is not none and @surface is not none }
 
@@ -29,12 +33,29 @@ pub type Brush = color(Color) | surface(Surface) | fault(Fault) | no_faults | er
 
 // A second coat changes nothing, so a stroke may cross a tile as often as it likes.
 pub fn Tile.paint(edit self, brush: Brush) {
+  claim is_painted(old self, self, brush)
+
   match brush {
     :color(color) => @color = color
     :surface(surface) => @surface = surface
     :fault(fault) => if not @faults.has(fault) { @faults.push(fault) }
     :no_faults => @faults.clear()
     :eraser => self = Tile {}
+  }
+}
+
+// Each brush changes the one thing that it names, and the eraser takes off everything.
+pub spec fn is_painted(before: Tile, after: Tile, brush: Brush) -> Bool {
+  match brush {
+    :color(color) => after == Tile { ..before, color }
+    :surface(surface) => after == Tile { ..before, surface }
+    :fault(added) => after.color == before.color
+      and after.surface == before.surface
+      and every fault: Fault {
+        after.faults.has(fault) == (fault == added or before.faults.has(fault))
+      }
+    :no_faults => after == Tile { ..before, faults: [] }
+    :eraser => after == Tile {}
   }
 }
 
