@@ -2,7 +2,7 @@
 import json { Json }
 import ./bases { Base, Bases }
 import ./blend { Blend, Corner }
-import ./tile { Brush, Quality, Target, Tile, Verdict, is_painted }
+import ./tile { Brush, Quality, Target, Tile, Verdict, has_quality, is_painted }
 import ./triangle { Cell, Divisions, Triangle, Zoom }
 import ./weighing { Batch }
 
@@ -84,6 +84,9 @@ pub fn Notebook.tile_at(self, id: TileId) -> Tile {
 pub fn Notebook.verdict_at(self, id: TileId) -> Verdict {
   require @has(id)
 
+  // A tile that was never painted is untested, whatever happened to its blend in another round.
+  claim if not @rounds[id.round].tiles.has(id.cell) { result == :untested }
+
   @target.judge(@tile_at(id))
 }
 
@@ -105,6 +108,12 @@ pub fn Notebook.all_tiles(self) -> List<TileId> {
 
 // Returns the cells that are known to have a wanted quality.
 pub fn Notebook.region(self, round: Size, quality: Quality) -> List<Cell> {
+  require round < @rounds.size
+  claim every cell: Cell {
+    id = TileId { round, cell }
+    result.has(cell) == (@has(id) and has_quality(@target, @tile_at(id), quality))
+  }
+
   fired = @rounds[round]
   fired.triangle.cells().filter(it => @target.judge_quality(fired.tile_at(it), quality) == :success)
 }
@@ -117,6 +126,10 @@ pub fn Notebook.successes(self, round: Size) -> List<Cell> {
   }
 
   claim every cell in result { @rounds[round].tile_at(cell).is_recorded() }
+  claim every cell: Cell {
+    id = TileId { round, cell }
+    result.has(cell) == (@has(id) and @verdict_at(id) == :success)
+  }
 
   fired = @rounds[round]
   fired.triangle.cells().filter(it => @target.judge(fired.tile_at(it)) == :success)
@@ -124,8 +137,15 @@ pub fn Notebook.successes(self, round: Size) -> List<Cell> {
 
 // Returns the tiles of other rounds that have the same blend as this one.
 pub fn Notebook.twins_of(self, id: TileId) -> List<TileId> {
+  require @has(id)
+  claim every other: TileId { result.has(other) == are_twins(self, id, other) }
+
   var twins = List<TileId>()
   for round, other in @rounds {
+    invariant every twin: TileId {
+      twins.has(twin) == (twin.round < round and are_twins(self, id, twin))
+    }
+
     if round != id.round and other.triangle.cell_of(@blend_at(id)) is some(cell) {
       twins.push(TileId { round, cell })
     }
@@ -259,6 +279,13 @@ spec fn keeps_recipes(before: Notebook, after: Notebook) -> Bool {
   identical(after.bases, before.bases)
     and after.rounds.size >= before.rounds.size
     and every i in 0..before.rounds.size { after.rounds[i].triangle == before.rounds[i].triangle }
+}
+
+spec fn are_twins(notebook: Notebook, one: TileId, other: TileId) -> Bool {
+  one.round != other.round
+    and notebook.has(one)
+    and notebook.has(other)
+    and notebook.blend_at(one) == notebook.blend_at(other)
 }
 
 spec fn result_at(rounds: [Round], id: TileId) -> Tile {

@@ -90,6 +90,7 @@ pub type Verdict = success | failure | untested
 // Having no faults painted on it only says something about a tile that has been fully recorded.
 pub fn Target.judge_quality(self, tile: Tile, quality: Quality) -> Verdict {
   claim if tile.is_blank() { result == :untested }
+  claim (result == :success) == has_quality(self, tile, quality)
 
   is_met = match quality {
     :color => @accepts(tile.color else return :untested)
@@ -99,6 +100,14 @@ pub fn Target.judge_quality(self, tile: Tile, quality: Quality) -> Verdict {
   }
 
   if is_met { :success } else { :failure }
+}
+
+pub spec fn has_quality(target: Target, tile: Tile, quality: Quality) -> Bool {
+  match quality {
+    :color => tile.color is some(color) and target.accepts(color)
+    :surface => tile.surface is some(surface) and target.surfaces.has(surface)
+    :sound => tile.color is not none and tile.surface is not none and tile.faults.is_empty()
+  }
 }
 
 // One bad quality makes a failure, even if the rest aren't painted yet.

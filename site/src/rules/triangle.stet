@@ -97,6 +97,9 @@ pub fn Triangle.blend_at(self, cell: Cell) -> Blend {
 pub fn Triangle.cell_of(self, blend: Blend) -> Cell? {
   claim if result is some(cell) { @has(cell) and @blend_at(cell) == blend }
   claim (result is not none) == @has_blend(blend)
+  claim every cell: Cell {
+    if @has(cell) and @blend_at(cell) == blend { result == cell }
+  }
 
   proof has_tile_for(self, blend)
   @cells().first_where(cell => @blend_at(cell) == blend)

@@ -115,3 +115,18 @@ test "each drag of the tolerance is one step of Undo" {
   tab.click("Undo")
   expect tab.value("Color tolerance") == "6"
 }
+
+test "with no failure anywhere, a margin still ends past a finer triangle's edge" {
+  var notebook = blank_notebook()
+  _ = notebook.add_round(notebook.tiles_of(0)[0], 2, 2)
+  for id in notebook.all_tiles() {
+    notebook.paint(id, :color(notebook.target.color))
+    notebook.paint(id, :surface(:satin))
+  }
+
+  tab = open_with(notebook)
+  expect tab.texts(css(".margin"))[..2]
+    == ["2-1 37.5% from untested blends", "2-2 25% from untested blends"]
+  tab.click("Round 1")
+  expect tab.texts(css(".margin"))[0] == "1-1 Nothing has failed"
+}
