@@ -51,6 +51,15 @@ pub fn Bases.merged(self) -> Map<Text, Material> {
     }
   }
 
+  claim every corner: Corner {
+    every ingredient in @at(corner).ingredients { result.has(material_key(ingredient.name)) }
+  }
+
+  claim is_keyed_by_name(result)
+  claim result.values().sum(it => it.a) == total_amount(@a.ingredients)
+  claim result.values().sum(it => it.b) == total_amount(@b.ingredients)
+  claim result.values().sum(it => it.c) == total_amount(@c.ingredients)
+
   var materials = Map<Text, Material>()
   merge_into(edit materials, :a, @a.ingredients)
   merge_into(edit materials, :b, @b.ingredients)
@@ -59,10 +68,15 @@ pub fn Bases.merged(self) -> Map<Text, Material> {
 }
 
 fn merge_into(edit materials: Map<Text, Material>, corner: Corner, ingredients: [Ingredient]) {
+  proved require is_keyed_by_name(materials)
   claim has_gained(old materials, materials, corner, ingredients)
+  claim totals_have_gained(old materials, materials, corner, total_amount(ingredients))
+  claim is_keyed_by_name(materials)
 
   for at, ingredient in ingredients {
     invariant has_gained(old materials, materials, corner, ingredients[..at])
+    invariant totals_have_gained(old materials, materials, corner, total_amount(ingredients[..at]))
+    invariant is_keyed_by_name(materials)
 
     edit material =
       materials.get_or_insert(material_key(ingredient.name), Material { name: ingredient.name })
@@ -74,12 +88,35 @@ fn merge_into(edit materials: Map<Text, Material>, corner: Corner, ingredients: 
   }
 }
 
-spec fn listed_amount(ingredients: [Ingredient], key: Text) -> Int {
+pub spec fn total_amount(ingredients: [Ingredient]) -> Int {
+  ingredients.sum(it => it.amount.units)
+}
+
+// How much a recipe lists under one name, on however many rows.
+pub spec fn listed_amount(ingredients: [Ingredient], key: Text) -> Int {
   ingredients.sum(it => if material_key(it.name) == key { it.amount.units } else { 0 })
 }
 
 spec fn merged_amount(materials: Map<Text, Material>, key: Text, corner: Corner) -> Int {
   if materials.get(key) is some(material) { material.amount_in(corner) } else { 0 }
+}
+
+spec fn is_keyed_by_name(materials: Map<Text, Material>) -> Bool {
+  every key, material in materials { material_key(material.name) == key }
+}
+
+spec fn totals_have_gained(
+  before: Map<Text, Material>,
+  after: Map<Text, Material>,
+  corner: Corner,
+  gain: Int,
+) -> Bool {
+  after.values().sum(it => it.a)
+      == before.values().sum(it => it.a) + (if corner == :a { gain } else { 0 })
+    and after.values().sum(it => it.b)
+      == before.values().sum(it => it.b) + (if corner == :b { gain } else { 0 })
+    and after.values().sum(it => it.c)
+      == before.values().sum(it => it.c) + (if corner == :c { gain } else { 0 })
 }
 
 spec fn has_gained(

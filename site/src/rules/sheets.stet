@@ -1,6 +1,7 @@
 // Weighing sheets, and what to warn of when a scale is too coarse for them.
+import ./bases { Bases, listed_amount, material_key, total_amount }
 import ./blend { Blend }
-import ./weighing { Batch, Grams, Shelf }
+import ./weighing { Batch, Grams, Shelf, Totals }
 
 // A line is rough if rounding moved its weight by more than this.
 pub const rough_percent = 10
@@ -17,6 +18,10 @@ pub fn Sheet.of(shelf: Shelf, label: Str, blend: Blend, batch: Batch) -> Sheet {
   claim every line in result.lines { line.weight >= 0 and batch.scale.can_read(line.weight) }
   claim every line in result.lines { line.is_used or line.weight == 0 }
   claim result.lines.map(line => line.weight) == shelf.weigh(blend, batch)
+
+  // Each weight is beside its own material's name, on a sheet that says which blend it is.
+  claim result.lines.map(line => line.name) == shelf.materials.map(material => material.name)
+  claim result.label == label and result.blend == blend
 
   portions = shelf.recipe(blend)
   all_portions: i128 = portions.sum()
@@ -35,6 +40,31 @@ pub fn Sheet.of(shelf: Shelf, label: Str, blend: Blend, batch: Batch) -> Sheet {
   }
 
   Sheet { label, blend, lines }
+}
+
+// From end to end: each line is less than one step from the exact weight of the material that it
+// names, by the recipes as they were entered.
+pub proof fn follows_the_recipes(bases: Bases, label: Str, blend: Blend, batch: Batch) {
+  claim if Shelf.of(bases) is some(shelf) {
+    every line in Sheet.of(shelf, label, blend, batch).lines {
+      is_near_exact(line, bases, blend, batch)
+    }
+  }
+}
+
+spec fn is_near_exact(line: Line, bases: Bases, blend: Blend, batch: Batch) -> Bool {
+  (a, b, c) = (bases.a.ingredients, bases.b.ingredients, bases.c.ingredients)
+  key = material_key(line.name)
+  base_totals = Totals { a: total_amount(a), b: total_amount(b), c: total_amount(c) }
+  share = base_totals.numerator(
+    blend,
+    listed_amount(a, key),
+    listed_amount(b, key),
+    listed_amount(c, key),
+  )
+  all_shares = base_totals.denominator()
+  step = batch.scale.step.units
+  -step * all_shares < batch.size.units * share - line.weight.units * all_shares < step * all_shares
 }
 
 // Returns how many of the sheets weigh out just the same as another.

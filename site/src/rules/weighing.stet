@@ -1,7 +1,7 @@
 // Turns a blend into weights that a scale can read.
 import json { Json }
-import ./bases { Bases, Material }
-import ./blend { Blend }
+import ./bases { Bases, Material, listed_amount, material_key, total_amount }
+import ./blend { Blend, Corner, whole }
 import ./rounding { Portion, apportion }
 
 pub type Grams = Decimal(2)
@@ -43,8 +43,14 @@ pub fn Batch.readable(size: BatchSize?, scale: Scale) -> Batch? {
 
 // The merged materials of three bases that each have a recipe.
 pub type Shelf { pub readonly materials: List<Material> }
+  claim @materials.sum(it => it.a) > 0
+  claim @materials.sum(it => it.b) > 0
+  claim @materials.sum(it => it.c) > 0
 
 pub fn Shelf.of(bases: Bases) -> Shelf? {
+  claim (result is none) == any corner: Corner { bases.at(corner).ingredients.is_empty() }
+  claim if result is some(shelf) { is_stocked_from(shelf.materials, bases) }
+
   if [bases.a, bases.b, bases.c].any(base => base.ingredients.is_empty()) { return none }
   Shelf { materials: bases.merged().values() }
 }
@@ -53,6 +59,17 @@ pub fn Shelf.of(bases: Bases) -> Shelf? {
 // scaled by the other two's totals, which gives them the same total without dividing.
 pub fn Shelf.recipe(self, blend: Blend) -> List<Portion> {
   claim result.size == @materials.size
+
+  spec totals = Totals {
+    a: @materials.sum(it => it.a),
+    b: @materials.sum(it => it.b),
+    c: @materials.sum(it => it.c),
+  }
+
+  claim result.sum() == totals.denominator()
+  claim every i, material in @materials {
+    result[i] == totals.numerator(blend, material.a, material.b, material.c)
+  }
 
   total_a = i128(@materials.sum(it => it.a))
   total_b = i128(@materials.sum(it => it.b))
@@ -80,4 +97,46 @@ pub fn Shelf.weigh(self, blend: Blend, batch: Batch) -> List<Grams> {
 
   step = batch.scale.step
   apportion(batch.size.units / step.units, @recipe(blend)).map(steps => step * steps)
+}
+
+// Each material is there once, with just what each base lists under its name, and none is missing.
+pub spec fn is_stocked_from(materials: [Material], bases: Bases) -> Bool {
+  has_amounts = every material in materials {
+    key = material_key(material.name)
+    material.a == listed_amount(bases.a.ingredients, key)
+      and material.b == listed_amount(bases.b.ingredients, key)
+      and material.c == listed_amount(bases.c.ingredients, key)
+  }
+
+  has_no_repeats = every later in 0..materials.size {
+    every earlier in 0..later {
+      material_key(materials[earlier].name) != material_key(materials[later].name)
+    }
+  }
+
+  has_every_name = every corner: Corner {
+    every ingredient in bases.at(corner).ingredients {
+      any material in materials { material_key(material.name) == material_key(ingredient.name) }
+    }
+  }
+
+  has_amounts
+    and has_every_name
+    and has_no_repeats
+    and materials.sum(it => it.a) == total_amount(bases.a.ingredients)
+    and materials.sum(it => it.b) == total_amount(bases.b.ingredients)
+    and materials.sum(it => it.c) == total_amount(bases.c.ingredients)
+}
+
+// What each base's amounts add up to. A material's share of a blend is the sum, over the bases, of
+//
+//     (the blend's parts of the base / whole) × (the base's amount of the material / its total)
+//
+// Proofs have no fractions, so that's written as a numerator over a denominator.
+pub spec data Totals { a: Int, b: Int, c: Int }
+
+pub spec fn Totals.denominator(self) -> Int { whole * @a * @b * @c }
+
+pub spec fn Totals.numerator(self, blend: Blend, in_a: Int, in_b: Int, in_c: Int) -> Int {
+  blend.a * in_a * @b * @c + blend.b * in_b * @a * @c + blend.c * in_c * @a * @b
 }
