@@ -23,6 +23,17 @@ pub fn Sheet.of(shelf: Shelf, label: Str, blend: Blend, batch: Batch) -> Sheet {
   claim result.lines.map(line => line.name) == shelf.materials.map(material => material.name)
   claim result.label == label and result.blend == blend
 
+  claim every i, line in result.lines {
+    line.running_total == result.lines[..i + 1].sum(it => it.weight)
+  }
+
+  // Even a trace is listed, and a weight is marked just when rounding has moved it too far.
+  spec recipe = shelf.recipe(blend)
+  claim every i, line in result.lines { line.is_used == (recipe[i] > 0) }
+  claim every i, line in result.lines {
+    line.is_rough == is_far_from(line.weight.units * recipe.sum(), recipe[i] * batch.size.units)
+  }
+
   portions = shelf.recipe(blend)
   all_portions: i128 = portions.sum()
   weights = shelf.weigh(blend, batch)
@@ -40,6 +51,10 @@ pub fn Sheet.of(shelf: Shelf, label: Str, blend: Blend, batch: Batch) -> Sheet {
   }
 
   Sheet { label, blend, lines }
+}
+
+spec fn is_far_from(got: Int, wanted: Int) -> Bool {
+  got * 100 > wanted * (100 + rough_percent) or got * 100 < wanted * (100 - rough_percent)
 }
 
 // From end to end: each line is less than one step from the exact weight of the material that it

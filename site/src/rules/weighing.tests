@@ -69,3 +69,8 @@ test "weights agree with a plain sum in floats" (amounts: [Amount; 6], scale: Sc
     expect (F64(weight.units) - expected[i] * 100.0).abs() < F64(scale.step.units)
   }
 }
+
+test "a weight reads back exactly from how the scale shows it" (scale: Scale, steps: u32) {
+  weight = scale.step * Int(steps)
+  expect Grams.read(scale.show(weight)) == weight
+}
