@@ -41,7 +41,14 @@ pub fn Material.amount_in(self, corner: Corner) -> Size {
 }
 
 // Names are the same material if they differ only in case or spacing.
-pub fn material_key(name: Str) -> Text { unicode.name_key(name).replace(" ", "") }
+pub fn material_key(name: Str) -> Text {
+  var key = ""
+  for char in unicode.name_key(name).chars {
+    if not char.is_space() { key.push_char(char) }
+  }
+
+  key
+}
 
 // Returns each material once, under its key, with the spelling that it first had.
 pub fn Bases.merged(self) -> Map<Text, Material> {
