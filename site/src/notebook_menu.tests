@@ -52,6 +52,28 @@ test "the last round can be deleted" {
   expect tab.texts(css(".rounds b")) == ["Round 1"] and tab.count(css(".sheet")) == 45
 }
 
+test "a round isn't deleted after Cancel, or if another tab has added one meanwhile" {
+  tab = open_tab("/")
+  tab.click("Lay out round 2")
+  pick(tab, "Delete round 2")
+  tab.click("Cancel")
+  expect tab.texts(css(".rounds b")) == ["Round 1", "Round 2"]
+
+  pick(tab, "Delete round 2")
+  other = open_tab("/")
+  other.click("Round 1")
+  other.click("Lay out round 3")
+  tab.click("Delete")
+  expect tab.texts(css(".rounds b")) == ["Round 1", "Round 2", "Round 3"]
+}
+
+test "a new notebook with the same glazes keeps the plate too" {
+  tab = open_with(fired_notebook())
+  pick(tab, "New, with these glazes")
+  tab.click("Replace")
+  expect tab.value("Plate color") == "#ffffff"
+}
+
 test "a damaged notebook is reported" {
   tab = open_tab("/")
   tab.store(:local, "notebook", "[")

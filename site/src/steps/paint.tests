@@ -76,6 +76,27 @@ test "the keyboard can paint" {
   expect painted(tab) == ["5"]
 }
 
+test "the keyboard can move left, and redo" {
+  tab = open_blank()
+  tab.focus(css("#tile-6"))
+  for key in ["left", "enter", "ctrl+z", "ctrl+shift+z"] { tab.press(key) }
+  expect painted(tab) == ["5"]
+}
+
+test "paint lands on the round that's open, and not on the same blend in another" {
+  var notebook = blank_notebook()
+  _ = notebook.add_round(notebook.tiles_of(0)[0], 2, 2)
+  tab = open_with(notebook)
+  tab.click("Paint")
+  tab.click(css("#tile-1"))
+  tab.click("Round 1")
+  expect painted(tab).is_empty()
+  tab.click(css("#tile-15"))
+  expect painted(tab) == ["15"]
+  tab.click("Round 2")
+  expect painted(tab) == ["1"]
+}
+
 test "two tabs keep each other's work, and Undo can't erase it" {
   first = open_blank()
   second = open_tab("/")

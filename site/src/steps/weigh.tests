@@ -47,6 +47,20 @@ test "a blend has the same sheet in a finer round" {
   expect before.size == 4 and lines(tab, "2-5") == before
 }
 
+test "each round has its own batch, which begins as that of the round it came from" {
+  tab = open_sheets(blank_notebook())
+  enter_batch(tab, "70")
+  tab.click("Choose")
+  tab.click(css("#tile-1"))
+  tab.click("Lay out round 2")
+  expect tab.is_visible("Round 2: 10 cups of 70.0 g")
+  enter_batch(tab, "200")
+  tab.click("Round 1")
+  expect lines(tab, "1-1") == ["Silica 42.0 42.0", "Clay 28.0 70.0"]
+  tab.click("Round 2")
+  expect lines(tab, "2-1") == ["Silica 120.0 120.0", "Clay 80.0 200.0"]
+}
+
 test "a coarse scale is warned of, and a trace that rounds to nothing is still listed" {
   tab = open_sheets(blank_notebook())
   tab.type("Scale reads to", "5 g")
