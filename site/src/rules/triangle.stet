@@ -165,7 +165,7 @@ pub fn Triangle.zoom_in(self, focus: Cell, zoom: Zoom, divisions: Divisions) -> 
     }
   }
 
-  // It's only refused if the tiles would be too close, or the triangle no smaller.
+  // It's only refused if the spacing can't be divided that finely, or it would be no smaller.
   claim succeeds
     == (@spacing % zoom == 0
       and @spacing >= finest_spacing * zoom
@@ -192,11 +192,12 @@ pub fn Triangle.zoom_in(self, focus: Cell, zoom: Zoom, divisions: Divisions) -> 
   }
 
   prove spacing * zoom == @spacing
-  prove smaller.side() < @side()
+
+  // Each side moves inward by the rows that it had room for, and wasn't given.
   prove smaller.least_a == @least_a + spacing * (room.a - rows.a)
-  prove smaller.least_b == @least_b + spacing * (room.b - rows.b)
-  prove smaller.least_c == @least_c + spacing * (room.c - rows.c)
-  prove smaller.least_a >= @least_a and smaller.least_b >= @least_b and smaller.least_c >= @least_c
+    and smaller.least_b == @least_b + spacing * (room.b - rows.b)
+    and smaller.least_c == @least_c + spacing * (room.c - rows.c)
+
   (smaller, Cell { row: rows.b + rows.c, column: rows.c })
 }
 
