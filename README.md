@@ -21,22 +21,34 @@ The page is written in Stet, whose pages are experimental, and it has only been 
 The rules are in site/src/rules. A proof covers the calls that return, so that nothing panics or overflows is only tested.
 
 **Each recipe's weights add up to exactly the batch size, in steps that the scale can read.**
-- Proved: that holds for every sheet, and a line that a sheet leaves out weighs nothing. Each weight is less than one step from its exact share. Merging gives each material just the amounts that the bases list under its name.
-- Only tested: working out the exact shares from the merged amounts, which names count as the same, the running totals and the warnings.
+- Proved: that holds for every sheet. The bases' materials are each there once, and each weight is less than one step from the exact share of the material that it names, going by the blend and the recipes as they were entered. A sheet leaves out just the materials that the blend has none of. Its running totals are right, and a weight is marked ≈ just when rounding has moved it by more than 10%.
+- Only tested: which names count as the same, how a weight is written out, a round's totals, and the warning that two tiles weigh the same.
 
 **Untested tiles never count as successes.**
-- Proved: a tile succeeds exactly when its color and surface are both painted and wanted, and it has no fault. Just those tiles are in the overlap and the ranking, and every tile of a new round is untested. No failure from any round, and no untested tile of its own round, is inside a pick's margin. Wider margins rank first.
-- Only tested: the distance between colors, that a margin is as wide as it could be, and how ties are settled.
+- Proved: a tile succeeds exactly when its color and surface are both painted and wanted, and it has no fault. Just those tiles are in the overlap and the ranking, and each region has just the tiles that are known to have its quality. Every tile of a new round is untested.
+- Only tested: the distance between colors, and so which colors are wanted.
+
+**A pick is as far from trouble as it says.**
+- Proved: its margin is exactly the distance to the nearest failure of any round, untested tile of its own round, or blend in the first row past its triangle's edge. With none of those, it's 100%. The failure that it names is the nearest. Wider margins rank first, and then those that are farther from a failure.
+- Only tested: the ties that are left after that, and that no tile is listed twice.
 
 **A blend keeps the same recipe through every level of zoom.** A blend is a whole number of parts of each base, and weighing doesn't know which round it's from.
-- Proved: a new round is smaller than the one it came from, lies inside it, and has a tile with exactly the chosen blend. Painting, changing a batch and adding a round change no base and no tile's blend. While there's a result or a second round, a recipe that has been entered can't be edited, and the first triangle can't be resized.
-- Only tested: that the other blends which the new triangle covers are tiles of it too.
+- Proved: a new round is smaller than the one it came from and lies inside it. It has a tile with exactly the chosen blend, and one for each of that round's other blends that it covers. The tiles that are listed as the same blend are just those that are. Painting, changing a batch and adding a round change no base and no tile's blend. While there's a result or a second round, a recipe that has been entered can't be edited, and the first triangle can't be resized.
+- Only tested: that the chosen blend is near the new triangle's middle.
+
+**A result stays on the tile that it was painted on.**
+- Proved: a brush changes just what it names, on one tile of one round. Editing a base, changing a batch, resizing and adding a round change no result. Deleting a round takes only the last, and never the first. Apart from painting and that, no method of a Notebook can change a result, even one that's added later. None at all can change a result's blend, or the entered recipes behind it.
+- Only tested: which tiles a click, a finger or a key reaches. Undo, opening a file and starting afresh replace the whole notebook, so those proofs don't cover them.
+
+**A notebook's rounds fit together.** The first is the full triangle. Each later one is a smaller and finer triangle inside an earlier round, around a tile that both have. Every result is on a tile of its round.
+- Proved: every change keeps that true, so only a second round or a result on a real tile can lock the recipes.
+- Checked each time that a notebook is read: a file that breaks it is refused. If the browser's own copy does, the page says so and shows the example.
 
 **Every weight reaches the paper, on upright A4 or Letter, at 8 points or more.** The printed weights are the screen's, each once. Materials that don't fit side by side carry on in another table, and every page of a table has its tiles' labels and its materials' names. A name may wrap, but a label or a weight doesn't.
 - Proved: splitting the table keeps each material's column once and in order. By the widths worked out for the columns, no part is wider than the room allowed, and a table that fits isn't split.
 - Only tested: that those widths do fit the paper, and all the rest, for cards and a bucket too. The scripts in site/test print from Chromium with its usual margins, and read the PDF back.
 
-All that the page draws is only tested, and so are its handlers, saving and Undo.
+All that the page draws is only tested, and so are its handlers, saving and Undo. Touch is tested with Chromium's simulated fingers, and hasn't been tried on a real screen or with a pen.
 
 ## Where the brief was silent
 
@@ -45,6 +57,7 @@ All that the page draws is only tested, and so are its handlers, saving and Undo
 - A batch size that the scale can't read is refused, and not rounded.
 - A name of more than 296 characters may not fit at the top of every printed page. It gets a number, as in "[7]", and is given in full before its table, whose heading has the number and up to 14 lines of it. On the screen, a heading of more than six lines scrolls.
 - A card that's longer than a page runs on to the next, without its label.
+- One finger paints at a time, and any other is ignored until it lifts. A tap between tiles paints nothing.
 - Any fault is a failure. A tile with a color, a surface and no fault painted is taken to be sound.
 - The color gap is the distance in Oklab, times 100. It's only as good as the match made by eye on the screen.
 - The distance between blends is the share of the mix that would have to be swapped. A pick's margin ends at a failure, an untested tile, or the first blends past a finer triangle's edge. Ties go to the pick that's farther from a failure, then the one with fewer such tiles at its margin, then the closer color.
