@@ -45,10 +45,23 @@ def extreme_notebooks():
     yield notebook(narrowest, 2, 100, "one")
 
     # These names are longer than a page, and the labels are those of the 100th round.
-    longest = notebook([[("W" * 4000 + end, 1)] for end in "12"] + [[("Silica", 1)]], 10, 100_000, "hundredth")
-    longest["bases"]["a"]["name"] = "W" * 200
-    longest["rounds"] *= 100
-    yield longest
+    for corner in "ac":
+        longest = notebook([[("W" * 4000 + end, 1)] for end in "12"] + [[("Silica", 1)]], 10, 100_000, "hundredth")
+        longest["bases"]["a"]["name"] = "W" * 200
+        longest["rounds"] += [twice_as_fine(longest["rounds"][0], corner)] * 99
+        yield longest
+
+
+def twice_as_fine(first_round, corner):
+    """Returns a round with as many tiles as the first, laid out around one of its pure glazes."""
+    full = first_round["triangle"]
+    spacing, divisions = full["spacing"] // 2, full["divisions"]
+    row, column = {"a": (0, 0), "b": (divisions, 0), "c": (divisions, divisions)}[corner]
+    return {
+        **first_round,
+        "triangle": {**full, "spacing": spacing, f"least_{corner}": spacing * divisions},
+        "origin": {"round": 0, "cell": {"row": row, "column": column}},
+    }
 
 
 def read_screen(browser):
@@ -118,6 +131,6 @@ with Browser(os.environ["SITE"]) as browser:
         print(f"seed {seed}", flush=True)
         draw = random.Random(seed)
         check(browser, draw.choice(list(PAPERS)), draw_notebook(draw))
-    for paper, saved in zip(["A4", "A4", "Letter"], extreme_notebooks(), strict=True):
+    for paper, saved in zip(["A4", "A4", "Letter", "Letter"], extreme_notebooks(), strict=True):
         print(f"an extreme on {paper}", flush=True)
         check(browser, paper, saved)
