@@ -4,7 +4,8 @@ import os
 import sys
 
 sys.dont_write_bytecode = True
-from printer import PAPERS, Browser
+from browser import Browser
+from printer import PAPERS
 from printouts import (expect_equal, notebook, print_pages, read_cards, read_table, show_bucket,
                        show_table, squeezed)
 

@@ -4,15 +4,7 @@ A page test can't do this, since it isn't split into sheets of paper.
 """
 import base64
 import functools
-import http.server
-import json
-import os
 import re
-import shutil
-import subprocess
-import tempfile
-import threading
-import time
 import zlib
 from dataclasses import dataclass
 
@@ -32,92 +24,12 @@ class Run:
     size: float
 
 
-class QuietHandler(http.server.SimpleHTTPRequestHandler):
-    def log_message(self, *_):
-        pass
-
-
-class Browser:
-    def __init__(self, site):
-        handler = functools.partial(QuietHandler, directory=site)
-        self.server = http.server.ThreadingHTTPServer(("127.0.0.1", 0), handler)
-        threading.Thread(target=self.server.serve_forever, daemon=True).start()
-        self.profile = tempfile.mkdtemp()
-        program = os.environ.get("CHROME_PATH") or os.environ.get("CHROME") or "chromium"
-
-        # Chromium takes its commands on descriptor 3, and answers on 4.
-        self.process = subprocess.Popen(
-            ["sh", "-c", 'exec "$@" 3<&0 4>&1 >/dev/null 2>&1', "sh", program, "--headless",
-             "--no-sandbox", "--remote-debugging-pipe", f"--user-data-dir={self.profile}"],
-            stdin=subprocess.PIPE, stdout=subprocess.PIPE)
-        self.unread, self.calls, self.session = b"", 0, {}
-        tab = self.call("Target.createTarget", url="about:blank")
-        self.session = self.call("Target.attachToTarget", **tab, flatten=True)
-
-    def __enter__(self):
-        return self
-
-    def __exit__(self, *_):
-        self.process.stdin.close()
-        self.process.wait()
-        self.server.shutdown()
-        shutil.rmtree(self.profile, ignore_errors=True)
-
-    def call(self, method, **params):
-        self.calls += 1
-        command = {"id": self.calls, "method": method, "params": params, **self.session}
-        self.process.stdin.write(json.dumps(command).encode() + b"\0")
-        self.process.stdin.flush()
-        while True:
-            while b"\0" not in self.unread:
-                more = self.process.stdout.read1()
-                assert more, "Chromium has stopped"
-                self.unread += more
-            message, self.unread = self.unread.split(b"\0", 1)
-            reply = json.loads(message)
-            if reply.get("id") == self.calls:
-                assert "result" in reply, reply
-                return reply["result"]
-
-    def run(self, script):
-        reply = self.call("Runtime.evaluate", expression=script, returnByValue=True, awaitPromise=True)
-        assert "exceptionDetails" not in reply, reply
-        return reply["result"].get("value")
-
-    def find(self, selector, text=""):
-        """Waits for an element that has this text, and returns a script for it."""
-        script = (f"[...document.querySelectorAll({json.dumps(selector)})]"
-                  f".find(it => it.textContent.includes({json.dumps(text)}))")
-        deadline = time.monotonic() + 60
-        while not self.run(f"Boolean({script})"):
-            assert time.monotonic() < deadline, f"there's no {selector} with {text!r}"
-            time.sleep(0.05)
-        return script
-
-    def open(self, notebook):
-        """Opens the page on a saved notebook, or with None on the example."""
-        address = f"http://127.0.0.1:{self.server.server_port}"
-        self.call("Page.navigate", url=f"{address}/logo.svg")
-        self.find("svg:root")
-        self.run("localStorage.clear(); sessionStorage.clear()")
-        if notebook:
-            self.run(f"localStorage.setItem('notebook', {json.dumps(json.dumps(notebook))})")
-        self.call("Page.navigate", url=address)
-        self.find("main")
-
-    def click(self, text):
-        self.run(self.find("button", text) + ".click()")
-
-    def type(self, selector, text):
-        self.run(f"{self.find(selector)}.select()")
-        self.call("Input.insertText", text=text)
-
-    def pdf(self, paper):
-        # A dialog fades in.
-        self.run("document.getAnimations().forEach(it => it.finish())")
-        width, height = PAPERS[paper]
-        printed = self.call("Page.printToPDF", paperWidth=width / 72, paperHeight=height / 72)
-        return base64.b64decode(printed["data"])
+def print_to_pdf(browser, paper):
+    # A dialog fades in.
+    browser.run("document.getAnimations().forEach(it => it.finish())")
+    width, height = PAPERS[paper]
+    printed = browser.call("Page.printToPDF", paperWidth=width / 72, paperHeight=height / 72)
+    return base64.b64decode(printed["data"])
 
 
 def read_pages(pdf):

@@ -1,7 +1,7 @@
 """Reads a printout as someone weighing from it would, by where its text is on the paper."""
 import re
 
-from printer import MARGIN, PAPERS, read_pages
+from printer import MARGIN, PAPERS, print_to_pdf, read_pages
 
 LABEL = re.compile(r"\d+-\d+")
 WEIGHT = re.compile(r"–|≈?\d+(\.\d+)?")
@@ -46,7 +46,7 @@ def show_bucket(browser, tile, grams):
 
 def print_pages(browser, paper):
     """Prints what's showing, and checks that all of it is inside the margins and large enough."""
-    pages = read_pages(browser.pdf(paper))
+    pages = read_pages(print_to_pdf(browser, paper))
     width, height = PAPERS[paper]
     for run in (run for page in pages for run in page):
         assert MARGIN <= run.left and run.right <= width - MARGIN, f"past a side margin: {run}"
