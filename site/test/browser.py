@@ -4,6 +4,7 @@ import http.server
 import json
 import os
 import shutil
+import signal
 import subprocess
 import tempfile
 import threading
@@ -31,10 +32,18 @@ class Browser:
         self.process = subprocess.Popen(
             ["sh", "-c", 'exec "$@" 3<&0 4>&1 >/dev/null 2>&1', "sh", program, "--headless",
              "--no-sandbox", "--remote-debugging-pipe", f"--user-data-dir={self.profile}"],
-            stdin=subprocess.PIPE, stdout=subprocess.PIPE)
+            stdin=subprocess.PIPE, stdout=subprocess.PIPE, start_new_session=True)
         self.unread, self.calls, self.session = b"", 0, {}
         tab = self.call("Target.createTarget", url="about:blank")
         self.session = self.call("Target.attachToTarget", **tab, flatten=True)
+
+    def crash_and_reopen(self):
+        """Gives Chromium no chance to write anything out, and opens the page in a new one."""
+        os.killpg(self.process.pid, signal.SIGKILL)
+        self.process.wait()
+        self.launch()
+        self.call("Page.navigate", url=self.address)
+        self.find("main")
 
     def __enter__(self):
         return self
