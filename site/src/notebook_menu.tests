@@ -41,7 +41,7 @@ test "a saved file opens in another browser, and any other file is refused" {
   expect other.is_visible("That file isn't a glaze notebook.")
   expect other.count(css(".tile")) == 45
   choose_file(other, "right.json", tab.downloads()[0].body)
-  expect other.stored(:local, "notebook") == json.encode(fired_notebook())
+  expect other.stored(:unsent, "notebook") == json.encode(fired_notebook())
 }
 
 test "the last round can be deleted" {
@@ -76,7 +76,7 @@ test "a new notebook with the same glazes keeps the plate too" {
 
 test "a damaged notebook is reported" {
   tab = open_tab("/")
-  tab.store(:local, "notebook", "[")
+  tab.store(:unsent, "notebook", "[")
   expect tab.is_visible(
     "The notebook that was saved here couldn't be read, so this is the example."
   )
@@ -88,14 +88,14 @@ test "a result outside its triangle is refused, in a file and in the browser" {
   tab = open_with(fired_notebook())
   choose_file(tab, "stray.json", stray)
   expect tab.is_visible("That file isn't a glaze notebook.")
-  expect tab.stored(:local, "notebook") == sound
+  expect tab.stored(:unsent, "notebook") == sound
 
-  tab.store(:local, "notebook", stray)
+  tab.store(:unsent, "notebook", stray)
   expect tab.is_visible(
     "The notebook that was saved here couldn't be read, so this is the example."
   )
 
   // What couldn't be read isn't lost at the next save.
   tab.click("Gloss")
-  expect tab.stored(:local, "notebook.unread") == stray
+  expect tab.stored(:unsent, "notebook.unread") == stray
 }

@@ -6,11 +6,15 @@ import ./rules/notebook { Notebook }
 
 var history = undo.History<Notebook>.new(max_steps: 200)
 
-// Undo mustn't take back another tab's work.
-live saved = storage.slot("notebook", example_notebook(), on.outside_change: @history.clear())
+// Earlier versions of the page kept the notebook here. It's used until the first change is saved.
+live earlier = storage.slot("notebook", example_notebook())
+
+// Only `:unsent` outlasts a crash. Undo mustn't take back another tab's work.
+live saved =
+  storage.slot("notebook", @earlier.value, area: :unsent, on.outside_change: @history.clear())
 
 pub live notebook = @saved.value
-pub live is_unreadable = @saved.is_unreadable
+pub live is_unreadable = @saved.is_unreadable or (@saved.found is none and @earlier.is_unreadable)
 pub live can_undo = @history.can_undo()
 pub live can_redo = @history.can_redo()
 

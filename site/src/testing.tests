@@ -24,7 +24,7 @@ pub fn blank_notebook() -> Notebook {
 
 pub fn open_with(notebook: Notebook) -> BrowserTab {
   tab = open_tab("/")
-  tab.store(:local, "notebook", json.encode(notebook))
+  tab.store(:unsent, "notebook", json.encode(notebook))
   tab.reload()
   tab
 }

@@ -89,8 +89,10 @@ class Browser:
         """Opens the page on a saved notebook, or with None on the example."""
         self.call("Page.navigate", url=f"{self.address}/logo.svg")
         self.find("svg:root")
+        self.call("Storage.clearDataForOrigin", origin=self.address, storageTypes="indexeddb")
         self.run("localStorage.clear(); sessionStorage.clear()")
         if notebook:
+            # The page reads this key until it has saved a change of its own.
             self.run(f"localStorage.setItem('notebook', {json.dumps(json.dumps(notebook))})")
         self.call("Page.navigate", url=self.address)
         self.find("main")

@@ -111,7 +111,7 @@ fn open_on_phone() -> BrowserTab {
   tab.add_touch_screen()
   tab.resize(390, 740)
   tab.visit("/")
-  tab.store(:local, "notebook", json.encode(blank_notebook()))
+  tab.store(:unsent, "notebook", json.encode(blank_notebook()))
   tab.click("Paint")
   tab
 }
