@@ -1,6 +1,6 @@
 import json
-import test_tabs { css, open_blank_tab }
-import ./testing { fired_notebook, tile_label }
+import test_tabs { BrowserTab, css, open_blank_tab }
+import ./testing { blank_notebook, fired_notebook, open_with, tile_label }
 
 with test_tabs
 
@@ -22,4 +22,26 @@ test "an earlier version's notebook that can't be read is reported, and left alo
   expect tab.count(css(".alert")) == 1
   tab.click("Gloss")
   expect tab.count(css(".alert")) == 0 and tab.stored(:local, "notebook") == "["
+}
+
+// A tab that the browser has frozen isn't told of the others' saves.
+fn open_frozen(seen: Notebook, missed: Notebook) -> BrowserTab {
+  tab = open_with(seen)
+  tab.click("Paint")
+  tab.store(:unsent, "notebook", json.encode(missed), is_heard: false)
+  tab
+}
+
+test "undoing one tile doesn't erase what another tab painted unheard" {
+  tab = open_frozen(blank_notebook(), fired_notebook())
+  tab.press_in(css("#tile-2"), "enter")
+  tab.click("Undo")
+  expect tab.stored(:unsent, "notebook") == json.encode(fired_notebook())
+}
+
+test "a tab that still shows the example asks before it replaces real work" {
+  tab = open_frozen(example_notebook(), fired_notebook())
+  tab.click("Notebook")
+  tab.click("New notebook")
+  expect tab.is_visible("Replace this notebook?")
 }
