@@ -1,5 +1,6 @@
 import json
 import test_tabs { BrowserTab, css, open_blank_tab }
+import ./rules/notebook { TileId }
 import ./testing { blank_notebook, fired_notebook, open_with, tile_label }
 
 with test_tabs
@@ -44,4 +45,50 @@ test "a tab that still shows the example asks before it replaces real work" {
   tab.click("Notebook")
   tab.click("New notebook")
   expect tab.is_visible("Replace this notebook?")
+}
+
+type Turn = paint | undo | redo | paint_elsewhere(is_heard: Bool)
+type Turns = List<Turn> where it.size <= 10
+
+fn stored_notebook(tab: BrowserTab) -> Notebook {
+  json.decode<Notebook>(tab.stored(:unsent, "notebook") else panic("one was saved"))
+}
+
+test "whatever this tab does, another's results stay, heard of or not" (turns: Turns) {
+  tab = open_with(blank_notebook())
+  tab.click("Paint")
+
+  // Each turn has a tile of its own.
+  tiles = blank_notebook().tiles_of(0)
+  var theirs = List<TileId>()
+  for i, turn in turns {
+    match turn {
+      :paint => tab.press_in(css("#tile-{i + 1}"), "enter")
+      :undo => tab.press("ctrl+z")
+      :redo => tab.press("ctrl+shift+z")
+      :paint_elsewhere(is_heard) => {
+        var changed = stored_notebook(tab)
+        changed.paint(tiles[i], :surface(:dry))
+        tab.store(:unsent, "notebook", json.encode(changed), is_heard: is_heard)
+        theirs.push(tiles[i])
+      }
+    }
+
+    kept = stored_notebook(tab)
+    expect theirs.all(id => kept.tile_at(id).surface == :dry)
+    if turn == :paint { expect kept.tile_at(tiles[i]).color is not none }
+  }
+}
+
+test "what couldn't be saved for lack of room is kept, and goes with the next save" {
+  tab = open_with(blank_notebook())
+  tab.click("Paint")
+  tab.set_storage_full(true)
+  for number in 1..=3 { tab.press_in(css("#tile-{number}"), "enter") }
+  tab.click("Undo")
+  expect tab.is_visible("Your changes couldn't be saved on this device.")
+  tab.set_storage_full(false)
+  tab.press_in(css("#tile-4"), "enter")
+  tab.reload()
+  expect tab.texts(css(".tile text:not(.on-nothing)")) == ["1", "2", "4"]
 }
