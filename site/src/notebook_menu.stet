@@ -63,6 +63,7 @@ fn without_results(notebook: Notebook) -> Notebook {
 action replace_with(notebook: Notebook, step: Step) {
   skip if running
 
+  store.catch_up()
   if store.notebook != example_notebook() {
     detail = "This browser keeps one notebook. To keep this one too, save it to a file first."
     if not await dialog.confirm(

@@ -18,9 +18,20 @@ pub live is_unreadable = @saved.is_unreadable or (@saved.found is none and @earl
 pub live can_undo = @history.can_undo()
 pub live can_redo = @history.can_redo()
 
+// A frozen tab misses the others' saves, so call this before acting on what the notebook holds.
+pub fn catch_up() { @saved.read_again() }
+
+task catch_up_when_shown {
+  loop {
+    await Window.wait_for(["visibilitychange"])
+    catch_up()
+  }
+}
+
 // Returns whether anything changed. With `joins_last`, Undo takes this back along with the change
 // before it.
 pub fn change(make_change: pure fn(edit Notebook), joins_last: Bool = false) -> ignorable Bool {
+  catch_up()
   before = copy @notebook
   @saved.change(make_change)
   if @notebook == before { return false }
@@ -31,11 +42,13 @@ pub fn change(make_change: pure fn(edit Notebook), joins_last: Bool = false) -> 
 }
 
 pub fn step_back() {
+  catch_up()
   var restored = copy @notebook
   if @history.undo(edit restored) { @saved.set(restored) }
 }
 
 pub fn step_forward() {
+  catch_up()
   var restored = copy @notebook
   if @history.redo(edit restored) { @saved.set(restored) }
 }

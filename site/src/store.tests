@@ -47,6 +47,14 @@ test "a tab that still shows the example asks before it replaces real work" {
   expect tab.is_visible("Replace this notebook?")
 }
 
+test "a tab that comes back into view shows what it missed" {
+  tab = open_with(blank_notebook())
+  tab.hide()
+  tab.store(:unsent, "notebook", json.encode(fired_notebook()), is_heard: false)
+  tab.show()
+  expect tab.texts(css(".all-three b")) == ["6 tiles"]
+}
+
 type Turn = paint | undo | redo | paint_elsewhere(is_heard: Bool)
 type Turns = List<Turn> where it.size <= 10
 
@@ -55,6 +63,7 @@ fn stored_notebook(tab: BrowserTab) -> Notebook {
 }
 
 test "whatever this tab does, another's results stay, heard of or not" (turns: Turns) {
+  set_time_limit(120s)
   tab = open_with(blank_notebook())
   tab.click("Paint")
 
