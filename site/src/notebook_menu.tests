@@ -67,6 +67,19 @@ test "a round isn't deleted after Cancel, or if another tab has added one meanwh
   expect tab.texts(css(".rounds b")) == ["Round 1", "Round 2", "Round 3"]
 }
 
+test "Delete spares a round that another tab has laid out in place of the one asked about" {
+  tab = open_tab("/")
+  tab.click("Lay out round 2")
+  pick(tab, "Delete round 2")
+  other = open_tab("/")
+  pick(other, "Delete round 2")
+  other.click("Delete")
+  other.press_in(css("#tile-1"), "enter")
+  other.click("Lay out round 2")
+  tab.click("Delete")
+  expect tab.texts(css(".rounds .hint")) == ["12.5% steps", "6.25% steps around 1-1"]
+}
+
 test "a new notebook with the same glazes keeps the plate too" {
   tab = open_with(fired_notebook())
   pick(tab, "New, with these glazes")
