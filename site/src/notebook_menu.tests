@@ -80,6 +80,24 @@ test "Delete spares a round that another tab has laid out in place of the one as
   expect tab.texts(css(".rounds .hint")) == ["12.5% steps", "6.25% steps around 1-1"]
 }
 
+test "no answer destroys what another tab saved while the question was open" {
+  (item, answer) = each(
+    ("Delete round 2", "Delete"),
+    ("New notebook", "Replace"),
+    ("New, with these glazes", "Replace"),
+    ("Show the example", "Replace"),
+  )
+  var notebook = fired_notebook()
+  tile = notebook.add_round(notebook.tiles_of(0)[0], 2, 2)
+  tab = open_with(notebook)
+  pick(tab, item)
+  notebook.paint(tile, :surface(:dry))
+  tab.store(:unsent, "notebook", json.encode(notebook), is_heard: each(true, false))
+  tab.click(answer)
+  expect tab.stored(:unsent, "notebook") == json.encode(notebook)
+  expect tab.is_visible("Another tab has just changed the notebook, so it was left as it is.")
+}
+
 test "a new notebook with the same glazes keeps the plate too" {
   tab = open_with(fired_notebook())
   pick(tab, "New, with these glazes")
