@@ -66,14 +66,7 @@ action replace_with(notebook: Notebook, step: Step) {
   store.catch_up()
   if store.notebook != example_notebook() {
     detail = "This browser keeps one notebook. To keep this one too, save it to a file first."
-    if not await dialog.confirm(
-      "Replace this notebook?",
-      detail: detail,
-      accept: "Replace",
-      is_destructive: true,
-    ) {
-      return
-    }
+    if not await may_destroy("Replace this notebook?", "Replace", detail: detail) { return }
   }
 
   store.change(it => it = copy notebook)
@@ -101,15 +94,20 @@ fn download() {
 action remove_last_round() {
   skip if running
 
-  count = store.notebook.rounds.size
-  if await dialog.confirm(
-    "Delete round {count} and its results?",
-    accept: "Delete",
-    is_destructive: true,
-  ) {
-    // Another tab may have added or deleted a round while the question was open.
-    store.change(it => {
-      if it.rounds.size == count { it.remove_last_round() }
-    })
+  if await may_destroy("Delete round {store.notebook.rounds.size} and its results?", "Delete") {
+    store.change(it => it.remove_last_round())
   }
+}
+
+// A yes covers only the notebook as it was when the question was asked.
+fn may_destroy(question: Str, answer: Str, detail: Str = "") -> Bool {
+  asked_about = copy store.notebook
+  if not await dialog.confirm(question, detail: detail, accept: answer, is_destructive: true) {
+    return false
+  }
+
+  store.catch_up()
+  if store.notebook == asked_about { return true }
+  toasts.show("Another tab has just changed the notebook, so it was left as it is.", kind: :error)
+  false
 }
