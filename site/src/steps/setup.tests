@@ -78,3 +78,24 @@ test "an edit is refused if another tab has painted a result meanwhile" {
   tab.click("Cancel")
   expect recipe_a(tab) == ["Silica 60.00", "Clay 40.00"]
 }
+
+test "a title that's still being typed outlasts a reload" {
+  tab = open_with(blank_notebook())
+  tab.click("Set up")
+  tab.type("Notebook title", "Bistro plates")
+  tab.reload()
+  expect tab.value("Notebook title") == "Bistro plates"
+}
+
+test "one Escape too many doesn't throw away a recipe" {
+  tab = edit_glaze_a()
+  tab.type("Material 1", "Whi")
+
+  // The first closes the suggestions.
+  for _ in 0..2 { tab.press("escape") }
+  tab.click("Keep editing")
+  expect tab.value("Material 1") == "Whi"
+  tab.press("escape")
+  tab.click("Discard")
+  expect tab.count(css("dialog")) == 0 and recipe_a(tab) == ["Silica 60.00", "Clay 40.00"]
+}

@@ -97,6 +97,14 @@ test "Undo puts back the batch, in the field and on the sheets" {
   expect lines(tab, "1-1") == ["Silica 60.0 60.0", "Clay 40.0 100.0"]
 }
 
+test "the batch on the sheets outlasts a reload, even without Enter" {
+  tab = open_sheets(blank_notebook())
+  tab.type("Dry batch in grams", "400")
+  expect tab.is_visible("Round 1: 15 cups of 400.0 g")
+  tab.reload()
+  expect tab.is_visible("Round 1: 15 cups of 400.0 g")
+}
+
 test "the table has the cards' weights, each under its material" {
   tab = open_sheets(blank_notebook())
   tab.click("Table")
