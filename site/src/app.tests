@@ -1,4 +1,5 @@
 import test_tabs { css, open_tab }
+import ./testing { blank_notebook, open_with }
 
 with test_tabs
 
@@ -26,4 +27,35 @@ test "no step panics under random use" {
   tab = open_tab("/")
   tab.click(each("Set up", "Weigh", "Paint", "Choose"))
   tab.run_random_steps(40)
+}
+
+const text_fields = css("main input:not([type]), main input[type=text]")
+
+test "whatever is typed outlasts a reload, or else the browser asks first" {
+  screens: List<(List<Str>, List<Str>)> = [
+    (["Set up"], ["Notebook title"]),
+    (["Weigh"], ["Dry batch in grams"]),
+    (["Paint"], []),
+    (["Choose"], []),
+    (
+      ["Set up", "Edit glaze A"],
+      ["Glaze name", "Material 1", "Amount 1", "Material 2", "Amount 2"],
+    ),
+  ]
+
+  (way_there, fields) = screens[each(0..5)]
+  tab = open_with(blank_notebook())
+  for control in way_there { tab.click(control) }
+
+  // A field that's added to a screen has to be added here. A dialog covers the title's field.
+  expect tab.count(text_fields) - tab.count(css("dialog")) == fields.size
+  for field in fields {
+    other = open_tab("/")
+    for control in way_there { other.click(control) }
+    other.type(field, "250")
+    questions = other.browser_messages().size
+    other.reload()
+    expect other.browser_messages().size > questions or other.value(field).to_float() == 250.0
+    other.close()
+  }
 }
