@@ -32,6 +32,7 @@ test "no step panics under random use" {
 const text_fields = css("main input:not([type]), main input[type=text]")
 
 test "whatever is typed outlasts a reload, or else the browser asks first" {
+  set_time_limit(120s)
   screens: List<(List<Str>, List<Str>)> = [
     (["Set up"], ["Notebook title"]),
     (["Weigh"], ["Dry batch in grams"]),

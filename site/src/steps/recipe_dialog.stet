@@ -1,5 +1,6 @@
 // Edits one base glaze. Nothing is saved until the whole recipe can be read.
 import icons { Icon }
+import router
 import text_search
 import unicode
 import widgets/combobox
@@ -19,6 +20,26 @@ pub view RecipeDialog(notebook: Notebook, corner: Corner, on.close) {
   // Offering the names that are in use keeps one material from being spelled in two ways.
   live known = notebook.bases.merged().values().map(material => material.name)
 
+  live saved = notebook.bases.at(corner)
+  live is_edited = @name != @saved.name or @entries != entries_of(@saved)
+
+  task guard_edits {
+    run while @is_edited
+
+    await router.ask_before_leaving("Leave without saving this glaze?")
+  }
+
+  // Escape also closes a material's suggestions, so it's easy to press once too often.
+  action escape() {
+    skip if running
+
+    question = "Discard the changes to this glaze?"
+    if not @is_edited
+        or await dialog.confirm(question, accept: "Discard", decline: "Keep editing", is_destructive: true) {
+      await on.close()
+    }
+  }
+
   fn submit() {
     @problem = save(corner, @name, @entries)
     if @problem is none { on.close() }
@@ -29,7 +50,7 @@ pub view RecipeDialog(notebook: Notebook, corner: Corner, on.close) {
     Window.focus("material-{@entries.size}")
   }
 
-  <dialog.AlertDialog aria-label="Glaze {corner.letter}" on.close={on.close()}>
+  <dialog.AlertDialog aria-label="Glaze {corner.letter}" on.close={escape()}>
     <form on.submit={submit()}>
       <h2>"Glaze {corner.letter}"</h2>
       <label>"Glaze name" <input maxlength="24" value={edit @name}/></label>

@@ -16,10 +16,7 @@ pub view SetupStep(notebook: Notebook) {
           "Enter their recipes, weigh out the blends, fire them and paint what came out. The notebook finds the safest match for your plate, and lays out a finer triangle around it."
         </p>
         <div class="field-pair">
-          <label>
-            "Notebook title"
-            <input value={notebook.title} on.change={store.change(it => it.title = copy value)}/>
-          </label>
+          <TitleField title={notebook.title}/>
           <TileCountField
             label="Tiles in round 1"
             divisions={notebook.rounds[0].triangle.divisions}
@@ -38,6 +35,20 @@ pub view SetupStep(notebook: Notebook) {
     </div>
     <PlatePanel target={notebook.target}/>
   </div>
+}
+
+view TitleField(title: Str) {
+  // Each key is saved, and together they make one step of Undo.
+  var is_typing = false
+
+  fn retitle(typed: Str) {
+    if store.change(it => it.title = typed, joins_last: @is_typing) { @is_typing = true }
+  }
+
+  <label>
+    "Notebook title"
+    <input value={title} on.input={retitle(value)} on.blur={@is_typing = false}/>
+  </label>
 }
 
 view BaseCard(notebook: Notebook, corner: Corner) {

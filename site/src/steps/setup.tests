@@ -99,3 +99,23 @@ test "one Escape too many doesn't throw away a recipe" {
   tab.click("Discard")
   expect tab.count(css("dialog")) == 0 and recipe_a(tab) == ["Silica 60.00", "Clay 40.00"]
 }
+
+test "Escape closes a glaze at once if nothing was changed" {
+  tab = edit_glaze_a()
+  tab.press("escape")
+  expect tab.count(css("dialog")) == 0
+}
+
+test "each visit to the title is one step of Undo" {
+  tab = open_with(blank_notebook())
+  tab.click("Set up")
+  for title in ["Bistro", "Harbor"] {
+    tab.type("Notebook title", title)
+    tab.press("tab")
+  }
+
+  for title in ["Bistro", ""] {
+    tab.click("Undo")
+    expect tab.value("Notebook title") == title
+  }
+}

@@ -35,8 +35,17 @@ view Weighing(notebook: Notebook, round: Size, shelf: Shelf) {
     (@size, @scale) = (@saved.size, @saved.scale)
   }
 
+  // A batch isn't saved at each key, since "50.25" would leave 50.2 behind when it's refused.
+  task save_on_leaving {
+    loop {
+      await Window.wait_for(["pagehide"])
+      save()
+    }
+  }
+
   fn save() {
     batch = Batch.readable(@size, @scale) else return
+    if batch == @saved { return }
     index = round
     store.change(it => it.set_batch(index, batch))
   }
