@@ -55,6 +55,17 @@ test "a quick stroke paints all that it crosses, ends on release, and is one ste
   expect painted(tab).size == 5
 }
 
+test "a stroke doesn't paint the tiles that it passes between" {
+  tab = open_blank()
+
+  // This goes from the middle of tile 1 to that of tile 5, a little off the vertical.
+  tab.point_at(css(".board"), 350, 120)
+  tab.pointer_down()
+  tab.point_at(css(".board"), 353, 340)
+  tab.pointer_up()
+  expect painted(tab) == ["1", "5"]
+}
+
 test "what's painted after an Undo in the middle of a stroke can be undone too" {
   tab = open_blank()
   point_at_tile(tab, 11)
