@@ -71,7 +71,7 @@ view BoardTile(triangle: Triangle, cell: Cell, tile: Tile, ...g) {
     class="tile"
     role="button"
     aria-label="Tile {cell.number()}: {words.results(tile)}"
-    transform="translate({center.x} {center.y}) scale({layout.pitch(triangle) * 0.007})"
+    transform="translate({center.x} {center.y}) scale({layout.tile_scale(triangle)})"
     ...
   >
     <circle class="ring" r="52"/>

@@ -21,6 +21,12 @@ fn Point.in_path(self) -> Text { "{@x.to_fixed(1)} {@y.to_fixed(1)}" }
 // Returns the distance between the centers of neighboring tiles.
 pub fn pitch(triangle: Triangle) -> F64 { honeycomb_width / (F64(triangle.divisions) + 1.2) }
 
+// A tile is drawn 100 units across, and enlarged by this much.
+pub fn tile_scale(triangle: Triangle) -> F64 { pitch(triangle) * 0.007 }
+
+// How many of those units it is from a tile's center to the outside of its ring.
+const tile_reach = 56.0
+
 pub fn center(triangle: Triangle, cell: Cell) -> Point {
   place(triangle, F64(cell.row), F64(cell.column))
 }
@@ -42,7 +48,7 @@ fn place(triangle: Triangle, row: F64, column: F64) -> Point {
 // Returns the tiles that a straight stroke touches. A quick hand crosses several between two
 // events.
 pub fn cells_along(triangle: Triangle, from: Point, to: Point) -> List<Cell> {
-  reach = pitch(triangle) / 2.0
+  reach = tile_reach * tile_scale(triangle)
   samples = (from.distance_to(to) * 4.0 / reach).to_int_clamped(1, 500)
   points = List.filled_by(samples + 1, i => from.toward(to, F64(i) / F64(samples)))
   triangle.cells().filter(cell => points.any(it => it.distance_to(center(triangle, cell)) < reach))

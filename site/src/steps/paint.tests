@@ -187,11 +187,14 @@ test "a second finger paints nothing, and doesn't end the first one's stroke" {
 test "a tap isn't passed on to a tile that's merely near it" {
   tab = open_on_phone()
 
-  // This is in the gap between tiles 5, 6 and 9.
-  tab.finger_down(css(".board"), 413, 354)
-  tab.finger_up()
-  expect painted(tab).is_empty()
-  tab.finger_down(css(".board"), 403, 354)
+  // These are in the gap between tiles 5, 6 and 9, and the last tap is on the ring of tile 5.
+  for x in [413.0, 403.0] {
+    tab.finger_down(css(".board"), x, 354)
+    tab.finger_up()
+    expect painted(tab).is_empty()
+  }
+
+  tab.finger_down(css(".board"), 395, 354)
   tab.finger_up()
   expect painted(tab) == ["5"]
 }
