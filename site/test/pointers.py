@@ -34,5 +34,8 @@ with Browser(os.environ["SITE"]) as browser:
     expect_painted(browser, "pen", [("hover", 1), ("press", 11), ("drag", 13), ("release", 13), ("hover", 1)],
                    [11, 12, 13])
 
-    # A context menu that opens during a press takes the release.
-    expect_painted(browser, "mouse", [("press", 11), ("hover", 15), ("release", 15)], [11])
+    # A context menu that opens during a press takes the release. Only pressed moves may paint.
+    for pointer in ["mouse", "pen"]:
+        for stroke, crossed in [([("press", 11)], [11]), ([("press", 11), ("drag", 12)], [11, 12])]:
+            afterward = [("hover", 15), ("hover", 1), ("press", 2), ("drag", 3), ("release", 3)]
+            expect_painted(browser, pointer, stroke + afterward, [2, 3] + crossed)
