@@ -8,7 +8,7 @@ import ../store
 import ./brushes { ColorBrushes, FinishBrushes }
 
 // Each tile is saved as it's crossed, so a stroke that's cut short loses nothing.
-data Stroke { pointer: Int, reached: Point, has_painted: Bool = false }
+data Stroke { pointer: Int, reports_pressure: Bool, reached: Point, has_painted: Bool = false }
 
 pub view PaintStep(notebook: Notebook, round: Size) {
   var brush = Brush.color(notebook.target.color)
@@ -19,13 +19,21 @@ pub view PaintStep(notebook: Notebook, round: Size) {
 
     // A second finger that brushes the screen mustn't take over the stroke.
     if @stroke is some(held) and held.pointer != event.id { return }
-    @stroke = Stroke { pointer: event.id, reached: point_of(event) }
+    reports_pressure = event.pressure > 0.0 and not event.touch
+    @stroke = Stroke { pointer: event.id, reports_pressure, reached: point_of(event) }
     continue_stroke(event)
   }
 
   fn continue_stroke(event: PointerEvent) {
     held = copy (@stroke else return)
     if held.pointer != event.id { return }
+
+    // A release can go unreported, as when a context menu opens.
+    if held.reports_pressure and event.pressure == 0.0 {
+      end_stroke(event)
+      return
+    }
+
     reached = point_of(event)
     cells = layout.cells_along(notebook.rounds[round].triangle, held.reached, reached)
     has_painted = paint(round, cells, @brush, joins_last: held.has_painted) or held.has_painted
