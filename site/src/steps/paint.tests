@@ -205,3 +205,12 @@ test "a tap still selects a tile when choosing" {
   tab.tap(css("#tile-5"))
   expect tab.texts(css(".tile[aria-current=true]")) == ["5"]
 }
+
+test "in a narrow window, the tiles don't cover the brush that has the focus" {
+  tab = open_blank()
+  tab.resize(390, 760)
+  tab.focus("Erase tile")
+  for _ in 0..14 { tab.press("shift+tab") }
+  expect tab.is_focused(css("[aria-label=Plum]"))
+  expect not tab.bounding_box(css(":focus")).overlaps(tab.bounding_box(css(".easel")))
+}
