@@ -214,3 +214,22 @@ test "in a narrow window, the tiles don't cover the brush that has the focus" {
   expect tab.is_focused(css("[aria-label=Plum]"))
   expect not tab.bounding_box(css(":focus")).overlaps(tab.bounding_box(css(".easel")))
 }
+
+test "in a narrow window, no brush is under the tiles when Tab reaches it from either side" {
+  set_time_limit(120s)
+  tab = open_tab("/")
+  tab.click("Paint")
+  tab.resize(each(360, 630), 700)
+  brushes = tab.count(css("aside :is(button, input)"))
+  tab.focus("Same as the plate")
+  for key in ["tab", "shift+tab"] {
+    // The tiles are one more stop, between the colors and the surfaces.
+    for _ in 0..brushes {
+      tab.press(key)
+      focused = tab.bounding_box(css(":focus"))
+      is_on_easel = focused.overlaps(tab.bounding_box(css(".easel")))
+      expect is_on_easel == (tab.count(css(".tile:focus")) == 1)
+      expect 0.0 < focused.y + focused.height / 2.0 < 700.0
+    }
+  }
+}
