@@ -24,7 +24,7 @@ pub const glaze_colors: List<Swatch> = [
 // from it.
 pub fn shades_of(plate: Color) -> List<Swatch> {
   (lightness, red, yellow) = plate.to_oklab()
-  [
+  shades = [
     Swatch { name: "Same as the plate", color: plate },
     Swatch { name: "A little lighter", color: colors.oklab(lightness + 0.04, red, yellow) },
     Swatch { name: "A little darker", color: colors.oklab(lightness - 0.04, red, yellow) },
@@ -33,4 +33,7 @@ pub fn shades_of(plate: Color) -> List<Swatch> {
     Swatch { name: "A little greener", color: colors.oklab(lightness, red - 0.03, yellow) },
     Swatch { name: "A little bluer", color: colors.oklab(lightness, red, yellow - 0.03) },
   ]
+
+  // Near black and white, a screen can't show some of these differences.
+  shades.filter(shade => shades.first_where(it => it.color == shade.color) == shade)
 }
