@@ -1,4 +1,6 @@
 import test_tabs { css, open_tab }
+import ./rules/bases { Base }
+import ./rules/blend { Corner }
 import ./testing { blank_notebook, open_with }
 
 with test_tabs
@@ -59,4 +61,15 @@ test "whatever is typed outlasts a reload, or else the browser asks first" {
     expect other.browser_messages().size > questions or other.value(field).to_float() == 250.0
     other.close()
   }
+}
+
+test "the corners' labels stay apart, even with the longest names" {
+  name = "Weathered Bronze Green 2"
+  var notebook = blank_notebook()
+  for corner in Corner.all { _ = notebook.set_base(corner, Base { name }) }
+
+  tab = open_with(notebook)
+  tab.resize(360, 800)
+  labels = tab.bounding_boxes(css(".corner"))
+  expect not labels[1].overlaps(labels[2])
 }
