@@ -64,12 +64,19 @@ test "whatever is typed outlasts a reload, or else the browser asks first" {
 }
 
 test "the corners' labels stay apart, even with the longest names" {
-  name = "Weathered Bronze Green 2"
+  name = each("Weathered Bronze Green 2", "W".repeat(24), "長石".repeat(100))
   var notebook = blank_notebook()
   for corner in Corner.all { _ = notebook.set_base(corner, Base { name }) }
 
   tab = open_with(notebook)
-  tab.resize(360, 800)
-  labels = tab.bounding_boxes(css(".corner"))
-  expect not labels[1].overlaps(labels[2])
+  for width in [360, 1280] {
+    tab.resize(width, 800)
+    board = tab.bounding_box(css(".board"))
+    labels = tab.bounding_boxes(css(".corner"))
+    expect not labels[1].overlaps(labels[2])
+    for i, share in tab.bounding_boxes(css(".corner .share")) {
+      expect share.x > board.x and share.x + share.width < board.x + board.width
+      expect labels.count(label => label.overlaps(share)) == 1 and labels[i].overlaps(share)
+    }
+  }
 }
