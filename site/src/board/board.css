@@ -7,11 +7,12 @@
 .unfinished circle { fill: var(--foreground); }
 .unfinished path { fill: none; stroke: var(--paper); stroke-width: 3; stroke-linecap: round; }
 
-.corner { font: 18px var(--font-heading); fill: var(--foreground); }
-.corner[data-corner="b"] { text-anchor: start; }
-.corner[data-corner="c"] { text-anchor: end; }
-.letter { font-weight: 700; fill: var(--primary-text); }
-.share { font: 14px var(--font-sans); fill: var(--muted-foreground); }
+.corner { display: flex; align-items: baseline; justify-content: center; gap: 0.25em; margin: 0; font: 18px/40px var(--font-heading); white-space: nowrap; }
+.corner[data-corner="b"] { justify-content: start; }
+.corner[data-corner="c"] { justify-content: end; }
+.letter { font-weight: 700; color: var(--primary-text); }
+.name { overflow: hidden; text-overflow: ellipsis; }
+.share { font: 14px var(--font-sans); color: var(--muted-foreground); }
 
 .tile { cursor: pointer; outline: none; }
 .ring { fill: transparent; stroke-width: 8; }

@@ -93,15 +93,15 @@ view CornerLabel(triangle: Triangle, corner: Corner, name: Str) {
   cell = triangle.corner_cells()[Int(corner)]
   clearance = layout.pitch(triangle) * 0.58 + 18.0
   y = layout.center(triangle, cell).y + (if corner == :a { -clearance } else { clearance })
-  x = match corner {
-    :a => layout.width / 2.0
-    :b => 24.0
-    :c => layout.width - 24.0
-  }
+  x = if corner == :c { layout.width / 2.0 + 8.0 } else { 24.0 }
+  width = if corner == :a { layout.width - 48.0 } else { layout.width / 2.0 - 32.0 }
 
-  <text class="corner" data-corner={corner.name} x={x} y={y}>
-    <tspan class="letter">"{corner.letter} "</tspan>
-    "{name} "
-    <tspan class="share">{words.percent(triangle.blend_at(cell).parts_of(corner))}</tspan>
-  </text>
+  // Unlike a drawing's own text, this can cut a long name short.
+  <foreignObject x={x} y={y - 20.0} width={width} height="40">
+    <p class="corner" data-corner={corner.name}>
+      <span class="letter">"{corner.letter} "</span>
+      <span class="name">"{name} "</span>
+      <span class="share">{words.percent(triangle.blend_at(cell).parts_of(corner))}</span>
+    </p>
+  </foreignObject>
 }
