@@ -35,7 +35,12 @@ pub view RecipeDialog(notebook: Notebook, corner: Corner, on.close) {
 
     question = "Discard the changes to this glaze?"
     if not @is_edited
-        or await dialog.confirm(question, accept: "Discard", decline: "Keep editing", is_destructive: true) {
+        or await dialog.confirm(
+          question,
+          accept: "Discard",
+          decline: "Keep editing",
+          is_destructive: true,
+        ) {
       await on.close()
     }
   }
