@@ -41,8 +41,10 @@ pub type Notebook {
   // These cover every method, including one that's added later.
   claim every method except [paint, remove_last_round] { keeps_results(old @rounds, @rounds) }
   claim every method { keeps_fired_blends(old @rounds, @rounds) }
+  // Tiles are weighed and fired before they're painted, so a round with no results counts too.
+  claim every method except [resize_first_round] { keeps_blends(old @rounds, @rounds) }
   claim every method {
-    if has_results(old @rounds) { keeps_entered(old @bases, @bases) }
+    if has_results(old @rounds) or old @rounds.size > 1 { keeps_entered(old @bases, @bases) }
   }
 
 pub Notebook is Json
@@ -308,6 +310,11 @@ spec fn keeps_fired_blends(before: [Round], after: [Round]) -> Bool {
       after[id.round].triangle == before[id.round].triangle
     }
   }
+}
+
+// Each round that's still there has the same blends.
+spec fn keeps_blends(before: [Round], after: [Round]) -> Bool {
+  every i in 0..min(before.size, after.size) { after[i].triangle == before[i].triangle }
 }
 
 spec fn keeps_entered(before: Bases, after: Bases) -> Bool {
