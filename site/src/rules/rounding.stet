@@ -15,6 +15,8 @@ pub fn apportion(total: Size, portions: [Portion]) -> List<Int> {
       and -portions.sum() < total * portions[i] - result[i] * portions.sum() < portions.sum()
   }
 
+  claim is_closest(result, total, portions)
+
   sum: i128 = portions.sum()
 
   // What each share is short by is counted in `sum`ths of a step.
@@ -31,6 +33,9 @@ pub fn apportion(total: Size, portions: [Portion]) -> List<Int> {
   while shares.sum() < total {
     invariant shares.size == portions.size and are_rounded(shares, shortfalls, total, portions)
     invariant shortfalls.sum() == (total - shares.sum()) * sum and shares.sum() <= total
+    invariant every i in 0..shares.size {
+      every j in 0..shares.size { shortfalls[i] - shortfalls[j] <= sum }
+    }
 
     shortest = position_of_largest(shortfalls)
     shares[shortest] += 1
@@ -38,6 +43,16 @@ pub fn apportion(total: Size, portions: [Portion]) -> List<Int> {
   }
 
   shares
+}
+
+// Moving a step from any share to another would bring the two no nearer to their exact values.
+pub spec fn is_closest(shares: [Int], total: Int, portions: [Portion]) -> Bool {
+  sum = portions.sum()
+  shares.size == portions.size and every i in 0..shares.size {
+    every j in 0..shares.size {
+      (total * portions[i] - shares[i] * sum) - (total * portions[j] - shares[j] * sum) <= sum
+    }
+  }
 }
 
 spec fn are_rounded(shares: [Int], shortfalls: [i128], total: Int, portions: [Portion]) -> Bool {

@@ -2,7 +2,7 @@
 import json { Json }
 import ./bases { Bases, Material, listed_amount, material_key, total_amount }
 import ./blend { Blend, Corner, whole }
-import ./rounding { Portion, apportion }
+import ./rounding { Portion, apportion, is_closest }
 
 pub type Grams = Decimal(2)
 pub type BatchSize = Grams where 1 <= it <= 100_000, "Enter a batch from 1 to 100000 g."
@@ -93,10 +93,14 @@ pub fn Shelf.weigh(self, blend: Blend, batch: Batch) -> List<Grams> {
       < batch.scale.step.units * exact.sum()
   }
 
+  // The weights that are rounded up are those that were nearest to the next step.
+  spec steps = result.map(weight => weight.units / batch.scale.step.units)
+  claim is_closest(steps, batch.size.units / batch.scale.step.units, exact)
+
   claim every i in 0..result.size { exact[i] > 0 or result[i] == 0 }
 
   step = batch.scale.step
-  apportion(batch.size.units / step.units, @recipe(blend)).map(steps => step * steps)
+  apportion(batch.size.units / step.units, @recipe(blend)).map(count => step * count)
 }
 
 // Each material is there once, with just what each base lists under its name, and none is missing.
