@@ -158,6 +158,8 @@ pub fn Triangle.zoom_in(self, focus: Cell, zoom: Zoom, divisions: Divisions) -> 
   claim if succeeds { result.0.refines(self) }
   claim if succeeds { result.0.is_inside(self) }
 
+  claim if succeeds { is_centered(result.0, result.1, self) }
+
   // Every other blend of this triangle that the smaller one covers is a tile of that too.
   claim if succeeds {
     every blend: Blend {
@@ -201,6 +203,15 @@ pub fn Triangle.zoom_in(self, focus: Cell, zoom: Zoom, divisions: Divisions) -> 
   (smaller, Cell { row: rows.b + rows.c, column: rows.c })
 }
 
+// A side is two rows nearer to the cell than another only if `outer`'s own side is in its way.
+spec fn is_centered(inner: Triangle, cell: Cell, outer: Triangle) -> Bool {
+  (a, b, c) = (inner.divisions - cell.row, cell.row - cell.column, cell.column)
+  farthest = max(a, max(b, c))
+  (a >= farthest - 1 or inner.least_a == outer.least_a)
+    and (b >= farthest - 1 or inner.least_b == outer.least_b)
+    and (c >= farthest - 1 or inner.least_c == outer.least_c)
+}
+
 // How many rows of tiles lie between a blend and the side that's opposite each corner.
 data Rows { a: Size, b: Size, c: Size }
 
@@ -209,10 +220,12 @@ fn share_evenly(count: Divisions, room: Rows) -> Rows {
   require count <= room.a + room.b + room.c
   claim result.a + result.b + result.c == count
   claim result.a <= room.a and result.b <= room.b and result.c <= room.c
+  claim is_even(result.a, result.b, result.c, room)
 
   var a = 0, b = 0, c = 0
   for given in 0..count {
     invariant a + b + c == given and 0 <= a <= room.a and 0 <= b <= room.b and 0 <= c <= room.c
+    invariant is_even(a, b, c, room)
 
     (is_b_full, is_c_full) = (b == room.b, c == room.c)
     if a < room.a and (is_b_full or a <= b) and (is_c_full or a <= c) {
@@ -225,4 +238,11 @@ fn share_evenly(count: Divisions, room: Rows) -> Rows {
   }
 
   Rows { a, b, c }
+}
+
+spec fn is_even(a: Int, b: Int, c: Int, room: Rows) -> Bool {
+  most = max(a, max(b, c))
+  (a >= most - 1 or a == room.a)
+    and (b >= most - 1 or b == room.b)
+    and (c >= most - 1 or c == room.c)
 }
