@@ -119,3 +119,11 @@ test "each visit to the title is one step of Undo" {
     expect tab.value("Notebook title") == title
   }
 }
+
+test "an amount with three decimals isn't rounded or saved, and the dialog gives the limit" {
+  tab = edit_glaze_a()
+  tab.type("Amount 1", "0.125")
+  tab.click("Save")
+  expect recipe_a(tab) == ["Silica 60.00", "Clay 40.00"]
+  expect tab.has_text(css("dialog"), "at most two decimals")
+}

@@ -82,9 +82,10 @@ test "a batch that the scale can't read gets no sheets" {
   tab.reload()
   expect lines(tab, "1-1") == ["Silica 30.15 30.15", "Clay 20.10 50.25"]
 
-  for entry in ["", "0", "-5", "lots", "100001"] {
+  for entry in ["", "0", "-5", "lots", "100001", "50.255"] {
     enter_batch(tab, entry)
-    expect tab.texts(css(".alert")) == ["Enter a batch from 1 to 100000 g."]
+    expect tab.texts(css(".alert"))
+      == ["Enter a batch from 1 to 100000 g, with at most two decimals."]
     expect tab.count(css(".sheet")) == 0
   }
 }
