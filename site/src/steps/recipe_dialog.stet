@@ -74,7 +74,7 @@ pub view RecipeDialog(notebook: Notebook, corner: Corner, on.close) {
           <Icon name={icons.plus}/>"Add a material"
         </button>
         <p class="hint">
-          "Include colorants and other additions. The amounts needn't add up to 100."
+          "Include colorants and other additions. The amounts needn't add up to 100, and have at most two decimals."
         </p>
       }
       if @problem is some(message) { <p class="danger" role="alert">{message}</p> }

@@ -52,7 +52,7 @@ pub view BatchProblem(size: BatchSize?, scale: Scale) {
     if size is some(grams) {
       "Steps of {scale.show(scale.step)} g can't add up to {grams} g. Change the batch or the scale."
     } else {
-      "Enter a batch from 1 to 100000 g."
+      "Enter a batch from 1 to 100000 g, with at most two decimals."
     }
   </p>
 }
