@@ -36,7 +36,8 @@ view Page() {
     <TopBar/>
     if store.is_unreadable {
       <p class="alert warning" role="alert">
-        "The notebook that was saved here couldn't be read, so this is the example."
+        "The notebook that was saved here couldn't be read, so this is "
+        if store.has_older_copy { "an older copy." } else { "the example." }
       </p>
     }
     <nav class="screen-only">

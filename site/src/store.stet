@@ -15,6 +15,7 @@ live saved =
 
 pub live notebook = @saved.value
 pub live is_unreadable = @saved.is_unreadable or (@saved.found is none and @earlier.is_unreadable)
+pub live has_older_copy = @earlier.found is not none
 pub live can_undo = @history.can_undo()
 pub live can_redo = @history.can_redo()
 

@@ -25,6 +25,15 @@ test "an earlier version's notebook that can't be read is reported, and left alo
   expect tab.count(css(".alert")) == 0 and tab.stored(:local, "notebook") == "["
 }
 
+test "an earlier version's notebook stands in for a damaged one, and is said to be older" {
+  tab = open_blank_tab()
+  tab.store(:local, "notebook", json.encode(fired_notebook()))
+  tab.visit("/")
+  tab.store(:unsent, "notebook", "[")
+  expect tab.texts(css(".alert, .all-three b"))
+    == ["The notebook that was saved here couldn't be read, so this is an older copy.", "6 tiles"]
+}
+
 // A tab that the browser has frozen isn't told of the others' saves.
 fn open_frozen(seen: Notebook, missed: Notebook) -> BrowserTab {
   tab = open_with(seen)
