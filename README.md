@@ -12,16 +12,29 @@ The browser keeps one notebook, and the menu saves and opens files. There's no s
 The page is written in Stet, whose pages are experimental, and it has only been tried in Chromium.
 
     stet run --watch    # serves it
-    stet test           # with --scripts, it also prints to PDF, which needs Python 3.10
+    stet test           # with --scripts, it also prints to PDF and kills a browser, which needs Python 3.10
     stet prove
     stet release        # writes the site to site/dist
+
+## Open questions
+
+The spec doesn't settle these. Each says what the page does now, and what it could do.
+
+1. **Should a round be locked once it's weighed?** Until a tile is painted or a second round is laid out, the recipes and the number of tiles can be changed, even with the tiles in the kiln. A deleted round's labels are also given to the next. Either way, results could be painted on blends that weren't fired. Printing could lock them, and labels could be retired.
+2. **Is a blend a success if it failed in another firing?** Its good tile is shaded, says that it has every wanted quality, and offers a bucket. It ranks last, but only the list of the top three says why. The tile and its bucket could warn, or it could leave the overlap.
+3. **Should a locked recipe be correctable?** Fixing a typo means erasing every result, unless Undo still reaches it. For someone who paints first, a recipe locks as soon as it's saved, even by an early Enter. The page could ask before locking, or allow a correction after a warning.
+4. **Is Oklab right for black plates?** From pure black, #010101 is a gap of 6.7 and #141414 is 19.1, so next to nothing matches it. CIELAB is gentler there, but would change saved notebooks' verdicts.
+5. **What should happen to a saved notebook that can't be read?** The page says so until the next change. Its text stays in the browser, where only a programmer can reach it. The warning could offer it as a file.
+6. **Should a pen win over a hand?** A palm that lands on a tile first paints it, and the pen is ignored until it lifts. Fingers could be ignored once a pen has been seen.
+7. **Should a long card repeat its label?** At about 45 materials, a card runs on to the next page without it. The Table layout does repeat its labels.
+8. **Are two decimals enough for an amount?** For 0.125 of cobalt, the whole recipe has to be entered ten times as large.
 
 ## The rules it keeps
 
 The rules are in site/src/rules. A proof covers the calls that return, so that nothing panics or overflows is only tested.
 
 **Each recipe's weights add up to exactly the batch size, in steps that the scale can read.**
-- Proved: that holds for every sheet. The bases' materials are each there once, and each weight is less than one step from the exact share of the material that it names, going by the blend and the recipes as they were entered. A sheet leaves out just the materials that the blend has none of. Its running totals are right, and a weight is marked ≈ just when rounding has moved it by more than 10%.
+- Proved: that holds for every sheet. The bases' materials are each there once, and each weight is less than one step from the exact share of the material that it names, going by the blend and the recipes as they were entered. Those that are rounded up are the nearest to the next step. A sheet leaves out just the materials that the blend has none of. Its running totals are right, and a weight is marked ≈ just when rounding has moved it by more than 10%.
 - Only tested: which names count as the same, how a weight is written out, a round's totals, and the warning that two tiles weigh the same.
 
 **Untested tiles never count as successes.**
@@ -33,12 +46,12 @@ The rules are in site/src/rules. A proof covers the calls that return, so that n
 - Only tested: the ties that are left after that, and that no tile is listed twice.
 
 **A blend keeps the same recipe through every level of zoom.** A blend is a whole number of parts of each base, and weighing doesn't know which round it's from.
-- Proved: a new round is smaller than the one it came from and lies inside it. It has a tile with exactly the chosen blend, and one for each of that round's other blends that it covers. The tiles that are listed as the same blend are just those that are. Painting, changing a batch and adding a round change no base and no tile's blend. While there's a result or a second round, a recipe that has been entered can't be edited, and the first triangle can't be resized.
-- Only tested: that the chosen blend is near the new triangle's middle.
+- Proved: a new round is smaller than the one it came from and lies inside it. It has a tile with exactly the chosen blend, as near its middle as that round's sides allow, and one for each of that round's other blends that it covers. The tiles that are listed as the same blend are just those that are. Painting, changing a batch and adding a round change no base and no tile's blend. While there's a result or a second round, a recipe that has been entered can't be edited, and the first triangle can't be resized. Apart from that resizing, no method of a Notebook can change the blends of a round that it leaves there, painted or not.
+- Only tested: that each blend is drawn in its right place.
 
 **A result stays on the tile that it was painted on.**
 - Proved: a brush changes just what it names, on one tile of one round. Editing a base, changing a batch, resizing and adding a round change no result. Deleting a round takes only the last, and never the first. Apart from painting and that, no method of a Notebook can change a result, even one that's added later. None at all can change a result's blend, or the entered recipes behind it.
-- Only tested: which tiles a click, a finger or a key reaches. Undo, opening a file and starting afresh replace the whole notebook, so those proofs don't cover them.
+- Only tested: which tiles a click, a finger, a pen or a key reaches. Undo, opening a file and starting afresh replace the whole notebook, so those proofs don't cover them.
 
 **A notebook's rounds fit together.** The first is the full triangle. Each later one is a smaller and finer triangle inside an earlier round, around a tile that both have. Every result is on a tile of its round.
 - Proved: every change keeps that true, so only a second round or a result on a real tile can lock the recipes.
@@ -48,20 +61,25 @@ The rules are in site/src/rules. A proof covers the calls that return, so that n
 - Proved: splitting the table keeps each material's column once and in order. By the widths worked out for the columns, no part is wider than the room allowed, and a table that fits isn't split.
 - Only tested: that those widths do fit the paper, and all the rest, for cards and a bucket too. The scripts in site/test print from Chromium with its usual margins, and read the PDF back.
 
-All that the page draws is only tested, and so are its handlers, saving and Undo. Touch is tested with Chromium's simulated fingers, and hasn't been tried on a real screen or with a pen.
+**Work isn't lost without a question.** None of this is proved.
+- Tested: a change outlasts a reload, and a browser that's killed three seconds later. A title or a batch that's still being typed outlasts a reload. Escape and a reload ask before they drop a glaze's edits, though a phone may not ask at a reload.
+- Tested: painting, Undo and Redo in one tab don't erase another's results, even in a tab that missed them. Delete and Replace do nothing if another tab has changed the notebook since they asked.
+- Not covered: two tabs that save within milliseconds, and a browser that clears the site's data. Only a saved file outlasts that.
+
+All that the page draws is only tested, and so are its handlers. Touch and a pen are tested with Chromium's simulated ones, and haven't been tried on a real screen.
 
 ## Where the brief was silent
 
 - Bases are blended by dry weight, each scaled to its own total with its additions.
-- Materials merge if their names differ only in case or spacing.
+- Materials merge if their names differ only in case or spacing. A hyphen, an accent or an invisible character keeps them apart, and so does a Turkish İ for i.
 - A batch size that the scale can't read is refused, and not rounded.
 - A name of more than 296 characters may not fit at the top of every printed page. It gets a number, as in "[7]", and is given in full before its table, whose heading has the number and up to 14 lines of it. On the screen, a heading of more than six lines scrolls.
-- A card that's longer than a page runs on to the next, without its label.
-- One finger paints at a time, and any other is ignored until it lifts. A tap between tiles paints nothing.
+- One finger paints at a time, and any other is ignored until it lifts. A tap or a stroke paints only the tiles whose rings it touches.
+- Changing the round or the step puts the brush back to the plate's color. A shade of the plate that a screen can't tell from another isn't offered.
 - Any fault is a failure. A tile with a color, a surface and no fault painted is taken to be sound.
 - The color gap is the distance in Oklab, times 100. It's only as good as the match made by eye on the screen.
 - The distance between blends is the share of the mix that would have to be swapped. A pick's margin ends at a failure, an untested tile, or the first blends past a finer triangle's edge. Ties go to the pick that's farther from a failure, then the one with fewer such tiles at its margin, then the closer color.
-- A round can be laid out around any tile of any round, down to steps of 0.1%. Only the last can be deleted, so a tile's label never changes.
+- A round can be laid out around any tile of any round, down to steps of 0.1%. Only the last can be deleted, so the other tiles keep their labels.
 
 ## Stet's parts
 
