@@ -16,18 +16,21 @@ The page is written in Stet, whose pages are experimental, and it has only been 
     stet prove
     stet release        # writes the site to site/dist
 
-## Open questions
+## Locks and warnings
 
-The spec doesn't settle these. Each says what the page does now, and what it could do.
+- **Weighed cups lock the recipes and the number of tiles,** as a result or a second round does. Names, the plate and the batch can still change. Tick "These cups are weighed" in round 1's Weigh step, or print that round's sheets, which ticks it even if you then cancel. Printing anything else doesn't. The box is there once all three glazes have recipes, and is saved with the notebook.
+- **Unticking asks first,** and lifts no lock that a result or a second round holds. Undo takes back a tick like any other change.
+- **A recipe that would lock as soon as it's saved is shown first,** with its total. Enter goes back to editing it. A locked glaze can be renamed, which leaves its recipe as it is.
+- **A deleted round's labels are used again,** so set aside any tiles that bear them. The Delete question says so.
+- **A blend that failed in another round says so,** under the triangle, in the next firing's panel and on its bucket, naming each tile that failed and why. Shading and counts still go by each tile's own firing. A bucket also warns if its own tile failed or is untested. Its warning is printed, stops nothing and changes no weight.
 
-1. **Should a round be locked once it's weighed?** Until a tile is painted or a second round is laid out, the recipes and the number of tiles can be changed, even with the tiles in the kiln. A deleted round's labels are also given to the next. Either way, results could be painted on blends that weren't fired. Printing could lock them, and labels could be retired.
-2. **Is a blend a success if it failed in another firing?** Its good tile is shaded, says that it has every wanted quality, and offers a bucket. It ranks last, but only the list of the top three says why. The tile and its bucket could warn, or it could leave the overlap.
-3. **Should a locked recipe be correctable?** Fixing a typo means erasing every result, unless Undo still reaches it. For someone who paints first, a recipe locks as soon as it's saved, even by an early Enter. The page could ask before locking, or allow a correction after a warning.
-4. **Is Oklab right for black plates?** From pure black, #010101 is a gap of 6.7 and #141414 is 19.1, so next to nothing matches it. CIELAB is gentler there, but would change saved notebooks' verdicts.
-5. **What should happen to a saved notebook that can't be read?** The page says so until the next change. Its text stays in the browser, where only a programmer can reach it. The warning could offer it as a file.
-6. **Should a pen win over a hand?** A palm that lands on a tile first paints it, and the pen is ignored until it lifts. Fingers could be ignored once a pen has been seen.
-7. **Should a long card repeat its label?** At about 45 materials, a card runs on to the next page without it. The Table layout does repeat its labels.
-8. **Are two decimals enough for an amount?** For 0.125 of cobalt, the whole recipe has to be entered ten times as large.
+## Limits
+
+- **Next to nothing matches pure black,** since colors are compared in Oklab. From there, #010101 is a gap of 6.7 and #141414 is 19.1. For a black plate, pick its real dark gray.
+- **A saved notebook that can't be read** is reported until the next change. Its text stays in the browser, where only a programmer can reach it.
+- **A palm that lands on a tile before the pen** paints it, and the pen is ignored until it lifts.
+- **A card of about 45 materials or more** runs on to the next page without its label. The Table layout does repeat its labels.
+- **An amount has at most two decimals.** For 0.125 of cobalt, enter the whole recipe ten times as large.
 
 ## The rules it keeps
 
