@@ -1,17 +1,7 @@
-import test_tabs { BrowserTab, css, open_tab }
-import ./testing { fired_notebook, open_with }
+import test_tabs { css, open_tab }
+import ./testing { choose_file, fired_notebook, open_with, pick }
 
 with test_tabs
-
-fn pick(tab: BrowserTab, item: Str) {
-  tab.click("Notebook")
-  tab.click(item)
-}
-
-fn choose_file(tab: BrowserTab, name: Str, bytes: [u8]) {
-  tab.add_file(name, "application/json", bytes)
-  tab.type("Notebook file", name)
-}
 
 test "the untouched example gives way to a new notebook at once" {
   tab = open_tab("/")

@@ -1,7 +1,7 @@
 import json
 import test_tabs { BrowserTab, css, open_blank_tab }
 import ./rules/notebook { TileId }
-import ./testing { blank_notebook, fired_notebook, open_with, tile_label }
+import ./testing { blank_notebook, fired_notebook, open_with, stored_notebook, tile_label }
 
 with test_tabs
 
@@ -66,10 +66,6 @@ test "a tab that comes back into view shows what it missed" {
 
 type Turn = paint | undo | redo | paint_elsewhere(is_heard: Bool)
 type Turns = List<Turn> where it.size <= 10
-
-fn stored_notebook(tab: BrowserTab) -> Notebook {
-  json.decode<Notebook>(tab.stored(:unsent, "notebook") else panic("one was saved"))
-}
 
 test "whatever this tab does, another's results stay, heard of or not" (turns: Turns) {
   set_time_limit(120s)

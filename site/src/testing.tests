@@ -29,6 +29,20 @@ pub fn open_with(notebook: Notebook) -> BrowserTab {
   tab
 }
 
+pub fn stored_notebook(tab: BrowserTab) -> Notebook {
+  json.decode<Notebook>(tab.stored(:unsent, "notebook") else panic("one was saved"))
+}
+
+pub fn pick(tab: BrowserTab, item: Str) {
+  tab.click("Notebook")
+  tab.click(item)
+}
+
+pub fn choose_file(tab: BrowserTab, name: Str, bytes: [u8]) {
+  tab.add_file(name, "application/json", bytes)
+  tab.type("Notebook file", name)
+}
+
 pub fn tile_label(tab: BrowserTab, number: Int) -> Text {
   tab.attribute(css("#tile-{number}"), "aria-label") else panic("every tile has a label")
 }

@@ -1,6 +1,7 @@
+import json
 import test_tabs { BrowserTab, css, open_tab }
-import ../rules/bases { Base, Bases }
-import ../testing { blank_notebook, fired_notebook, open_with }
+import ../rules/bases { Base, Bases, Ingredient }
+import ../testing { blank_notebook, choose_file, fired_notebook, open_with, pick }
 
 with test_tabs
 
@@ -126,4 +127,30 @@ test "an amount with three decimals isn't rounded or saved, and the dialog gives
   tab.click("Save")
   expect recipe_a(tab) == ["Silica 60.00", "Clay 40.00"]
   expect tab.has_text(css("dialog"), "at most two decimals")
+}
+
+// Only a file that was edited by hand has such names, since the dialog tidies what's typed.
+fn painted_with_recipe_a(materials: [Text]) -> Notebook {
+  var notebook = blank_notebook()
+  ingredients = materials.map(name => Ingredient { name, amount: 60 })
+  _ = notebook.set_base(:a, Base { name: "Liner", ingredients })
+  notebook.paint(notebook.tiles_of(0)[0], :surface(:satin))
+  notebook
+}
+
+fn rename_a(tab: BrowserTab, name: Str) {
+  for control in ["Set up", "Rename glaze A"] { tab.click(control) }
+  tab.type("Glaze name", name)
+  tab.click("Save")
+}
+
+test "a locked glaze can be renamed even if a material's name is padded or blank" {
+  material: Text = each(" Silica", "", " ")
+  tab = open_tab("/")
+  choose_file(tab, "edited.json", json.encode(painted_with_recipe_a([material])))
+  rename_a(tab, "Clear")
+  expect tab.count(css("dialog")) == 0
+  pick(tab, "Save to a file")
+  expect json.decode<Notebook>(tab.downloads()[0].body).bases.a
+    == Base { name: "Clear", ingredients: [Ingredient { name: material, amount: 60 }] }
 }
