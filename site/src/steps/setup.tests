@@ -1,7 +1,7 @@
 import json
 import test_tabs { BrowserTab, css, open_tab }
 import ../rules/bases { Base, Bases, Ingredient }
-import ../testing { blank_notebook, choose_file, fired_notebook, open_with, pick }
+import ../testing { blank_notebook, choose_file, fired_notebook, open_with, pick, stored_notebook }
 
 with test_tabs
 
@@ -12,6 +12,13 @@ fn edit_glaze_a() -> BrowserTab {
   tab.click("Set up")
   tab.click("Edit glaze A")
   tab
+}
+
+fn rename(tab: BrowserTab, corner: Corner, name: Str) {
+  tab.click("Set up")
+  tab.click("Rename glaze {corner.letter}")
+  tab.type("Glaze name", name)
+  tab.click("Save")
 }
 
 test "a missing recipe is asked for, and then reaches the sheets" {
@@ -130,27 +137,30 @@ test "an amount with three decimals isn't rounded or saved, and the dialog gives
 }
 
 // Only a file that was edited by hand has such names, since the dialog tidies what's typed.
-fn painted_with_recipe_a(materials: [Text]) -> Notebook {
-  var notebook = blank_notebook()
-  ingredients = materials.map(name => Ingredient { name, amount: 60 })
-  _ = notebook.set_base(:a, Base { name: "Liner", ingredients })
-  notebook.paint(notebook.tiles_of(0)[0], :surface(:satin))
-  notebook
-}
-
-fn rename_a(tab: BrowserTab, name: Str) {
-  for control in ["Set up", "Rename glaze A"] { tab.click(control) }
-  tab.type("Glaze name", name)
-  tab.click("Save")
-}
-
 test "a locked glaze can be renamed even if a material's name is padded or blank" {
-  material: Text = each(" Silica", "", " ")
+  recipe: List<Ingredient> = [Ingredient { name: each(" Silica", "", " "), amount: 60 }]
+  var notebook = blank_notebook()
+  _ = notebook.set_base(:a, Base { ingredients: recipe })
+  notebook.paint(notebook.tiles_of(0)[0], :surface(:satin))
   tab = open_tab("/")
-  choose_file(tab, "edited.json", json.encode(painted_with_recipe_a([material])))
-  rename_a(tab, "Clear")
+  choose_file(tab, "edited.json", json.encode(notebook))
+  rename(tab, :a, "Clear")
   expect tab.count(css("dialog")) == 0
   pick(tab, "Save to a file")
   expect json.decode<Notebook>(tab.downloads()[0].body).bases.a
-    == Base { name: "Clear", ingredients: [Ingredient { name: material, amount: 60 }] }
+    == Base { name: "Clear", ingredients: recipe }
+}
+
+type Recipe = List<Ingredient> where 1 <= it.size <= 5
+
+test "renaming a locked glaze changes its name and nothing else" (recipe: Recipe, corner: Corner) {
+  set_time_limit(120s)
+  var notebook = blank_notebook()
+  _ = notebook.set_base(corner, Base { ingredients: recipe })
+  notebook.paint(notebook.tiles_of(0)[0], :surface(:satin))
+  tab = open_with(notebook)
+  rename(tab, corner, "Liner")
+  expect tab.count(css("dialog")) == 0
+  expect notebook.set_base(corner, Base { name: "Liner", ingredients: recipe })
+  expect stored_notebook(tab) == notebook
 }
