@@ -46,6 +46,13 @@ pub view RecipeDialog(notebook: Notebook, corner: Corner, on.close) {
   }
 
   fn submit() {
+    // The rows only differ from a locked recipe if another tab locked it while they were edited.
+    if notebook.is_locked(corner) and @entries == entries_of(@saved) {
+      rename(corner, unicode.trim(@name))
+      on.close()
+      return
+    }
+
     @problem = save(corner, @name, @entries)
     if @problem is none { on.close() }
   }
@@ -123,6 +130,11 @@ view EntryRow(number: Int, edit entry: Entry, known: [Text], on.remove) {
 fn entries_of(base: Base) -> List<Entry> {
   if base.ingredients.is_empty() { return List.filled(4, Entry {}) }
   base.ingredients.map(it => Entry { name: it.name, amount: it.amount })
+}
+
+// This keeps the recipe exactly as it is, where saving its rows would tidy them.
+fn rename(corner: Corner, name: Str) {
+  store.change(it => _ = it.set_base(corner, Base { ..it.bases.at(corner), name }))
 }
 
 // Returns what's wrong, if the glaze can't be saved. Empty rows are skipped.
