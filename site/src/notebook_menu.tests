@@ -1,4 +1,4 @@
-import test_tabs { css, open_tab }
+import test_tabs { BrowserTab, css, open_tab }
 import ./testing { choose_file, fired_notebook, open_with, pick }
 
 with test_tabs
@@ -119,4 +119,14 @@ test "a result outside its triangle is refused, in a file and in the browser" {
   // What couldn't be read isn't lost at the next save.
   tab.click("Gloss")
   expect tab.stored(:unsent, "notebook.unread") == stray
+}
+
+fn selected_tiles(tab: BrowserTab) -> List<Text> { tab.texts(css(".tile[aria-current=true]")) }
+
+test "the example opens on its safest blend, whatever was clicked before" {
+  tab = open_tab("/")
+  tab.click(css("#tile-37"))
+  expect selected_tiles(tab) == ["37"]
+  pick(tab, "Show the example")
+  expect selected_tiles(tab) == ["25"]
 }
