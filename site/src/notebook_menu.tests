@@ -1,5 +1,5 @@
 import test_tabs { BrowserTab, css, open_tab }
-import ./testing { choose_file, fired_notebook, open_with, pick }
+import ./testing { blank_notebook, choose_file, fired_notebook, open_with, pick }
 
 with test_tabs
 
@@ -129,4 +129,50 @@ test "the example opens on its safest blend, whatever was clicked before" {
   expect selected_tiles(tab) == ["37"]
   pick(tab, "Show the example")
   expect selected_tiles(tab) == ["25"]
+}
+
+fn replace_by_file(tab: BrowserTab, notebook: Notebook) {
+  choose_file(tab, "other.json", json.encode(notebook))
+  if tab.is_visible("Replace this notebook?") { tab.click("Replace") }
+}
+
+type Arrival = file | undo | redo | other_tab
+
+test "however one notebook takes another's place, it opens on its own safest blend, or on none" {
+  set_time_limit(120s)
+  samples: List<(Notebook, List<Text>)> = [
+    (fired_notebook(), ["15"]),
+    (example_notebook(), ["25"]),
+    (blank_notebook(), []),
+  ]
+  (leaving, arriving, arrival) = (samples[each(0..3)].0, samples[each(0..3)], each(Arrival.all))
+
+  // Undo has nothing to take back when a notebook is replaced by itself.
+  if leaving == arriving.0 and arrival is :undo | :redo { return }
+
+  tab = open_with(if arrival == :undo { arriving.0 } else { leaving })
+  if arrival == :undo { replace_by_file(tab, leaving) }
+  if arrival == :redo {
+    replace_by_file(tab, arriving.0)
+    tab.click("Undo")
+  }
+
+  tab.click(css("#tile-1"))
+  match arrival {
+    :file => replace_by_file(tab, arriving.0)
+    :undo => tab.click("Undo")
+    :redo => tab.click("Redo")
+    :other_tab => replace_by_file(open_tab("/"), arriving.0)
+  }
+
+  expect selected_tiles(tab) == arriving.1
+}
+
+test "a change to the same notebook keeps the selection, whichever tab makes it" {
+  tab = open_tab("/")
+  replace_by_file(tab, fired_notebook())
+  tab.click(css("#tile-1"))
+  for control in ["Gloss", "Undo", "Redo"] { tab.click(control) }
+  open_tab("/").click("Matte")
+  expect tab.is_checked("Matte") and selected_tiles(tab) == ["1"]
 }
