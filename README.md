@@ -79,6 +79,7 @@ All that the page draws is only tested, and so are its handlers. Touch and a pen
 - A name of more than 296 characters may not fit at the top of every printed page. It gets a number, as in "[7]", and is given in full before its table, whose heading has the number and up to 14 lines of it. On the screen, a heading of more than six lines scrolls.
 - One finger paints at a time, and any other is ignored until it lifts. A tap or a stroke paints only the tiles whose rings it touches.
 - Changing the round or the step puts the brush back to the plate's color. A shade of the plate that a screen can't tell from another isn't offered.
+- A notebook that takes another's place opens on its own safest blend, or on none, with the usual outlines and plan for the next firing. That goes for Undo, Redo and other tabs too.
 - Any fault is a failure. A tile with a color, a surface and no fault painted is taken to be sound.
 - The color gap is the distance in Oklab, times 100. It's only as good as the match made by eye on the screen.
 - The distance between blends is the share of the mix that would have to be swapped. A pick's margin ends at a failure, an untested tile, or the first blends past a finer triangle's edge. Ties go to the pick that's farther from a failure, then the one with fewer such tiles at its margin, then the closer color.

@@ -69,7 +69,7 @@ view OpenStep(notebook: Notebook, round: Size) {
     :setup => <SetupStep notebook={notebook}/>
     :weigh => <WeighStep notebook={notebook} round={round}/>
     :paint => <PaintStep notebook={notebook} round={round}/>
-    :choose => <ChooseStep notebook={notebook} round={round}/>
+    :choose => <ChooseStep key={store.opening} notebook={notebook} round={round}/>
   }
 }
 

@@ -69,7 +69,7 @@ action replace_with(notebook: Notebook, step: Step) {
     if not await may_destroy("Replace this notebook?", "Replace", detail: detail) { return }
   }
 
-  store.change(it => it = copy notebook)
+  store.open(notebook)
   place.show_round(notebook.rounds.size - 1)
   place.show_step(step)
 }

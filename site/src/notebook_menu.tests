@@ -132,6 +132,7 @@ test "the example opens on its safest blend, whatever was clicked before" {
 }
 
 fn replace_by_file(tab: BrowserTab, notebook: Notebook) {
+  pick(tab, "Open a file…")
   choose_file(tab, "other.json", json.encode(notebook))
   if tab.is_visible("Replace this notebook?") { tab.click("Replace") }
 }

@@ -1,10 +1,13 @@
 // The notebook as it's saved in this browser, with Undo and Redo.
+import page
 import storage
 import extra/undo
 import ./rules/example { example_notebook }
 import ./rules/notebook { Notebook }
 
-var history = undo.History<Notebook>.new(max_steps: 200)
+data Version { notebook: Notebook, opening: Text }
+
+var history = undo.History<Version>.new(max_steps: 200)
 
 // Earlier versions of the page kept the notebook here. It's used until the first change is saved.
 live earlier = storage.slot("notebook", example_notebook())
@@ -13,14 +16,23 @@ live earlier = storage.slot("notebook", example_notebook())
 live saved =
   storage.slot("notebook", @earlier.value, area: :unsent, on.outside_change: @history.clear())
 
+live saved_opening = storage.slot("opening", "", shows_notice: false)
+
 pub live notebook = @saved.value
+
+// This changes when one notebook takes another's place, in any tab, and not when one is edited.
+pub live opening = @saved_opening.value
+
 pub live is_unreadable = @saved.is_unreadable or (@saved.found is none and @earlier.is_unreadable)
 pub live has_older_copy = @earlier.found is not none
 pub live can_undo = @history.can_undo()
 pub live can_redo = @history.can_redo()
 
 // A frozen tab misses the others' saves, so call this before acting on what the notebook holds.
-pub fn catch_up() { @saved.read_again() }
+pub fn catch_up() {
+  @saved.read_again()
+  @saved_opening.read_again()
+}
 
 task catch_up_when_shown {
   loop {
@@ -33,23 +45,35 @@ task catch_up_when_shown {
 // before it.
 pub fn change(make_change: pure fn(edit Notebook), joins_last: Bool = false) -> ignorable Bool {
   catch_up()
-  before = copy @notebook
+  before = current()
   @saved.change(make_change)
-  if @notebook == before { return false }
+  if @notebook == before.notebook { return false }
 
   // A change that has been undone is no longer there to join.
   if not joins_last or @history.can_redo() { @history.record(before) }
   true
 }
 
+pub fn open(next: Notebook) {
+  change(it => it = copy next)
+  @saved_opening.set(page.uuid())
+}
+
 pub fn step_back() {
   catch_up()
-  var restored = copy @notebook
-  if @history.undo(edit restored) { @saved.set(restored) }
+  var version = current()
+  if @history.undo(edit version) { restore(version) }
 }
 
 pub fn step_forward() {
   catch_up()
-  var restored = copy @notebook
-  if @history.redo(edit restored) { @saved.set(restored) }
+  var version = current()
+  if @history.redo(edit version) { restore(version) }
+}
+
+fn current() -> Version { Version { notebook: @notebook, opening: @opening } }
+
+fn restore(version: Version) {
+  @saved.set(version.notebook)
+  @saved_opening.set(version.opening)
 }
