@@ -1,5 +1,5 @@
 import test_tabs { BrowserTab, css, open_tab }
-import ./testing { blank_notebook, choose_file, fired_notebook, open_with, pick }
+import ./testing { blank_notebook, choose_file, fired_notebook, open_with, pick, stored_notebook }
 
 with test_tabs
 
@@ -32,6 +32,17 @@ test "a saved file opens in another browser, and any other file is refused" {
   expect other.count(css(".tile")) == 45
   choose_file(other, "right.json", tab.downloads()[0].body)
   expect other.stored(:unsent, "notebook") == json.encode(fired_notebook())
+}
+
+test "a file can replace real work, however its field was reached, and again after Cancel" {
+  tab = open_with(fired_notebook())
+  is_by_menu = each(true, false)
+  for (answer, kept) in [("Cancel", fired_notebook()), ("Replace", blank_notebook())] {
+    if is_by_menu { pick(tab, "Open a file…") }
+    choose_file(tab, "blank.json", json.encode(blank_notebook()))
+    tab.click(answer)
+    expect stored_notebook(tab) == kept
+  }
 }
 
 test "the last round can be deleted" {
