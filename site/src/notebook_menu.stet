@@ -63,6 +63,10 @@ fn without_results(notebook: Notebook) -> Notebook {
 action replace_with(notebook: Notebook, step: Step) {
   skip if running
 
+  await ask_and_replace(notebook, step)
+}
+
+fn ask_and_replace(notebook: Notebook, step: Step) {
   store.catch_up()
   if store.notebook != example_notebook() {
     detail = "This browser keeps one notebook. To keep this one too, save it to a file first."
@@ -78,12 +82,14 @@ action open_file(file: File) {
   queue if running
 
   text = await Files.read_text(file)
-  @files_read += 1
   if text is some(contents) and json.try_decode<Notebook>(contents) is some(notebook) {
-    replace_with(notebook, :choose)
+    await ask_and_replace(notebook, :choose)
   } else {
     toasts.show("That file isn't a glaze notebook.", kind: :error)
   }
+
+  // This comes last, since a question is withdrawn if the field that led to it is replaced.
+  @files_read += 1
 }
 
 fn download() {
