@@ -29,6 +29,11 @@ pub fn Bases.name_of(self, corner: Corner) -> Text {
   if name.is_blank() { "Glaze {corner.letter}" } else { name }
 }
 
+// Whether all three have a recipe.
+pub fn Bases.are_entered(self) -> Bool {
+  Corner.all.all(corner => not @at(corner).ingredients.is_empty())
+}
+
 // How much of a material each base has, in hundredths of that base's own units.
 pub data Material { name: Text, a: Size = 0, b: Size = 0, c: Size = 0 }
 

@@ -25,12 +25,13 @@ pub fn Round.tile_at(self, cell: Cell) -> Tile { @tiles.get(cell) else Tile {} }
 pub fn Round.is_blank(self) -> Bool { @tiles.all((_, tile) => tile.is_blank()) }
 
 // Other files can't write the bases or the rounds, so only the functions here could change what a
-// blend means.
+// blend means. `is_weighed` says that the first round's cups have been weighed.
 pub type Notebook {
   pub title: Text = "",
   pub target: Target = Target {},
   pub readonly bases: Bases,
   pub readonly rounds: List<Round>,
+  pub readonly is_weighed: Bool = false,
 } where rounds.size >= 1
   // A notebook that's read from a file, or from the browser, is refused unless it meets these too.
   claim @rounds[0].triangle.is_full() and @rounds[0].origin is none
@@ -38,6 +39,7 @@ pub type Notebook {
   claim every round in @rounds {
     every cell, _ in round.tiles { round.triangle.has(cell) }
   }
+  claim if @is_weighed { @bases.are_entered() }
   // These cover every method, including one that's added later.
   claim every method except [paint, remove_last_round] { keeps_results(old @rounds, @rounds) }
   claim every method { keeps_fired_blends(old @rounds, @rounds) }
@@ -46,6 +48,13 @@ pub type Notebook {
   claim every method {
     if has_results(old @rounds) or old @rounds.size > 1 { keeps_entered(old @bases, @bases) }
   }
+  // A weighed cup stays what its label says, and only ticking or unticking changes the mark.
+  claim every method {
+    if old @is_weighed {
+      @rounds[0].triangle == old @rounds[0].triangle and has_same_recipes(old @bases, @bases)
+    }
+  }
+  claim every method except [set_weighed] { @is_weighed == old @is_weighed }
 
 pub Notebook is Json
 
@@ -61,7 +70,7 @@ fn stems_from_earlier(rounds: [Round], index: Size) -> Bool {
 
 pub fn Notebook.new(take bases: Bases, divisions: Divisions) -> Notebook {
   claim identical(result.bases, old bases) and result.rounds[0].triangle.divisions == divisions
-  claim not result.is_under_way()
+  claim not result.is_under_way() and not result.is_weighed
 
   batch = Batch { size: 100, scale: :tenth }
   Notebook { bases, rounds: [Round { triangle: Triangle.full(divisions), batch }] }
@@ -168,15 +177,27 @@ pub fn Notebook.is_under_way(self) -> Bool {
   @rounds.size > 1 or not @rounds[0].is_blank()
 }
 
+// Whether the first round's tiles, and the recipes that have been entered, are locked.
+pub fn Notebook.is_settled(self) -> Bool { @is_weighed or @is_under_way() }
+
+// Cups can't be marked as weighed while a recipe is missing, since there are no sheets yet.
+pub fn Notebook.set_weighed(edit self, is_weighed: Bool) {
+  spec has_recipes = every corner: Corner { not (old @bases).at(corner).ingredients.is_empty() }
+  claim identical(self, Notebook { ..old self, is_weighed: is_weighed and has_recipes })
+
+  @is_weighed = is_weighed and @bases.are_entered()
+}
+
 // A recipe that was never entered can still be filled in, for someone who paints first.
 pub fn Notebook.is_locked(self, corner: Corner) -> Bool {
-  @is_under_way() and not @bases.at(corner).ingredients.is_empty()
+  @is_settled() and not @bases.at(corner).ingredients.is_empty()
 }
 
 // Returns false if that would change a locked recipe. Its glaze can still be renamed.
 pub fn Notebook.set_base(edit self, corner: Corner, base: Base) -> Bool {
   spec recipe = (old @bases).at(corner).ingredients
-  claim result == (not (old self).is_under_way() or recipe.is_empty() or recipe == base.ingredients)
+  spec is_free = not old @is_weighed and not (old self).is_under_way()
+  claim result == (is_free or recipe.is_empty() or recipe == base.ingredients)
   claim if result { @bases.at(corner) == base } else { identical(self, old self) }
   claim every other: Corner {
     other == corner or @bases.at(other) == (old @bases).at(other)
@@ -189,16 +210,17 @@ pub fn Notebook.set_base(edit self, corner: Corner, base: Base) -> Bool {
   true
 }
 
-// Does nothing once the notebook is under way, since results would then land on other blends.
+// Does nothing once the notebook is settled, since results would then land on other blends.
 pub fn Notebook.resize_first_round(edit self, divisions: Divisions) {
-  claim if (old self).is_under_way() { identical(self, old self) }
-  claim if not (old self).is_under_way() {
+  spec is_free = not old @is_weighed and not (old self).is_under_way()
+  claim if not is_free { identical(self, old self) }
+  claim if is_free {
     @rounds[0].triangle.divisions == divisions and not @is_under_way()
   }
 
   claim changes_only_round(old self, self, 0) and @rounds[0].batch == old @rounds[0].batch
 
-  if @is_under_way() { return }
+  if @is_settled() { return }
   @rounds[0] = Round { triangle: Triangle.full(divisions), batch: @rounds[0].batch }
 }
 
@@ -321,6 +343,12 @@ spec fn keeps_entered(before: Bases, after: Bases) -> Bool {
   every corner: Corner {
     recipe = before.at(corner).ingredients
     recipe.is_empty() or after.at(corner).ingredients == recipe
+  }
+}
+
+spec fn has_same_recipes(before: Bases, after: Bases) -> Bool {
+  every corner: Corner {
+    after.at(corner).ingredients == before.at(corner).ingredients
   }
 }
 

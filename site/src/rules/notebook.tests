@@ -38,6 +38,35 @@ test "a second round locks the recipes too, and the first round can't be removed
   expect notebook.rounds.size == 1 and notebook.set_base(:a, ash)
 }
 
+test "weighed cups lock the recipes and the grid, and unticking lifts no other lock" {
+  var notebook = Notebook(Bases { a: frit, b: frit, c: frit }, 6)
+  notebook.set_weighed(true)
+  expect not notebook.set_base(:a, ash) and not notebook.set_base(:a, Base {})
+  expect notebook.set_base(:a, Base { ..frit, name: "Clear" })
+  notebook.resize_first_round(4)
+  expect notebook.tiles_of(0).size == 28
+
+  _ = notebook.add_round(middle, 2, 6)
+  notebook.set_weighed(false)
+  expect not notebook.is_weighed and not notebook.set_base(:a, ash)
+  notebook.remove_last_round()
+  expect notebook.set_base(:a, ash)
+}
+
+test "cups aren't weighed while a recipe is missing, and a file can't say that they are" {
+  var notebook = Notebook(Bases { a: frit, b: frit }, 6)
+  notebook.set_weighed(true)
+  expect not notebook.is_weighed
+  text = json.encode(notebook).replace(`"is_weighed":false`, `"is_weighed":true`)
+  expect json.try_decode<Notebook>(text) is none
+}
+
+test "a notebook from before the mark isn't weighed" {
+  notebook = Notebook(Bases { a: frit, b: frit, c: frit }, 6)
+  older = json.encode(notebook).replace(`,"is_weighed":false`, "")
+  expect not older.contains("weighed") and json.try_decode<Notebook>(older) == notebook
+}
+
 test "a notebook reads back from JSON, unless it breaks a rule" {
   var notebook = Notebook(Bases { a: frit }, 6)
   notebook.paint(middle, :color(colors.rgb(1, 2, 3)))
@@ -126,6 +155,8 @@ type Change =
   | resize(Divisions)
   | set_batch(u8, Batch)
   | remove_round
+  | set_weighed(Bool)
+  | set_recipe(Corner, is_entered: Bool)
 
 type Changes = List<Change> where it.size <= 12
 
@@ -139,7 +170,7 @@ fn tile_for(notebook: Notebook, choice: u8) -> TileId {
 }
 
 test "whatever is done to a notebook, it reads back as it was saved" (changes: Changes) {
-  var notebook = Notebook(Bases { a: frit }, 3)
+  var notebook = Notebook(each(Bases { a: frit }, Bases { a: frit, b: frit, c: frit }), 3)
   for change in changes {
     match change {
       :paint(tile, brush) => notebook.paint(tile_for(notebook, tile), brushes[brush % 5])
@@ -149,6 +180,10 @@ test "whatever is done to a notebook, it reads back as it was saved" (changes: C
       :resize(divisions) => notebook.resize_first_round(divisions)
       :set_batch(tile, batch) => notebook.set_batch(tile_for(notebook, tile).round, batch)
       :remove_round => notebook.remove_last_round()
+      :set_weighed(is_weighed) => notebook.set_weighed(is_weighed)
+      :set_recipe(corner, is_entered) => {
+        _ = notebook.set_base(corner, if is_entered { ash } else { Base {} })
+      }
     }
 
     expect json.try_decode<Notebook>(json.encode(notebook)) == notebook
