@@ -2,10 +2,10 @@
 import browser
 import icons { Icon }
 import json
-import widgets/dialog
 import widgets/menus
 import widgets/toasts
 import ./place { Step }
+import ./questions { may_destroy }
 import ./rules/bases { Bases }
 import ./rules/example { example_notebook }
 import ./rules/notebook { Notebook }
@@ -103,17 +103,4 @@ action remove_last_round() {
   if await may_destroy("Delete round {store.notebook.rounds.size} and its results?", "Delete") {
     store.change(it => it.remove_last_round())
   }
-}
-
-// A yes covers only the notebook as it was when the question was asked.
-fn may_destroy(question: Str, answer: Str, detail: Str = "") -> Bool {
-  asked_about = copy store.notebook
-  if not await dialog.confirm(question, detail: detail, accept: answer, is_destructive: true) {
-    return false
-  }
-
-  store.catch_up()
-  if store.notebook == asked_about { return true }
-  toasts.show("Another tab has just changed the notebook, so it was left as it is.", kind: :error)
-  false
 }

@@ -5,7 +5,7 @@ import extra/undo
 import ./rules/example { example_notebook }
 import ./rules/notebook { Notebook }
 
-data Version { notebook: Notebook, opening: Text }
+pub data Version { notebook: Notebook, opening: Text }
 
 var history = undo.History<Version>.new(max_steps: 200)
 
@@ -71,7 +71,7 @@ pub fn step_forward() {
   if @history.redo(edit version) { restore(version) }
 }
 
-fn current() -> Version { Version { notebook: @notebook, opening: @opening } }
+pub fn current() -> Version { Version { notebook: @notebook, opening: @opening } }
 
 fn restore(version: Version) {
   @saved.set(version.notebook)

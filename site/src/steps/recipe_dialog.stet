@@ -151,5 +151,9 @@ fn save(corner: Corner, name: Str, entries: [Entry]) -> Text? {
   base = Base { name: unicode.trim(name), ingredients }
   store.change(it => _ = it.set_base(corner, base))
   if store.notebook.bases.at(corner) == base { return none }
-  "Results now rest on this recipe, so it can't be changed."
+  if store.notebook.is_under_way() {
+    "Results now rest on this recipe, so it can't be changed."
+  } else {
+    "Cups have now been weighed from this recipe, so it can't be changed."
+  }
 }

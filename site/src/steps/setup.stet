@@ -20,12 +20,23 @@ pub view SetupStep(notebook: Notebook) {
           <TileCountField
             label="Tiles in round 1"
             divisions={notebook.rounds[0].triangle.divisions}
-            disabled={notebook.is_under_way()}
+            disabled={notebook.is_settled()}
             on.pick={store.change(it => it.resize_first_round(value))}
           />
         </div>
+        if notebook.is_weighed {
+          <p class="hint lock">
+            <Icon name={icons.lock}/>
+            " The recipes and the number of tiles are locked because round 1's cups are weighed. "
+            if notebook.is_under_way() {
+              "Unticking “These cups are weighed” in its Weigh step lifts only that lock."
+            } else {
+              "To unlock them, untick “These cups are weighed” in its Weigh step."
+            }
+          </p>
+        }
         if notebook.is_under_way() {
-          <p class="hint">
+          <p class="hint lock">
             <Icon name={icons.lock}/>
             " Recipes are locked once results or later rounds rest on them. To use others, start a new notebook from the Notebook menu."
           </p>

@@ -1,6 +1,7 @@
 // The step that gives a weighing sheet for each of a round's tiles.
 import icons { Icon }
 import ../place
+import ../questions { may_destroy }
 import ../rules/blend { Corner }
 import ../rules/notebook { Notebook }
 import ../rules/sheets { Sheet, count_alike, totals }
@@ -43,6 +44,23 @@ view Weighing(notebook: Notebook, round: Size, shelf: Shelf) {
     }
   }
 
+  task hear_printing {
+    loop {
+      await Window.wait_for(["beforeprint"])
+      mark_printed()
+    }
+  }
+
+  // A page isn't told whether printing was canceled, so this is done as it begins.
+  fn mark_printed() {
+    if round == 0 and Batch.readable(@size, @scale) is not none { mark_weighed() }
+  }
+
+  fn print_sheets() {
+    mark_printed()
+    Window.print()
+  }
+
   fn save() {
     batch = Batch.readable(@size, @scale) else return
     if batch == @saved { return }
@@ -53,6 +71,7 @@ view Weighing(notebook: Notebook, round: Size, shelf: Shelf) {
   <div class="stack">
     <div class="controls screen-only">
       <BatchFields size={edit @size} scale={edit @scale} on.settle={save()}/>
+      if round == 0 { <WeighedBox is_weighed={notebook.is_weighed}/> }
       <div class="segmented" role="group" aria-label="Layout">
         <button aria-pressed={not @is_table} on.click={@is_table = false}>"Cards"</button>
         <button aria-pressed={@is_table} on.click={@is_table = true}>"Table"</button>
@@ -60,7 +79,7 @@ view Weighing(notebook: Notebook, round: Size, shelf: Shelf) {
       <button
         class="primary"
         disabled={Batch.readable(@size, @scale) is none}
-        on.click={Window.print()}
+        on.click={print_sheets()}
       >
         <Icon name={icons.printer}/>"Print sheets"
       </button>
@@ -71,6 +90,28 @@ view Weighing(notebook: Notebook, round: Size, shelf: Shelf) {
       <BatchProblem size={@size} scale={@scale}/>
     }
   </div>
+}
+
+view WeighedBox(is_weighed: Bool) {
+  <label class="weighed">
+    <input
+      type="checkbox"
+      checked={is_weighed}
+      on.change={if checked { mark_weighed() } else { ask_to_untick() }}
+    />
+    "These cups are weighed"
+  </label>
+}
+
+fn mark_weighed() { store.change(it => it.set_weighed(true)) }
+
+action ask_to_untick() {
+  skip if running
+
+  detail = "If you then change a recipe or the number of tiles, cups that are already weighed may no longer match their labels."
+  if await may_destroy("Mark these cups as not weighed?", "Untick", detail: detail) {
+    store.change(it => it.set_weighed(false))
+  }
 }
 
 view Sheets(notebook: Notebook, round: Size, shelf: Shelf, batch: Batch, is_table: Bool) {
