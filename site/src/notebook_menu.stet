@@ -100,7 +100,9 @@ fn download() {
 action remove_last_round() {
   skip if running
 
-  if await may_destroy("Delete round {store.notebook.rounds.size} and its results?", "Delete") {
+  number = store.notebook.rounds.size
+  detail = "Its labels, from {number}-1 on, will be used again for the next round that you lay out. Set aside any tiles that bear them."
+  if await may_destroy("Delete round {number} and its results?", "Delete", detail: detail) {
     store.change(it => it.remove_last_round())
   }
 }

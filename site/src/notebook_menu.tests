@@ -53,6 +53,15 @@ test "the last round can be deleted" {
   expect tab.texts(css(".rounds b")) == ["Round 1"] and tab.count(css(".sheet")) == 45
 }
 
+test "the Delete question says that the round's labels will be used again" {
+  tab = open_tab("/")
+  tab.click("Lay out round 2")
+  pick(tab, "Delete round 2")
+  expect tab.is_visible(
+    "Its labels, from 2-1 on, will be used again for the next round that you lay out. Set aside any tiles that bear them."
+  )
+}
+
 test "a round isn't deleted after Cancel, or if another tab has added one meanwhile" {
   tab = open_tab("/")
   tab.click("Lay out round 2")
