@@ -87,6 +87,24 @@ test "an edit is refused if another tab has painted a result meanwhile" {
   expect recipe_a(tab) == ["Silica 60.00", "Clay 40.00"]
 }
 
+test "a recipe that's being typed outlasts whatever another tab saves" {
+  var changed = blank_notebook()
+  _ = changed.set_base(:a, Base {})
+  _ = changed.add_round(changed.tiles_of(0)[0], 2, 2)
+  tab = open_with(changed)
+  for control in ["Set up", "Edit glaze A"] { tab.click(control) }
+  tab.type("Material 1", "Talc")
+  match each("add", "delete", "paint", "replace") {
+    "add" => _ = changed.add_round(changed.tiles_of(0)[0], 2, 2)
+    "delete" => changed.remove_last_round()
+    "paint" => changed.paint(changed.tiles_of(0)[0], :surface(:dry))
+    else => changed = blank_notebook()
+  }
+
+  tab.store(:unsent, "notebook", json.encode(changed))
+  expect tab.value("Material 1") == "Talc"
+}
+
 test "a title that's still being typed outlasts a reload" {
   tab = open_with(blank_notebook())
   tab.click("Set up")
