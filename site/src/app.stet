@@ -54,7 +54,7 @@ view Page() {
     </nav>
     <main>
       <tabs.Panel id="steps">
-        <OpenStep key={place.round} notebook={store.notebook} round={place.round}/>
+        <OpenStep notebook={store.notebook} round={place.round}/>
       </tabs.Panel>
     </main>
     <Finishes/>
@@ -64,12 +64,13 @@ view Page() {
   </div>
 }
 
+// A step starts afresh with each round, apart from Set up, where a recipe may be half typed.
 view OpenStep(notebook: Notebook, round: Size) {
   match place.step {
     :setup => <SetupStep notebook={notebook}/>
-    :weigh => <WeighStep notebook={notebook} round={round}/>
-    :paint => <PaintStep notebook={notebook} round={round}/>
-    :choose => <ChooseStep key={store.opening} notebook={notebook} round={round}/>
+    :weigh => <WeighStep key={round} notebook={notebook} round={round}/>
+    :paint => <PaintStep key={round} notebook={notebook} round={round}/>
+    :choose => <ChooseStep key="{store.opening} {round}" notebook={notebook} round={round}/>
   }
 }
 
