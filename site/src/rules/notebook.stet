@@ -193,6 +193,11 @@ pub fn Notebook.is_locked(self, corner: Corner) -> Bool {
   @is_settled() and not @bases.at(corner).ingredients.is_empty()
 }
 
+// Whether saving this glaze would lock its recipe at once.
+pub fn Notebook.would_lock(self, corner: Corner, base: Base) -> Bool {
+  @is_settled() and not @is_locked(corner) and not base.ingredients.is_empty()
+}
+
 // Returns false if that would change a locked recipe. Its glaze can still be renamed.
 pub fn Notebook.set_base(edit self, corner: Corner, base: Base) -> Bool {
   spec recipe = (old @bases).at(corner).ingredients
@@ -204,6 +209,11 @@ pub fn Notebook.set_base(edit self, corner: Corner, base: Base) -> Bool {
   }
 
   claim identical(self, Notebook { ..old self, bases: @bases })
+
+  // A recipe locks just when that was foreseen, and then stays locked.
+  spec was_locked = (old self).is_locked(corner)
+  claim (old self).would_lock(corner, base) == (@is_locked(corner) and not was_locked)
+  claim if was_locked { @is_locked(corner) }
 
   if @is_locked(corner) and base.ingredients != @bases.at(corner).ingredients { return false }
   @bases.at(corner) = base

@@ -11,11 +11,13 @@ import ../rules/notebook { Notebook }
 import ../store
 
 data Entry { name: Text = "", amount: Amount? = none }
+data BadRow { message: Text }
 
 pub view RecipeDialog(notebook: Notebook, corner: Corner, on.close) {
   var name = notebook.bases.at(corner).name
   var entries = entries_of(notebook.bases.at(corner))
   var problem: Text? = none
+  var about_to_lock: Base? = none
 
   // Offering the names that are in use keeps one material from being spelled in two ways.
   live known = notebook.bases.merged().values().map(material => material.name)
@@ -53,7 +55,19 @@ pub view RecipeDialog(notebook: Notebook, corner: Corner, on.close) {
       return
     }
 
-    @problem = save(corner, @name, @entries)
+    base = base_of(@name, @entries) catch bad_row {
+      @problem = bad_row.message
+      return
+    }
+
+    @problem = none
+    store.catch_up()
+    if store.notebook.would_lock(corner, base) { @about_to_lock = base } else { finish(base) }
+  }
+
+  fn finish(base: Base) {
+    @problem = save(corner, base)
+    @about_to_lock = none
     if @problem is none { on.close() }
   }
 
@@ -91,6 +105,42 @@ pub view RecipeDialog(notebook: Notebook, corner: Corner, on.close) {
       </footer>
     </form>
   </dialog.AlertDialog>
+  if @about_to_lock is some(base) {
+    <LockQuestion
+      corner={corner}
+      recipe={base.ingredients}
+      on.accept={finish(base)}
+      on.decline={@about_to_lock = none}
+    />
+  }
+}
+
+// The focus starts on declining, so that an Enter too many locks nothing.
+view LockQuestion(corner: Corner, recipe: [Ingredient], on.accept, on.decline) {
+  <dialog.AlertDialog aria-label="Lock glaze {corner.letter}'s recipe?" on.close={on.decline()}>
+    <div class="stack lock-question">
+      <h2>"Lock glaze {corner.letter}'s recipe?"</h2>
+      <RecipeList recipe={recipe}>
+        <li><b>"Total "</b><b>"{recipe.sum(it => it.amount)}"</b></li>
+      </RecipeList>
+      <p>
+        "Results or later rounds already rest on this glaze, so its recipe can't be changed afterwards."
+      </p>
+      <footer class="row">
+        <button class="end" autofocus on.click={on.decline()}>"Keep editing"</button>
+        <button class="primary" on.click={on.accept()}>"Save and lock"</button>
+      </footer>
+    </div>
+  </dialog.AlertDialog>
+}
+
+pub view RecipeList(recipe: [Ingredient], children: view()) {
+  <ul class="pairs">
+    for i, ingredient in recipe key i {
+      <li><span>"{ingredient.name} "</span><span>"{ingredient.amount}"</span></li>
+    }
+    children()
+  </ul>
 }
 
 view EntryRow(number: Int, edit entry: Entry, known: [Text], on.remove) {
@@ -137,18 +187,22 @@ fn rename(corner: Corner, name: Str) {
   store.change(it => _ = it.set_base(corner, Base { ..it.bases.at(corner), name }))
 }
 
-// Returns what's wrong, if the glaze can't be saved. Empty rows are skipped.
-fn save(corner: Corner, name: Str, entries: [Entry]) -> Text? {
+// Empty rows are skipped.
+fn base_of(name: Str, entries: [Entry]) -> Base {
   var ingredients = List<Ingredient>()
   for i, entry in entries {
     material = unicode.trim(entry.name)
     if material.is_empty() and entry.amount is none { continue }
-    if material.is_empty() { return "Name the material in row {i + 1}." }
-    amount = entry.amount else return "Enter an amount for {material}."
+    if material.is_empty() { fail BadRow { message: "Name the material in row {i + 1}." } }
+    amount = entry.amount else fail BadRow { message: "Enter an amount for {material}." }
     ingredients.push(Ingredient { name: material, amount })
   }
 
-  base = Base { name: unicode.trim(name), ingredients }
+  Base { name: unicode.trim(name), ingredients }
+}
+
+// Returns what's wrong, if the glaze can't be saved.
+fn save(corner: Corner, base: Base) -> Text? {
   store.change(it => _ = it.set_base(corner, base))
   if store.notebook.bases.at(corner) == base { return none }
   if store.notebook.is_under_way() {

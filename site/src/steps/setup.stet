@@ -5,7 +5,7 @@ import ../rules/notebook { Notebook }
 import ../store
 import ./next_round { TileCountField }
 import ./plate { PlatePanel }
-import ./recipe_dialog { RecipeDialog }
+import ./recipe_dialog { RecipeDialog, RecipeList }
 
 pub view SetupStep(notebook: Notebook) {
   <div class="setup">
@@ -73,11 +73,7 @@ view BaseCard(notebook: Notebook, corner: Corner) {
         "No recipe yet. For a ready-made dry glaze, enter it as a single material."
       </p>
     } else {
-      <ul class="pairs">
-        for i, ingredient in @ingredients key i {
-          <li><span>"{ingredient.name} "</span><span>"{ingredient.amount}"</span></li>
-        }
-      </ul>
+      <RecipeList recipe={@ingredients}/>
     }
     <button class.primary={@ingredients.is_empty()} on.click={@is_editing = true}>
       if notebook.is_locked(corner) {

@@ -182,3 +182,79 @@ test "renaming a locked glaze changes its name and nothing else" (recipe: Recipe
   expect notebook.set_base(corner, Base { name: "Liner", ingredients: recipe })
   expect stored_notebook(tab) == notebook
 }
+
+const lock_question = css(".lock-question")
+
+fn type_silica(tab: BrowserTab) {
+  for control in ["Set up", "Edit glaze A"] { tab.click(control) }
+  tab.type("Material 1", "Silica")
+  tab.type("Amount 1", "60")
+}
+
+fn painted_first() -> Notebook {
+  var notebook = Notebook(Bases {}, 5)
+  notebook.paint(notebook.tiles_of(0)[0], :surface(:satin))
+  notebook
+}
+
+test "a recipe that would lock at once is shown first, and no number of Enters accepts it" {
+  tab = open_with(painted_first())
+  type_silica(tab)
+  for presses in 1..=6 {
+    tab.press("enter")
+    expect tab.count(lock_question) == presses % 2 and stored_notebook(tab) == painted_first()
+  }
+
+  expect tab.value("Material 1") == "Silica" and tab.value("Amount 1").to_float() == 60.0
+  tab.type("Material 2", "Clay")
+  tab.type("Amount 2", "40")
+  tab.click("Save")
+  expect tab.texts(css(".lock-question li")) == ["Silica 60.00", "Clay 40.00", "Total 100.00"]
+  expect tab.has_text(lock_question, "can't be changed afterwards")
+  tab.click("Save and lock")
+  expect tab.count(css("dialog")) == 0 and tab.is_visible("Rename glaze A")
+  expect recipe_a(tab) == ["Silica 60.00", "Clay 40.00"]
+}
+
+test "Escape goes back from the question to what was typed" {
+  tab = open_with(painted_first())
+  type_silica(tab)
+  tab.click("Save")
+  tab.press("escape")
+  expect tab.count(css("dialog")) == 1 and tab.value("Material 1") == "Silica"
+  expect stored_notebook(tab) == painted_first()
+}
+
+test "saving asks nothing with nothing painted, or with only a name" {
+  tab = open_with(Notebook(Bases {}, 5))
+  type_silica(tab)
+  tab.press("enter")
+  expect tab.count(css("dialog")) == 0 and recipe_a(tab) == ["Silica 60.00"]
+
+  tab.store(:unsent, "notebook", json.encode(painted_first()))
+  tab.click("Edit glaze B")
+  tab.type("Glaze name", "Liner")
+  tab.click("Save")
+  expect tab.count(css("dialog")) == 0 and tab.is_visible("B Liner")
+}
+
+test "it asks too for a second round or a result that another tab has just added" {
+  var zoomed = Notebook(Bases {}, 5)
+  _ = zoomed.add_round(zoomed.tiles_of(0)[0], 2, 2)
+  tab = open_with(Notebook(Bases {}, 5))
+  type_silica(tab)
+  text = json.encode(each(painted_first(), zoomed))
+  tab.store(:unsent, "notebook", text, is_heard: each(true, false))
+  tab.click("Save")
+  expect tab.count(lock_question) == 1 and tab.stored(:unsent, "notebook") == text
+}
+
+test "accepting doesn't change a recipe that another tab has locked since it asked" {
+  tab = open_with(painted_first())
+  type_silica(tab)
+  tab.click("Save")
+  tab.store(:unsent, "notebook", json.encode(fired_notebook()), is_heard: each(true, false))
+  tab.click("Save and lock")
+  expect tab.is_visible("Results now rest on this recipe, so it can't be changed.")
+  expect stored_notebook(tab) == fired_notebook()
+}
