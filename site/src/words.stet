@@ -1,5 +1,6 @@
 // How the page puts blends and results into words.
 import ./rules/blend { Blend, whole }
+import ./rules/notebook { Notebook, TileId }
 import ./rules/picks { Pick }
 import ./rules/sheets { Line }
 import ./rules/tile { Target, Tile }
@@ -26,6 +27,17 @@ pub fn verdict(target: Target, tile: Tile) -> Text {
     :untested if tile.is_blank() => "Untested."
     :untested if tile.color is none => "Untested until its color is painted."
     :untested => "Untested until its surface is painted."
+  }
+}
+
+// Says why a tile is a reason to doubt the selected one, which it may be itself.
+pub fn doubt(notebook: Notebook, selected: TileId, id: TileId) -> Text {
+  if notebook.verdict_at(id) == :untested { return "Tile {id.label()} is untested." }
+  why = shortcomings(notebook.target, notebook.tile_at(id)).join(", ")
+  if id == selected {
+    "Tile {id.label()} failed: {why}."
+  } else {
+    "The same blend failed as {id.label()}: {why}."
   }
 }
 

@@ -76,6 +76,37 @@ def a_card_and_a_bucket_have_all_ninety_lines(browser, paper):
                           for number, name in enumerate(NINETY_NAMES, 1)]})
 
 
+def bucket_page(browser, paper):
+    """Returns the text of the page that has the bucket's first weight."""
+    pages = (squeezed("".join(run.text for run in page)) for page in print_pages(browser, paper))
+    return next(text for text in pages if "☐" in text)
+
+
+def expect_once(text, words):
+    assert text.count(squeezed(words)) == 1, f"{words!r} isn't once in {text:.600}"
+
+
+def a_bucket_is_printed_with_its_warning(browser, paper):
+    browser.open(None)
+    show_bucket(browser, 37, 5000)
+    expect_once(bucket_page(browser, paper), "Tile 1-37 failed: wrong color, wrong surface, crawling.")
+
+    browser.open(None)
+    for control in ["Lay out round 2", "Paint", "Crazing"]:
+        browser.click(control)
+    browser.run(browser.find("#tile-13") + ".dispatchEvent(new MouseEvent('click', {bubbles: true}))")
+    browser.click("Round 1")
+    show_bucket(browser, 25, 5000)
+    page = bucket_page(browser, paper)
+    expect_once(page, "The same blend failed as 2-13: crazing.")
+    expect_once(page, "Potash feldspar 1659")
+
+    # This card is longer than a page.
+    browser.open(NINETY)
+    show_bucket(browser, 5, 4500)
+    expect_once(bucket_page(browser, paper), "Tile 1-5 is untested.")
+
+
 with Browser(os.environ["SITE"]) as browser:
     for paper in PAPERS:
         for name in ["Cobalt carbonate",
@@ -84,3 +115,4 @@ with Browser(os.environ["SITE"]) as browser:
         the_table_has_all_ninety_materials(browser, paper)
         the_example_is_one_table_with_names_on_each_page(browser, paper)
         a_card_and_a_bucket_have_all_ninety_lines(browser, paper)
+        a_bucket_is_printed_with_its_warning(browser, paper)

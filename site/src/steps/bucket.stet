@@ -1,26 +1,34 @@
 // Weighs one blend in any amount, for when the match has been found.
 import widgets/dialog
-import ../rules/blend { Blend }
+import ../rules/doubts { bucket_doubts }
+import ../rules/notebook { Notebook, TileId }
 import ../rules/sheets { Sheet }
 import ../rules/weighing { Batch, BatchSize, Scale, Shelf }
+import ./blend_warning { BlendWarning }
 import ./sheet_card { BatchFields, BatchProblem, RoughWarning, SheetCard }
 
-pub view BucketDialog(shelf: Shelf, label: Str, blend: Blend, on.close) {
+pub view BucketDialog(shelf: Shelf, notebook: Notebook, id: TileId, on.close) {
   var size: BatchSize? = 5000
   var scale = Scale.one
 
   live batch = Batch.readable(@size, @scale)
+  live doubts = bucket_doubts(notebook, id)
 
   <dialog.Dialog aria-label="Mix a bucket" on.close={on.close()}>
     <div class="stack">
       <h2>"Mix a bucket"</h2>
       <BatchFields size={edit @size} scale={edit @scale}/>
       if @batch is some(batch) {
-        sheet = Sheet.of(shelf, label, blend, batch)
+        sheet = Sheet.of(shelf, id.label(), notebook.blend_at(id), batch)
         <RoughWarning sheets={[sheet]}/>
-        <SheetCard sheet={sheet} scale={batch.scale}/>
+
+        // On the card, the warning can't be left behind on another page.
+        <SheetCard sheet={sheet} scale={batch.scale}>
+          <BlendWarning notebook={notebook} selected={id} doubts={@doubts}/>
+        </SheetCard>
       } else {
         <BatchProblem size={@size} scale={@scale}/>
+        <BlendWarning notebook={notebook} selected={id} doubts={@doubts}/>
       }
       <footer class="row screen-only">
         <button class="end" on.click={on.close()}>"Close"</button>

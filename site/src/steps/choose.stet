@@ -3,12 +3,14 @@ import ../board/board { Board }
 import ../board/regions { NextTriangle, Regions }
 import ../board/tile_art { TileIcon }
 import ../place
+import ../rules/doubts { failed_twins }
 import ../rules/notebook { Notebook, TileId }
 import ../rules/picks { Pick, rank }
 import ../rules/tile { Quality }
 import ../rules/triangle { Cell }
 import ../rules/weighing { Shelf }
 import ../words
+import ./blend_warning { BlendWarning }
 import ./bucket { BucketDialog }
 import ./next_round { Grid, NextRound }
 import ./plate { PlatePanel }
@@ -152,6 +154,7 @@ view TileFacts(notebook: Notebook, id: TileId) {
     if tile.color is some(color) { " Color gap {notebook.target.color_gap(color)}." }
     if not twins.is_empty() { " Same blend as {twins.join(" and ")}." }
   </p>
+  <BlendWarning notebook={notebook} selected={id} doubts={failed_twins(notebook, id)}/>
 }
 
 view BucketButton(notebook: Notebook, id: TileId) {
@@ -161,11 +164,6 @@ view BucketButton(notebook: Notebook, id: TileId) {
 
   <button class="link" on.click={@is_open = true}>"Mix a bucket of this"</button>
   if @is_open {
-    <BucketDialog
-      shelf={shelf}
-      label={id.label()}
-      blend={notebook.blend_at(id)}
-      on.close={@is_open = false}
-    />
+    <BucketDialog shelf={shelf} notebook={notebook} id={id} on.close={@is_open = false}/>
   }
 }

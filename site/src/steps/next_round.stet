@@ -2,10 +2,12 @@
 import icons { Icon }
 import ../place
 import ../rules/blend { Corner }
+import ../rules/doubts { failed_twins }
 import ../rules/notebook { Notebook, TileId }
 import ../rules/triangle { Divisions, Triangle, Zoom, ZoomRefusal, tile_count }
 import ../store
 import ../words
+import ./blend_warning { BlendWarning }
 
 pub data Grid { zoom: Zoom = 2, divisions: Divisions = 6 }
 
@@ -49,6 +51,7 @@ pub view NextRound(notebook: Notebook, focus: TileId, edit grid: Grid) {
     if notebook.verdict_at(focus) != :success {
       <p class="warning">"This tile isn't a known success, so this is a guess."</p>
     }
+    <BlendWarning notebook={notebook} selected={focus} doubts={failed_twins(notebook, focus)}/>
     <button class="primary" disabled={plan is :refused(_)} on.click={lay_out(focus, @grid)}>
       <Icon name={icons.zoom_in}/>
       "Lay out round {notebook.rounds.size + 1}"

@@ -3,9 +3,10 @@ import ../rules/sheets { Sheet, rough_percent }
 import ../rules/weighing { BatchSize, Scale }
 import ../words
 
-pub view SheetCard(sheet: Sheet, scale: Scale) {
+pub view SheetCard(sheet: Sheet, scale: Scale, children: view()) {
   <article class="panel sheet" aria-label="Sheet {sheet.label}">
     <header><h2>{sheet.label}</h2><p class="hint">{words.mix(sheet.blend)}</p></header>
+    children()
     <div class="line heading" aria-hidden="true">
       <span>"Material"</span><span>"Grams"</span><span>"So far"</span>
     </div>
