@@ -1,11 +1,18 @@
 // Finds the tiles that speak against a blend, in whichever round they were fired.
 import ./notebook { Notebook, TileId }
+import ./triangle { Cell }
 
 // Returns the tiles of other rounds on which this one's blend failed.
 pub fn failed_twins(notebook: Notebook, id: TileId) -> List<TileId> {
   require notebook.has(id)
   claim every other: TileId {
     result.has(other) == (other != id and is_failure_of(notebook, id, other))
+  }
+
+  // No other tile of its own round has this blend.
+  spec triangle = notebook.rounds[id.round].triangle
+  prove every cell: Cell {
+    if triangle.has(cell) { triangle.cell_of(triangle.blend_at(cell)) == cell }
   }
 
   notebook.twins_of(id).filter(twin => notebook.verdict_at(twin) == :failure)

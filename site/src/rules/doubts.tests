@@ -1,6 +1,5 @@
 import ./bases { Bases }
 import ./tile { Brush }
-import ./triangle { Cell }
 
 type Firing = unfired | half_painted | good | crazed
 
