@@ -18,7 +18,7 @@ The page is written in Stet, whose pages are experimental, and it has only been 
 
 ## Locks and warnings
 
-- **Weighed cups lock the recipes and the number of tiles,** as a result or a second round does. Names, the plate and the batch can still change. Tick "These cups are weighed" in round 1's Weigh step, or print that round's sheets, which ticks it even if you then cancel. Printing anything else doesn't. The box is there once all three glazes have recipes, and is saved with the notebook.
+- **Weighed cups lock the recipes and the number of tiles,** as a result or a second round does. Names, the plate and the batch can still change. Tick "These cups are weighed" in round 1's Weigh step, or print that round's sheets, which ticks it even if you then cancel. Printing a bucket or a later round doesn't. The box is there once all three glazes have recipes, and is saved with the notebook.
 - **Unticking asks first,** and lifts no lock that a result or a second round holds. Undo takes back a tick like any other change.
 - **A recipe that would lock as soon as it's saved is shown first,** with its total. Enter goes back to editing it. A locked glaze can be renamed, which leaves its recipe as it is.
 - **A deleted round's labels are used again,** so set aside any tiles that bear them. The Delete question says so.
@@ -52,12 +52,24 @@ The rules are in site/src/rules. A proof covers the calls that return, so that n
 - Proved: a new round is smaller than the one it came from and lies inside it. It has a tile with exactly the chosen blend, as near its middle as that round's sides allow, and one for each of that round's other blends that it covers. The tiles that are listed as the same blend are just those that are. Painting, changing a batch and adding a round change no base and no tile's blend. While there's a result or a second round, a recipe that has been entered can't be edited, and the first triangle can't be resized. Apart from that resizing, no method of a Notebook can change the blends of a round that it leaves there, painted or not.
 - Only tested: that each blend is drawn in its right place.
 
+**While round 1 is marked as weighed, no edit changes the blend or the recipe behind any of its labels.**
+- Proved: no method of a Notebook, even one that's added later, then changes the first triangle or any recipe. Only ticking and unticking change the mark, and they change nothing else, so they lift no other lock. A tick takes whenever all three recipes are entered. With no mark, result or second round, the recipes and the number of tiles can be changed.
+- Only tested: that printing ticks the box, that unticking asks, and that the mark is saved. Undo, opening a file and starting afresh replace the whole notebook, with its mark.
+
+**A bucket is free of its warning only if its own tile succeeded, and no tile of the same blend failed.**
+- Proved: the tiles to warn of are exactly the selected one, unless it succeeded, and every other tile of that blend that failed, in any round. Those others are also the ones for the triangle's and the next firing's warnings.
+- Only tested: the warning's words, which give the reasons, and that it reaches the screen and the paper.
+
+**A recipe doesn't lock as it's saved without a question.**
+- Proved: the test of whether a save would lock a recipe is right, and no save unlocks one.
+- Only tested: that the dialog then asks, what it shows, and that Enter doesn't accept.
+
 **A result stays on the tile that it was painted on.**
 - Proved: a brush changes just what it names, on one tile of one round. Editing a base, changing a batch, resizing and adding a round change no result. Deleting a round takes only the last, and never the first. Apart from painting and that, no method of a Notebook can change a result, even one that's added later. None at all can change a result's blend, or the entered recipes behind it.
 - Only tested: which tiles a click, a finger, a pen or a key reaches. Undo, opening a file and starting afresh replace the whole notebook, so those proofs don't cover them.
 
-**A notebook's rounds fit together.** The first is the full triangle. Each later one is a smaller and finer triangle inside an earlier round, around a tile that both have. Every result is on a tile of its round.
-- Proved: every change keeps that true, so only a second round or a result on a real tile can lock the recipes.
+**A notebook's rounds fit together.** The first is the full triangle. Each later one is a smaller and finer triangle inside an earlier round, around a tile that both have. Every result is on a tile of its round, and weighed cups have all three recipes.
+- Proved: every change keeps that true, so only weighed cups, a second round or a result on a real tile can lock the recipes.
 - Checked each time that a notebook is read: a file that breaks it is refused. If the browser's own copy does, the page says so and shows the example.
 
 **Every weight reaches the paper, on upright A4 or Letter, at 8 points or more.** The printed weights are the screen's, each once. Materials that don't fit side by side carry on in another table, and every page of a table has its tiles' labels and its materials' names. A name may wrap, but a label or a weight doesn't.
@@ -65,8 +77,8 @@ The rules are in site/src/rules. A proof covers the calls that return, so that n
 - Only tested: that those widths do fit the paper, and all the rest, for cards and a bucket too. The scripts in site/test print from Chromium with its usual margins, and read the PDF back.
 
 **Work isn't lost without a question.** None of this is proved.
-- Tested: a change outlasts a reload, and a browser that's killed three seconds later. A title or a batch that's still being typed outlasts a reload. Escape and a reload ask before they drop a glaze's edits, though a phone may not ask at a reload.
-- Tested: painting, Undo and Redo in one tab don't erase another's results, even in a tab that missed them. Delete and Replace do nothing if another tab has changed the notebook since they asked.
+- Tested: a change outlasts a reload, and a browser that's killed three seconds later. A title or a batch that's still being typed outlasts a reload. Escape and a reload ask before they drop a glaze's edits, though a phone may not ask at a reload. Another tab's save doesn't close a glaze's dialog.
+- Tested: painting, Undo and Redo in one tab don't erase another's results, even in a tab that missed them. Delete, Replace and Untick do nothing if another tab has changed the notebook since they asked.
 - Not covered: two tabs that save within milliseconds, and a browser that clears the site's data. Only a saved file outlasts that.
 
 All that the page draws is only tested, and so are its handlers. Touch and a pen are tested with Chromium's simulated ones, and haven't been tried on a real screen.
@@ -89,5 +101,6 @@ All that the page draws is only tested, and so are its handlers. Touch and a pen
 
 It uses the look, icons, tabs, menus, dialog, toasts, tooltips, shortcuts, combobox, extra/undo and extra/data_table. These were left:
 - extra/data_table for the recipe cards. Each is a short checklist that has to keep its order and print in one piece. The Table layout does use it.
+- dialog's `confirm` for the question before a recipe locks. It takes only text, so that question is an AlertDialog with a list.
 - extra/zoomable. Zooming here lays out new blends, and a drag paints.
 - extra/tree_view. A notebook has a few rounds, in the order of their firings.
