@@ -16,9 +16,25 @@ The page is written in Stet, whose pages are experimental, and it has only been 
     stet prove
     stet release        # writes the site to site/dist
 
+## Corner batches
+
+A round's cups are weighed "Each cup dry", or poured "From corner batches", with water from 0 to 200% of the dry weight and a spare from 0 to 100%.
+
+- **A cup** holds the round's dry batch, and water that's rounded to the nearest step of the scale, halves up. Its sheet divides that wet weight among the round's own corners, Top, Left and Right. Portions are rounded and marked as weights are, and ties go to Top and then Left.
+- **The three batches** are their corner tiles' blends, weighed dry, and then their water. Each is the same whole number of cups: the fewest that cover the most that's poured from any one, plus the spare. They're cards in both layouts, and come first.
+- **With water, the sheet says to stir,** and to thin only the cups. If a cup's water rounds to nothing, the sheets are those for powders, and list no water.
+- **Two batches that weigh out the same are named** in a warning, which stops nothing. Tiles count as the same by their portions.
+- **A bad setting gives no sheets, and isn't saved.** "Each cup dry" drops it. A batch of over 100000 g with its water gives no sheets either, but the settings that led to it are saved, since each is sound by itself.
+- **The way of mixing and its settings belong to the round,** and pass to a round that's laid out from it. They're never locked. A new or an older notebook starts with "Each cup dry", water 80 and spare 10.
+
+## On paper
+
+- **The sheets and a bucket begin with the notebook's title,** unless it's blank.
+- **Each part of a split table says which it is,** as in "Part 1 of 2", above its first row.
+
 ## Locks and warnings
 
-- **Weighed cups lock the recipes and the number of tiles,** as a result or a second round does. Names, the plate and the batch can still change. Tick "These cups are weighed" in round 1's Weigh step, or print that round's sheets, which ticks it even if you then cancel. Printing a bucket or a later round doesn't. The box is there once all three glazes have recipes, and is saved with the notebook.
+- **Weighed cups lock the recipes and the number of tiles,** as a result or a second round does. Names, the plate, the batch and the way of mixing can still change. Tick "These cups are weighed" in round 1's Weigh step, or print that round's sheets, mixed either way, which ticks it even if you then cancel. Printing a bucket or a later round doesn't. The box is there once all three glazes have recipes, and is saved with the notebook.
 - **Unticking asks first,** and lifts no lock that a result or a second round holds. Undo takes back a tick like any other change.
 - **A recipe that would lock as soon as it's saved is shown first,** with its total. Enter goes back to editing it. A locked glaze can be renamed, which leaves its recipe as it is.
 - **A deleted round's labels are used again,** so set aside any tiles that bear them. The Delete question says so.
