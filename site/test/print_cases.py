@@ -9,6 +9,7 @@ from printer import PAPERS
 from printouts import (expect_equal, notebook, print_pages, read_cards, read_table, show_bucket,
                        show_table, squeezed)
 
+SIMPLE_RECIPES = [[("Silica", 60), ("Clay", 40)], [("Silica", 1), ("Whiting", 3)], [("Clay", 199), ("Cobalt", 1)]]
 NINETY_NAMES = [f"Material {corner}{number}" for corner in "ABC" for number in range(1, 31)]
 NINETY = notebook([[(name, 1) for name in NINETY_NAMES[at:at + 30]] for at in (0, 30, 60)], 3, 900, "tenth")
 
@@ -107,6 +108,29 @@ def a_bucket_is_printed_with_its_warning(browser, paper):
     expect_once(bucket_page(browser, paper), "Tile 1-5 is untested.")
 
 
+def page_texts(browser, paper):
+    """Returns each page's text, from its top down."""
+    return [squeezed("".join(run.text for run in sorted(page, key=lambda it: round(it.y))))
+            for page in print_pages(browser, paper)]
+
+
+def expect_start(browser, paper, words):
+    text = page_texts(browser, paper)[0]
+    assert text.startswith(squeezed(words)), f"{words!r:.100} doesn't begin {text:.600}"
+
+
+def every_printout_begins_with_the_title(browser, paper, title):
+    # This scale is coarse enough to be warned of, and the title has to come before that too.
+    browser.open({**notebook(SIMPLE_RECIPES, 5, 100, "five"), "title": title})
+    show_table(browser)
+    expect_start(browser, paper, f"{title} Rounding moves")
+    browser.click("Cards")
+    browser.find(".sheet")
+    expect_start(browser, paper, f"{title} Rounding moves")
+    show_bucket(browser, 5, 5000)
+    expect_start(browser, paper, f"{title} Mix a bucket")
+
+
 with Browser(os.environ["SITE"]) as browser:
     for paper in PAPERS:
         for name in ["Cobalt carbonate",
@@ -116,3 +140,5 @@ with Browser(os.environ["SITE"]) as browser:
         the_example_is_one_table_with_names_on_each_page(browser, paper)
         a_card_and_a_bucket_have_all_ninety_lines(browser, paper)
         a_bucket_is_printed_with_its_warning(browser, paper)
+        for title in ["Harbor plates", "W" * 300, ""]:
+            every_printout_begins_with_the_title(browser, paper, title)

@@ -5,6 +5,7 @@ import ../rules/notebook { Notebook, TileId }
 import ../rules/sheets { Sheet }
 import ../rules/weighing { Batch, BatchSize, Scale, Shelf }
 import ./blend_warning { BlendWarning }
+import ./paper_title { PaperTitle }
 import ./sheet_card { BatchFields, BatchProblem, RoughWarning, SheetCard }
 
 pub view BucketDialog(shelf: Shelf, notebook: Notebook, id: TileId, on.close) {
@@ -16,6 +17,7 @@ pub view BucketDialog(shelf: Shelf, notebook: Notebook, id: TileId, on.close) {
 
   <dialog.Dialog aria-label="Mix a bucket" on.close={on.close()}>
     <div class="stack">
+      <PaperTitle title={notebook.title}/>
       <h2>"Mix a bucket"</h2>
       <BatchFields size={edit @size} scale={edit @scale}/>
       if @batch is some(batch) {

@@ -7,6 +7,7 @@ import ../rules/notebook { Notebook }
 import ../rules/sheets { Sheet, count_alike, totals }
 import ../rules/weighing { Batch, BatchSize, Shelf }
 import ../store
+import ./paper_title { PaperTitle }
 import ./sheet_card { BatchFields, BatchProblem, RoughWarning, SheetCard }
 import ./sheet_table { SheetTable }
 
@@ -69,6 +70,7 @@ view Weighing(notebook: Notebook, round: Size, shelf: Shelf) {
   }
 
   <div class="stack">
+    <PaperTitle title={notebook.title}/>
     <div class="controls screen-only">
       <BatchFields size={edit @size} scale={edit @scale} on.settle={save()}/>
       if round == 0 { <WeighedBox is_weighed={notebook.is_weighed}/> }
