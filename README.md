@@ -30,7 +30,7 @@ A round's cups are weighed "Each cup dry", or poured "From corner batches", with
 ## On paper
 
 - **The sheets and a bucket begin with the notebook's title,** unless it's blank.
-- **Each part of a split table says which it is,** as in "Part 1 of 2", above its first row.
+- **Each part of a split table says which it is,** as in "Part 1 of 2", among the headings on each of its pages.
 
 ## Locks and warnings
 

@@ -12,8 +12,8 @@ from decimal import Decimal
 sys.dont_write_bytecode = True
 from browser import Browser
 from printer import PAPERS
-from printouts import (expect_equal, notebook, print_pages, read_cards, read_table, show_bucket,
-                       show_table, squeezed)
+from printouts import (expect_equal, expect_numbered_parts, notebook, print_pages, read_cards,
+                       read_table, show_bucket, show_table, squeezed)
 
 WORDS = "Silica Wollastonite Nepheline syenite Frit 3134 EPK ball clay old tub, Шамот МЕЛ".split()
 BATCHES = [(1, "hundredth"), (5, "five"), (100, "tenth"), (900, "one"), (100_000, "hundredth")]
@@ -103,6 +103,7 @@ def check(browser, paper, saved):
     all_text = squeezed("".join(run.text for page in pages for run in sorted(page, key=lambda it: it.y)))
     printed = read_table(pages)
     expect_equal(list(printed), list(cups))
+    expect_numbered_parts(pages, next(iter(cups)))
     for label, cup in printed.items():
         weights = [weight for _, weight in cup]
         expect_equal(weights, cups[label])

@@ -4,6 +4,7 @@ import re
 from printer import MARGIN, PAPERS, print_to_pdf, read_pages
 
 LABEL = re.compile(r"\d+-\d+")
+PART = re.compile(r"Part \d+ of \d+")
 WEIGHT = re.compile(r"–|≈?\d+(\.\d+)?")
 
 
@@ -99,3 +100,17 @@ def read_table(pages):
             elif heading is not None and not row:
                 heading.append(run)
     return cups
+
+
+def expect_numbered_parts(pages, first_label):
+    """Every row of a split table has to be under its part's number, on its own page."""
+    count = sum(run.text == first_label for page in pages for run in page)
+    part = 0
+    for page in pages:
+        said = None
+        for run in page:
+            if PART.fullmatch(run.text):
+                said = run.text
+            elif LABEL.fullmatch(run.text):
+                part += run.text == first_label
+                expect_equal(said, f"Part {part} of {count}" if count > 1 else None)

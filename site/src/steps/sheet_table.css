@@ -20,6 +20,7 @@
   .cups :global(tr) { height: auto; break-inside: avoid; }
   .cups :global(:is(th, td)) { height: auto; padding: 2px 4px; background: none; font-size: 9pt; line-height: 1.25; }
   .cups :global(th) { width: var(--width); }
+  .cups :global(th:first-child > span) { white-space: pre; font-weight: 700; color: var(--foreground); }
 
   /* Chromium repeats the headings on each page only if they take under a quarter of one. */
   .cups :global(th > span) { display: -webkit-box; -webkit-box-orient: vertical; -webkit-line-clamp: 14; overflow: hidden; }

@@ -24,16 +24,22 @@ pub view SheetTable(shelf: Shelf, sheets: [Sheet], scale: Scale) {
     width: bands.width_for(@names[position], @cups.map(cup => cup.weights[position])),
   })
 
+  live parts = bands.split(@columns)
+
   <div class="panel screen-only">
     <CupTable cups={@cups} columns={@columns.map(it => column(it.position, @names[it.position]))}/>
   </div>
   <div class="paper">
-    for i, band in bands.split(@columns) key i { <Band cups={@cups} names={@names} band={band}/> }
+    for i, band in @parts key i {
+      // Among the headings, a part's number is on each of its pages, and is never left behind.
+      first_heading = if @parts.size > 1 { "Part {i + 1} of {@parts.size}\nTile" } else { "Tile" }
+      <Band cups={@cups} names={@names} band={band} first_heading={first_heading}/>
+    }
   </div>
 }
 
 // A heading may cut an overlong name short, so that gets a number, and is given in full first.
-view Band(cups: List<Cup>, names: [Text], band: [bands.Column]) {
+view Band(cups: List<Cup>, names: [Text], band: [bands.Column], first_heading: Str) {
   fn heading(position: Size) -> Text {
     name = names[position]
     if bands.is_overlong(name) { "[{position + 1}] {name}" } else { name }
@@ -45,11 +51,12 @@ view Band(cups: List<Cup>, names: [Text], band: [bands.Column]) {
   <CupTable
     cups={cups}
     columns={band.map(it => column(it.position, heading(it.position), it.width * digit_width))}
+    first_heading={first_heading}
   />
 }
 
-view CupTable(cups: List<Cup>, columns: List<data_table.Column>) {
-  live all_columns = [data_table.column("label", "Tile", sortable: false)] + columns
+view CupTable(cups: List<Cup>, columns: List<data_table.Column>, first_heading: Str = "Tile") {
+  live all_columns = [data_table.column("label", first_heading, sortable: false)] + columns
   live table = data_table.table(cups, cup => cup.label, @all_columns, is_paged: false)
 
   <data_table.Table table={@table} label="Grams in each cup" cards={false} class="pin-first cups">

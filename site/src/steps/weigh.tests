@@ -158,6 +158,19 @@ test "the printed table follows the batch, and takes the place of the screen's" 
   expect tab.texts(css("tr[aria-rowindex='6'] > *")) == ["1-5", "145.0", "179.5", "75.0", "0.5"]
 }
 
+test "a printed table says which part is which, only if it's split" {
+  (count, headings): (Int, List<Text>) =
+    each((2, ["Tile"]), (10, ["Part 1 of 2 Tile", "Part 2 of 2 Tile"]))
+  var notebook = blank_notebook()
+  ingredients = List.filled_by(count, i => Ingredient { name: "Frit {i}", amount: 1 })
+  _ = notebook.set_base(:a, Base { ingredients })
+  tab = open_sheets(notebook)
+  tab.click("Table")
+  expect tab.texts(css("thead th:first-child")) == ["Tile"]
+  tab.set_printing(true)
+  expect tab.texts(css("thead th:first-child")) == headings
+}
+
 const weighed_box = "These cups are weighed"
 
 fn open_21_sheets() -> BrowserTab {
