@@ -2,6 +2,7 @@
 import json { Json }
 import ./bases { Base, Bases }
 import ./blend { Blend, Corner }
+import ./mixing { Mixing }
 import ./tile { Brush, Quality, Target, Tile, Verdict, has_quality, is_painted }
 import ./triangle { Cell, Divisions, Triangle, Zoom }
 import ./weighing { Batch }
@@ -16,6 +17,7 @@ pub fn TileId.label(self) -> Text { "{@round + 1}-{@cell.number()}" }
 pub data Round {
   triangle: Triangle,
   batch: Batch,
+  mixing: Mixing = Mixing {},
   origin: TileId? = none,
   tiles: Map<Cell, Tile> = Map(),
 }
@@ -71,6 +73,7 @@ fn stems_from_earlier(rounds: [Round], index: Size) -> Bool {
 pub fn Notebook.new(take bases: Bases, divisions: Divisions) -> Notebook {
   claim identical(result.bases, old bases) and result.rounds[0].triangle.divisions == divisions
   claim not result.is_under_way() and not result.is_weighed
+  claim result.rounds[0].mixing == Mixing { way: :each_cup_dry, water: 80, spare: 10 }
 
   batch = Batch { size: 100, scale: :tenth }
   Notebook { bases, rounds: [Round { triangle: Triangle.full(divisions), batch }] }
@@ -229,9 +232,10 @@ pub fn Notebook.resize_first_round(edit self, divisions: Divisions) {
   }
 
   claim changes_only_round(old self, self, 0) and @rounds[0].batch == old @rounds[0].batch
+  claim @rounds[0].mixing == old @rounds[0].mixing
 
   if @is_settled() { return }
-  @rounds[0] = Round { triangle: Triangle.full(divisions), batch: @rounds[0].batch }
+  @rounds[0] = Round { ..@rounds[0], triangle: Triangle.full(divisions), tiles: Map() }
 }
 
 pub fn Notebook.set_batch(edit self, round: Size, batch: Batch) {
@@ -241,6 +245,15 @@ pub fn Notebook.set_batch(edit self, round: Size, batch: Batch) {
   claim identical(@rounds[round], Round { ..old @rounds[round], batch })
 
   @rounds[round].batch = batch
+}
+
+pub fn Notebook.set_mixing(edit self, round: Size, mixing: Mixing) {
+  require round < @rounds.size
+  claim keeps_recipes(old self, self)
+  claim changes_only_round(old self, self, round)
+  claim identical(@rounds[round], Round { ..old @rounds[round], mixing })
+
+  @rounds[round].mixing = mixing
 }
 
 pub fn Notebook.paint(edit self, id: TileId, brush: Brush) {
@@ -277,7 +290,8 @@ pub fn Notebook.add_round(edit self, focus: TileId, zoom: Zoom, divisions: Divis
   claim changes_only_rounds(old self, self)
   claim if succeeds {
     spec triangle = parent.triangle.zoom_in(focus.cell, zoom, divisions).0
-    identical(@rounds, old @rounds + [Round { triangle, batch: parent.batch, origin: focus }])
+    spec added = Round { triangle, batch: parent.batch, mixing: parent.mixing, origin: focus }
+    identical(@rounds, old @rounds + [added])
   }
 
   claim if succeeds {
@@ -296,7 +310,8 @@ pub fn Notebook.add_round(edit self, focus: TileId, zoom: Zoom, divisions: Divis
   }
 
   (triangle, cell) = @rounds[focus.round].triangle.zoom_in(focus.cell, zoom, divisions)
-  @rounds.push(Round { triangle, batch: @rounds[focus.round].batch, origin: focus })
+  (batch, mixing) = (@rounds[focus.round].batch, @rounds[focus.round].mixing)
+  @rounds.push(Round { triangle, batch, mixing, origin: focus })
   TileId { round: @rounds.size - 1, cell }
 }
 

@@ -67,6 +67,37 @@ test "a notebook from before the mark isn't weighed" {
   expect not older.contains("weighed") and json.try_decode<Notebook>(older) == notebook
 }
 
+const wet = Mixing { way: :corner_batches, water: 60, spare: 25 }
+
+test "a round's mixing outlasts resizing, is never locked, and passes to a round from it" {
+  var notebook = Notebook(Bases { a: frit }, 4)
+  notebook.set_mixing(0, wet)
+  notebook.resize_first_round(6)
+  second = notebook.add_round(middle, 2, 6)
+  expect notebook.rounds[1].mixing == wet
+
+  powders = Mixing { ..wet, water: 0 }
+  notebook.set_mixing(1, powders)
+  _ = notebook.add_round(middle, 2, 6)
+  _ = notebook.add_round(second, 2, 6)
+  expect notebook.rounds.map(round => round.mixing) == [wet, powders, wet, powders]
+}
+
+test "a file with no mixing has each cup weighed dry, and one with a bad setting is refused" {
+  var notebook = Notebook(Bases { a: frit }, 6)
+  notebook.set_mixing(0, wet)
+  text = json.encode(notebook)
+  older = text.replace(`,"mixing":{"way":"corner_batches","water":60,"spare":25}`, "")
+  expect json.decode<Notebook>(older).rounds[0].mixing
+    == Mixing { way: :each_cup_dry, water: 80, spare: 10 }
+
+  for water in ["201", "-1", "80.5"] {
+    expect json.try_decode<Notebook>(text.replace(`"water":60`, `"water":` + water)) is none
+  }
+
+  expect json.try_decode<Notebook>(text.replace(`"spare":25`, `"spare":101`)) is none
+}
+
 test "a notebook reads back from JSON, unless it breaks a rule" {
   var notebook = Notebook(Bases { a: frit }, 6)
   notebook.paint(middle, :color(colors.rgb(1, 2, 3)))
@@ -154,6 +185,7 @@ type Change =
   | zoom(u8, Zoom, Divisions)
   | resize(Divisions)
   | set_batch(u8, Batch)
+  | set_mixing(u8, Mixing)
   | remove_round
   | set_weighed(Bool)
   | set_recipe(Corner, is_entered: Bool)
@@ -179,6 +211,7 @@ test "whatever is done to a notebook, it reads back as it was saved" (changes: C
       }
       :resize(divisions) => notebook.resize_first_round(divisions)
       :set_batch(tile, batch) => notebook.set_batch(tile_for(notebook, tile).round, batch)
+      :set_mixing(tile, mixing) => notebook.set_mixing(tile_for(notebook, tile).round, mixing)
       :remove_round => notebook.remove_last_round()
       :set_weighed(is_weighed) => notebook.set_weighed(is_weighed)
       :set_recipe(corner, is_entered) => {
