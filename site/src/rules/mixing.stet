@@ -1,6 +1,6 @@
 // How a round's cups are made.
 
-pub table Way | label: Str {
+pub table Way    | label: Str {
   each_cup_dry   | "Each cup dry"
   corner_batches | "From corner batches"
 }

@@ -1,6 +1,7 @@
 // Weighing sheets, and what to warn of when a scale is too coarse for them.
 import ./bases { Bases, listed_amount, material_key, total_amount }
 import ./blend { Blend }
+import ./rounding { Portion }
 import ./weighing { Batch, Grams, Shelf, Totals }
 
 // A line is rough if rounding moved its weight by more than this.
@@ -10,7 +11,7 @@ pub const rough_percent = 10
 // has none of isn't used, but one that only rounds to nothing is.
 pub data Line { name: Text, weight: Grams, running_total: Grams, is_used: Bool, is_rough: Bool }
 
-// A sheet has a line for each of the shelf's materials, in its order.
+// A sheet has a line for each of the shelf's materials, in its order, or for each corner batch.
 pub data Sheet { key label: Text, blend: Blend, lines: List<Line> }
 
 pub fn Sheet.of(shelf: Shelf, label: Str, blend: Blend, batch: Batch) -> Sheet {
@@ -34,15 +35,22 @@ pub fn Sheet.of(shelf: Shelf, label: Str, blend: Blend, batch: Batch) -> Sheet {
     line.is_rough == is_far_from(line.weight.units * recipe.sum(), recipe[i] * batch.size.units)
   }
 
-  portions = shelf.recipe(blend)
+  names = shelf.materials.map(material => material.name)
+  Sheet { label, blend, lines: lines_of(names, shelf.recipe(blend), shelf.weigh(blend, batch)) }
+}
+
+// Sets out the weights that these exact portions were rounded to.
+pub fn lines_of(names: [Text], portions: [Portion], weights: [Grams]) -> List<Line> {
+  require names.size == weights.size and portions.size == weights.size
+
   all_portions: i128 = portions.sum()
-  weights = shelf.weigh(blend, batch)
+  total = weights.sum()
   var lines = List<Line>()
   for i, weight in weights {
-    exact = portions[i] * i128(batch.size.units)
+    exact = portions[i] * i128(total.units)
     error = (all_portions * weight.units - exact).abs()
     lines.push(Line {
-      name: shelf.materials[i].name,
+      name: names[i],
       weight,
       running_total: weights[..i + 1].sum(),
       is_used: portions[i] > 0,
@@ -50,7 +58,7 @@ pub fn Sheet.of(shelf: Shelf, label: Str, blend: Blend, batch: Batch) -> Sheet {
     })
   }
 
-  Sheet { label, blend, lines }
+  lines
 }
 
 spec fn is_far_from(got: Int, wanted: Int) -> Bool {

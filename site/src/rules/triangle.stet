@@ -93,6 +93,13 @@ pub fn Triangle.blend_at(self, cell: Cell) -> Blend {
   }
 }
 
+// Returns how many parts of each of `corner_cells` make up a tile.
+pub fn Triangle.corner_shares(self, cell: Cell) -> [Size; 3] {
+  require @has(cell)
+
+  [@divisions - cell.row, cell.row - cell.column, cell.column]
+}
+
 // Returns the tile that has exactly this blend, if there is one.
 pub fn Triangle.cell_of(self, blend: Blend) -> Cell? {
   claim if result is some(cell) { @has(cell) and @blend_at(cell) == blend }

@@ -22,6 +22,14 @@ pub table Scale | step: Grams | places: Int {
 
 pub fn Scale.can_read(self, weight: Grams) -> Bool { weight.units % @step.units == 0 }
 
+// Divides a weight in proportion to `portions`, in whole steps.
+pub fn Scale.divide(self, total: Grams, portions: [Portion]) -> List<Grams> {
+  require @can_read(total) and total >= 0 and portions.sum() > 0
+
+  step = @step
+  apportion(total.units / step.units, portions).map(count => step * count)
+}
+
 // Writes a weight as the scale's display would.
 pub fn Scale.show(self, weight: Grams) -> Text {
   require @can_read(weight) and weight >= 0
@@ -99,8 +107,7 @@ pub fn Shelf.weigh(self, blend: Blend, batch: Batch) -> List<Grams> {
 
   claim every i in 0..result.size { exact[i] > 0 or result[i] == 0 }
 
-  step = batch.scale.step
-  apportion(batch.size.units / step.units, @recipe(blend)).map(count => step * count)
+  batch.scale.divide(batch.size, @recipe(blend))
 }
 
 // Each material is there once, with just what each base lists under its name, and none is missing.
