@@ -66,3 +66,19 @@ pub fn fired_notebook() -> Notebook {
 
   notebook
 }
+
+// Opens the Weigh step of 21 untested tiles, with the first settings for corner batches.
+pub fn open_corner_batches() -> BrowserTab {
+  tab = open_with(Notebook(blank_notebook().bases, 5))
+  for control in ["Weigh", "From corner batches"] { tab.click(control) }
+  tab
+}
+
+pub fn enter(tab: BrowserTab, field: Str, text: Str) {
+  tab.type(field, text)
+  tab.press("enter")
+}
+
+pub fn lines(tab: BrowserTab, label: Str) -> List<Text> {
+  tab.texts(css("[aria-label='Sheet {label}'] li"))
+}

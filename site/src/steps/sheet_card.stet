@@ -3,12 +3,12 @@ import ../rules/sheets { Sheet, rough_percent }
 import ../rules/weighing { BatchSize, Scale }
 import ../words
 
-pub view SheetCard(sheet: Sheet, scale: Scale, children: view()) {
+pub view SheetCard(sheet: Sheet, scale: Scale, heading: Str = "Material", children: view(), footer: view() = view() {}) {
   <article class="panel sheet" aria-label="Sheet {sheet.label}">
     <header><h2>{sheet.label}</h2><p class="hint">{words.mix(sheet.blend)}</p></header>
     children()
     <div class="line heading" aria-hidden="true">
-      <span>"Material"</span><span>"Grams"</span><span>"So far"</span>
+      <span>{heading}</span><span>"Grams"</span><span>"So far"</span>
     </div>
     <ol>
       for i, line in sheet.lines key i {
@@ -20,6 +20,7 @@ pub view SheetCard(sheet: Sheet, scale: Scale, children: view()) {
         </li>
       }
     </ol>
+    footer()
   </article>
 }
 

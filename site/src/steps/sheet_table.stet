@@ -3,7 +3,7 @@ import fields
 import extra/data_table
 import ../rules/bands
 import ../rules/sheets { Sheet }
-import ../rules/weighing { Scale, Shelf }
+import ../rules/weighing { Scale }
 import ../words
 
 // How many pixels a digit takes on paper, with some to spare for a wide font.
@@ -12,28 +12,27 @@ const digit_width = 8
 data Cup { label: Text, weights: List<Text> }
 Cup is fields.Fields
 
-pub view SheetTable(shelf: Shelf, sheets: [Sheet], scale: Scale) {
+pub view SheetTable(names: [Text], sheets: [Sheet], scale: Scale) {
   live cups = sheets.map(sheet => Cup {
     label: sheet.label,
     weights: sheet.lines.map(line => words.weight(line, scale)),
   })
 
-  live names = shelf.materials.map(material => material.name)
-  live columns = List.filled_by(@names.size, position => bands.Column {
+  live columns = List.filled_by(names.size, position => bands.Column {
     position,
-    width: bands.width_for(@names[position], @cups.map(cup => cup.weights[position])),
+    width: bands.width_for(names[position], @cups.map(cup => cup.weights[position])),
   })
 
   live parts = bands.split(@columns)
 
   <div class="panel screen-only">
-    <CupTable cups={@cups} columns={@columns.map(it => column(it.position, @names[it.position]))}/>
+    <CupTable cups={@cups} columns={@columns.map(it => column(it.position, names[it.position]))}/>
   </div>
   <div class="paper">
     for i, band in @parts key i {
       // Among the headings, a part's number is on each of its pages, and is never left behind.
       first_heading = if @parts.size > 1 { "Part {i + 1} of {@parts.size}\nTile" } else { "Tile" }
-      <Band cups={@cups} names={@names} band={band} first_heading={first_heading}/>
+      <Band cups={@cups} names={names} band={band} first_heading={first_heading}/>
     }
   </div>
 }

@@ -2,14 +2,18 @@
 import icons { Icon }
 import ../place
 import ../questions { may_destroy }
-import ../rules/blend { Corner }
+import ../rules/mixing { SparePercent, WaterPercent }
 import ../rules/notebook { Notebook }
-import ../rules/sheets { Sheet, count_alike, totals }
-import ../rules/weighing { Batch, BatchSize, Shelf }
+import ../rules/pouring { Pouring, heaviest_batch }
+import ../rules/weighing { Batch, BatchSize, Grams, Scale, Shelf }
 import ../store
+import ./mixing_fields { MixingFields, SettingProblems }
 import ./paper_title { PaperTitle }
-import ./sheet_card { BatchFields, BatchProblem, RoughWarning, SheetCard }
-import ./sheet_table { SheetTable }
+import ./round_sheets { DrySheets, PouredSheets }
+import ./sheet_card { BatchFields, BatchProblem }
+
+// What the fields come to. Only the first two have sheets.
+type Plan = dry(Batch) | poured(Batch, Pouring) | bad_batch | bad_setting | too_heavy(Grams)
 
 pub view WeighStep(notebook: Notebook, round: Size) {
   live shelf = Shelf.of(notebook.bases)
@@ -29,6 +33,24 @@ view Weighing(notebook: Notebook, round: Size, shelf: Shelf) {
   var size: BatchSize? = @saved.size
   var scale = @saved.scale
   var is_table = false
+
+  live saved_mixing = notebook.rounds[round].mixing
+  var water: WaterPercent? = @saved_mixing.water
+  var spare: SparePercent? = @saved_mixing.spare
+
+  live plan = make_plan()
+  live has_sheets = @plan is :dry(_) | :poured(_, _)
+
+  fn make_plan() -> Plan {
+    batch = Batch.readable(@size, @scale) else return :bad_batch
+    if @saved_mixing.way == :each_cup_dry { return :dry(batch) }
+    (some(water_percent), some(spare_percent)) = (@water, @spare) else return :bad_setting
+    poured = Pouring.of(shelf, notebook, round, batch, water_percent, spare_percent) catch refusal {
+      return :too_heavy(refusal.weight)
+    }
+
+    :poured(batch, poured)
+  }
 
   // Undo, or another tab, can change the batch while these fields are showing.
   task follow_saved {
@@ -54,7 +76,7 @@ view Weighing(notebook: Notebook, round: Size, shelf: Shelf) {
 
   // A page isn't told whether printing was canceled, so this is done as it begins.
   fn mark_printed() {
-    if round == 0 and Batch.readable(@size, @scale) is not none { mark_weighed() }
+    if round == 0 and @has_sheets { mark_weighed() }
   }
 
   fn print_sheets() {
@@ -78,18 +100,38 @@ view Weighing(notebook: Notebook, round: Size, shelf: Shelf) {
         <button aria-pressed={not @is_table} on.click={@is_table = false}>"Cards"</button>
         <button aria-pressed={@is_table} on.click={@is_table = true}>"Table"</button>
       </div>
-      <button
-        class="primary"
-        disabled={Batch.readable(@size, @scale) is none}
-        on.click={print_sheets()}
-      >
+      <button class="primary" disabled={not @has_sheets} on.click={print_sheets()}>
         <Icon name={icons.printer}/>"Print sheets"
       </button>
     </div>
-    if Batch.readable(@size, @scale) is some(batch) {
-      <Sheets notebook={notebook} round={round} shelf={shelf} batch={batch} is_table={@is_table}/>
-    } else {
-      <BatchProblem size={@size} scale={@scale}/>
+    <MixingFields round={round} saved={@saved_mixing} water={edit @water} spare={edit @spare}/>
+    match @plan {
+      :dry(batch) => {
+        <DrySheets
+          notebook={notebook}
+          round={round}
+          shelf={shelf}
+          batch={batch}
+          is_table={@is_table}
+        />
+      }
+      :poured(batch, poured) => {
+        <PouredSheets
+          bases={notebook.bases}
+          round={round}
+          shelf={shelf}
+          cup={batch}
+          plan={poured}
+          is_table={@is_table}
+        />
+      }
+      :bad_batch => <BatchProblem size={@size} scale={@scale}/>
+      :bad_setting => <SettingProblems water={@water} spare={@spare}/>
+      :too_heavy(weight) => {
+        <p class="alert danger" role="alert">
+          "Each corner batch would weigh {@scale.show(weight)} g with its water, and the most is {Scale.one.show(heaviest_batch)} g. Use smaller cups, or less water or spare."
+        </p>
+      }
     }
   </div>
 }
@@ -113,35 +155,5 @@ action ask_to_untick() {
   detail = "If you then change a recipe or the number of tiles, cups that are already weighed may no longer match their labels."
   if await may_destroy("Mark these cups as not weighed?", "Untick", detail: detail) {
     store.change(it => it.set_weighed(false))
-  }
-}
-
-view Sheets(notebook: Notebook, round: Size, shelf: Shelf, batch: Batch, is_table: Bool) {
-  live all_sheets =
-    notebook.tiles_of(round).map(id => Sheet.of(shelf, id.label(), notebook.blend_at(id), batch))
-  live alike = count_alike(@all_sheets)
-
-  <RoughWarning sheets={@all_sheets}/>
-  if @alike > 0 {
-    <p class="alert warning">"On this scale, {@alike} tiles weigh out the same as another tile."</p>
-  }
-  <section class="panel summary">
-    <h2>"Round {round + 1}: {@all_sheets.size} cups of {batch.scale.show(batch.size)} g"</h2>
-    <p class="hint">
-      {Corner.all.map(it => "{it.letter} is {notebook.bases.name_of(it)}").join(", ")}
-      ". What they share is weighed once. In all, you'll need:"
-    </p>
-    <ul class="totals">
-      for i, (name, total) in totals(shelf, @all_sheets) key i {
-        <li>"{name} "<b>"{batch.scale.show(total)} g"</b></li>
-      }
-    </ul>
-  </section>
-  if is_table {
-    <SheetTable shelf={shelf} sheets={@all_sheets} scale={batch.scale}/>
-  } else {
-    <div class="sheets">
-      for sheet in @all_sheets { <SheetCard sheet={sheet} scale={batch.scale}/> }
-    </div>
   }
 }

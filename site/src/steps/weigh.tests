@@ -1,7 +1,9 @@
 import json
 import test_tabs { BrowserTab, css, open_tab }
 import ../rules/bases { Base, Ingredient }
-import ../testing { blank_notebook, choose_file, fired_notebook, open_with, pick, stored_notebook }
+import ../testing {
+  blank_notebook, choose_file, enter, fired_notebook, lines, open_with, pick, stored_notebook,
+}
 
 with test_tabs
 
@@ -11,14 +13,7 @@ fn open_sheets(notebook: Notebook) -> BrowserTab {
   tab
 }
 
-fn lines(tab: BrowserTab, label: Str) -> List<Text> {
-  tab.texts(css("[aria-label='Sheet {label}'] li"))
-}
-
-fn enter_batch(tab: BrowserTab, grams: Str) {
-  tab.type("Dry batch in grams", grams)
-  tab.press("enter")
-}
+fn enter_batch(tab: BrowserTab, grams: Str) { enter(tab, "Dry batch in grams", grams) }
 
 test "a sheet merges shared materials, leaves out absent ones, and ends on the batch size" {
   tab = open_sheets(blank_notebook())

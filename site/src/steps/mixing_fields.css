@@ -1,0 +1,2 @@
+.mixing { display: flex; flex-wrap: wrap; align-items: end; gap: 0.75rem; }
+.way { display: grid; gap: 0.3rem; }

@@ -1,0 +1,113 @@
+// A round's sheets, for each way of mixing it.
+import ../rules/bases { Bases }
+import ../rules/blend { Corner }
+import ../rules/notebook { Notebook }
+import ../rules/pouring { Pouring, corner_names }
+import ../rules/sheets { Sheet, count_alike, totals }
+import ../rules/weighing { Batch, Grams, Scale, Shelf }
+import ./sheet_card { RoughWarning, SheetCard }
+import ./sheet_table { SheetTable }
+
+pub view DrySheets(notebook: Notebook, round: Size, shelf: Shelf, batch: Batch, is_table: Bool) {
+  live cups =
+    notebook.tiles_of(round).map(id => Sheet.of(shelf, id.label(), notebook.blend_at(id), batch))
+  live names = shelf.materials.map(material => material.name)
+
+  <RoughWarning sheets={@cups}/>
+  <AlikeTiles cups={@cups}/>
+  <section class="panel summary">
+    <h2>"Round {round + 1}: {@cups.size} cups of {batch.scale.show(batch.size)} g"</h2>
+    <Needs bases={notebook.bases} amounts={totals(shelf, @cups)} scale={batch.scale}/>
+  </section>
+  <Cups cups={@cups} names={@names} heading="Material" scale={batch.scale} is_table={is_table}/>
+}
+
+pub view PouredSheets(
+  bases: Bases,
+  round: Size,
+  shelf: Shelf,
+  cup: Batch,
+  plan: Pouring,
+  is_table: Bool,
+) {
+  live corners = plan.batches.map(batch => batch.sheet)
+  live has_water = plan.batch_water > 0
+  live water: List<(Text, Grams)> = if @has_water { [("Water", plan.batch_water * 3)] } else { [] }
+
+  fn grams(weight: Grams) -> Text { "{cup.scale.show(weight)} g" }
+
+  <RoughWarning sheets={@corners + copy plan.cups}/>
+  <AlikeTiles cups={plan.cups}/>
+  <section class="panel summary">
+    <h2>"Round {round + 1}: {plan.cups.size} cups of {grams(cup.size)}"</h2>
+    <p class="method">
+      "Mix three corner batches, each of {grams(plan.batch_dry)} dry"
+      if @has_water { " with {grams(plan.batch_water)} of water" }
+      ". Then pour {grams(cup.size + plan.cup_water)} into each cup"
+      if @has_water {
+        ", which is {grams(cup.size)} dry with {grams(plan.cup_water)} of water"
+      }
+      "."
+    </p>
+    if @has_water {
+      <p class="stir">
+        "Stir before each pour. Thin only the cups, since more water in one batch would change the blends."
+      </p>
+    }
+    <Needs bases={bases} amounts={totals(shelf, @corners) + @water} scale={cup.scale}/>
+  </section>
+  <div class="sheets batches">
+    for batch in plan.batches key batch.sheet.label {
+      <SheetCard sheet={batch.sheet} scale={cup.scale}>
+        view footer() {
+          if @has_water {
+            <p class="water">"Then add "<b>{grams(plan.batch_water)}</b>" of water."</p>
+          }
+          <p class="hint use">
+            "The cups take {grams(batch.poured)}, and leave {grams(batch.left_over)}."
+          </p>
+        }
+      </SheetCard>
+    }
+  </div>
+  <Cups
+    cups={plan.cups}
+    names={corner_names}
+    heading="Batch"
+    scale={cup.scale}
+    is_table={is_table}
+  />
+}
+
+view AlikeTiles(cups: [Sheet]) {
+  alike = count_alike(cups)
+
+  if alike > 0 {
+    <p class="alert warning">"On this scale, {alike} tiles weigh out the same as another tile."</p>
+  }
+}
+
+view Needs(bases: Bases, amounts: [(Text, Grams)], scale: Scale) {
+  <p class="hint">
+    {Corner.all.map(it => "{it.letter} is {bases.name_of(it)}").join(", ")}
+    ". What they share is weighed once. In all, you'll need:"
+  </p>
+  <ul class="totals">
+    for i, (name, total) in amounts key i {
+      <li>"{name} "<b>"{scale.show(total)} g"</b></li>
+    }
+  </ul>
+}
+
+// Every cup has a line for each of `names`, and `heading` says what those are.
+view Cups(cups: [Sheet], names: [Text], heading: Str, scale: Scale, is_table: Bool) {
+  if is_table {
+    <SheetTable names={names} sheets={cups} scale={scale}/>
+  } else {
+    <div class="sheets">
+      for sheet in cups {
+        <SheetCard sheet={sheet} scale={scale} heading={heading}/>
+      }
+    </div>
+  }
+}
