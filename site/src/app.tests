@@ -18,7 +18,7 @@ test "every step fits a phone" {
   tab = open_tab("/")
   tab.resize(360, 740)
   tab.click("Lay out round 2")
-  for control in ["Set up", "Weigh", "Table", "Paint", "Choose"] {
+  for control in ["Set up", "Weigh", "Table", "From corner batches", "Cards", "Paint", "Choose"] {
     tab.click(control)
     expect not tab.overflows_horizontally(css("html"))
   }
@@ -38,6 +38,10 @@ test "whatever is typed outlasts a reload, or else the browser asks first" {
   screens: List<(List<Str>, List<Str>)> = [
     (["Set up"], ["Notebook title"]),
     (["Weigh"], ["Dry batch in grams"]),
+    (
+      ["Weigh", "From corner batches"],
+      ["Dry batch in grams", "Water, % of dry weight", "Spare, %"],
+    ),
     (["Paint"], []),
     (["Choose"], []),
     (
@@ -46,7 +50,7 @@ test "whatever is typed outlasts a reload, or else the browser asks first" {
     ),
   ]
 
-  (way_there, fields) = screens[each(0..5)]
+  (way_there, fields) = screens[each(0..6)]
   tab = open_with(blank_notebook())
   for control in way_there { tab.click(control) }
 
@@ -55,10 +59,10 @@ test "whatever is typed outlasts a reload, or else the browser asks first" {
   for field in fields {
     other = open_tab("/")
     for control in way_there { other.click(control) }
-    other.type(field, "250")
+    other.type(field, "25")
     questions = other.browser_messages().size
     other.reload()
-    expect other.browser_messages().size > questions or other.value(field).to_float() == 250.0
+    expect other.browser_messages().size > questions or other.value(field).to_float() == 25.0
     other.close()
   }
 }

@@ -45,7 +45,10 @@ pub view MixingFields(
       <span id="way">"Way of mixing"</span>
       <div class="segmented">
         for way in Way.all {
-          <button aria-pressed={way == saved.way} on.click={change_mixing(round, it => it.way = way)}>
+          <button
+            aria-pressed={way == saved.way}
+            on.click={change_mixing(round, it => it.way = way)}
+          >
             {way.label}
           </button>
         }
