@@ -68,8 +68,8 @@ pub fn fired_notebook() -> Notebook {
 }
 
 // Opens the Weigh step of 21 untested tiles, with the first settings for corner batches.
-pub fn open_corner_batches() -> BrowserTab {
-  tab = open_with(Notebook(blank_notebook().bases, 5))
+pub fn open_corner_batches(bases: Bases = blank_notebook().bases) -> BrowserTab {
+  tab = open_with(Notebook(bases, 5))
   for control in ["Weigh", "From corner batches"] { tab.click(control) }
   tab
 }

@@ -90,10 +90,15 @@ spec fn is_near_exact(line: Line, bases: Bases, blend: Blend, batch: Batch) -> B
   -step * all_shares < batch.size.units * share - line.weight.units * all_shares < step * all_shares
 }
 
-// Returns how many of the sheets weigh out just the same as another.
-pub fn count_alike(sheets: [Sheet]) -> Int {
+// Returns the labels of the sheets that weigh out just the same as another.
+pub fn alike_labels(sheets: [Sheet]) -> List<Text> {
   weights = sheets.map(sheet => sheet.lines.map(line => line.weight))
-  weights.count(one => weights.count(other => other == one) > 1)
+  var labels = List<Text>()
+  for i, one in weights {
+    if weights.count(other => other == one) > 1 { labels.push(sheets[i].label) }
+  }
+
+  labels
 }
 
 // Returns how much of each material all the sheets take.
@@ -106,5 +111,6 @@ pub fn totals(shelf: Shelf, sheets: [Sheet]) -> List<(Text, Grams)> {
 
 test "both sheets of a matching pair count as alike" {
   sheet = Sheet { label: "1-1", blend: Blend { a: blend.whole, b: 0, c: 0 }, lines: [] }
-  expect count_alike([sheet]) == 0 and count_alike([sheet, sheet]) == 2
+  expect alike_labels([sheet]).is_empty()
+  expect alike_labels([sheet, Sheet { ..sheet, label: "1-2" }]) == ["1-1", "1-2"]
 }

@@ -3,7 +3,7 @@ import ../rules/bases { Bases }
 import ../rules/blend { Corner }
 import ../rules/notebook { Notebook }
 import ../rules/pouring { Pouring, corner_names }
-import ../rules/sheets { Sheet, count_alike, totals }
+import ../rules/sheets { Sheet, alike_labels, totals }
 import ../rules/weighing { Batch, Grams, Scale, Shelf }
 import ./sheet_card { RoughWarning, SheetCard }
 import ./sheet_table { SheetTable }
@@ -37,6 +37,7 @@ pub view PouredSheets(
   fn grams(weight: Grams) -> Text { "{cup.scale.show(weight)} g" }
 
   <RoughWarning sheets={@corners + copy plan.cups}/>
+  <AlikeBatches corners={@corners}/>
   <AlikeTiles cups={plan.cups}/>
   <section class="panel summary">
     <h2>"Round {round + 1}: {plan.cups.size} cups of {grams(cup.size)}"</h2>
@@ -80,11 +81,21 @@ pub view PouredSheets(
 }
 
 view AlikeTiles(cups: [Sheet]) {
-  alike = count_alike(cups)
+  alike = alike_labels(cups).size
 
   if alike > 0 {
     <p class="alert warning">"On this scale, {alike} tiles weigh out the same as another tile."</p>
   }
+}
+
+// Of three batches, all that match another match each other.
+view AlikeBatches(corners: [Sheet]) {
+  labels = alike_labels(corners)
+  last = labels.last() else return
+
+  <p class="alert warning">
+    "{labels[..labels.size - 1].join(", ")} and {last} weigh out the same."
+  </p>
 }
 
 view Needs(bases: Bases, amounts: [(Text, Grams)], scale: Scale) {

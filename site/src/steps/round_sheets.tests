@@ -1,5 +1,6 @@
 import test_tabs { BrowserTab, css }
-import ../testing { enter, lines, open_corner_batches }
+import ../rules/bases { Bases }
+import ../testing { blank_notebook, enter, lines, open_corner_batches }
 
 with test_tabs
 
@@ -111,4 +112,29 @@ test "the table has each cup's portions, after the batches" {
   expect tab.texts(css(".sheet h2, thead th"))
     == ["1-Top", "1-Left", "1-Right", "Tile", "Top", "Left", "Right"]
   expect tab.texts(css("tr[aria-rowindex='3'] > *")) == ["1-2", "144.0", "36.0", "–"]
+}
+
+test "batches that weigh out the same are named, and still have their sheets" {
+  Bases { a, b, c } = blank_notebook().bases
+  (bases, names) = each(
+    (Bases { a, b: a, c }, "1-Top and 1-Left"),
+    (Bases { a: c, b, c }, "1-Top and 1-Right"),
+    (Bases { a, b: a, c: a }, "1-Top, 1-Left and 1-Right"),
+  )
+
+  // No tiles are warned of, since their portions all differ.
+  tab = open_corner_batches(bases)
+  expect tab.texts(css(".alert")) == ["{names} weigh out the same."]
+  expect tab.count(css(".sheet")) == 24 and not tab.is_disabled("Print sheets")
+}
+
+test "tiles weigh out the same if their portions do" {
+  tab = open_corner_batches()
+  tab.type("Scale reads to", "5 g")
+  enter(tab, "Dry batch in grams", "10")
+
+  // A cup is four steps. Three tiles get 2-1-1, and two each get 2-2-0, 2-0-2, 1-2-1 and 0-2-2.
+  expect tab.is_visible("On this scale, 11 tiles weigh out the same as another tile.")
+  enter(tab, "Water, % of dry weight", "150")
+  expect not tab.has_text(css("main"), "weigh out the same")
 }
