@@ -12,8 +12,8 @@ from decimal import Decimal
 sys.dont_write_bytecode = True
 from browser import Browser
 from printer import PAPERS
-from printouts import (expect_equal, expect_numbered_parts, notebook, print_pages, read_cards,
-                       read_table, show_bucket, show_table, squeezed)
+from printouts import (expect_equal, expect_numbered_parts, from_corners, notebook, print_pages,
+                       read_cards, read_corner_sheets, read_table, show_bucket, show_table, squeezed)
 
 WORDS = "Silica Wollastonite Nepheline syenite Frit 3134 EPK ball clay old tub, Шамот МЕЛ".split()
 BATCHES = [(1, "hundredth"), (5, "five"), (100, "tenth"), (900, "one"), (100_000, "hundredth")]
@@ -127,12 +127,45 @@ def check(browser, paper, saved):
     expect_equal(bucket[-1][2], "100000")
 
 
+def check_corners(browser, paper, saved):
+    # With 66 tiles, and the most water and spare, 750 g cups make batches of 99000 g.
+    last = saved["rounds"][-1]
+    smaller = {**last, "batch": {**last["batch"], "size": min(last["batch"]["size"], 750)}}
+    browser.open(from_corners({**saved, "rounds": saved["rounds"][:-1] + [smaller]}, water=200, spare=100))
+    show_table(browser)
+    names, cups = read_screen(browser)
+    batches = {label: [list(map(squeezed, line)) for line in lines] for label, lines in browser.run("""
+        [...document.querySelectorAll('.sheet')].map(card => [card.querySelector('h2').textContent, [
+          ...[...card.querySelectorAll('li')].map(line => [...line.children].map(it => it.textContent)),
+          [card.querySelector('.water').textContent + card.querySelector('.use').textContent],
+        ]])
+    """)}
+    expect_equal(len(batches), 3)
+    expect_equal(read_corner_sheets(print_pages(browser, paper), paper, is_table=True),
+                 (batches, {label: list(zip(names, weights)) for label, weights in cups.items()}))
+
+    browser.click("Cards")
+    browser.find(".sheet", "Batch")
+    expect_equal(read_corner_sheets(print_pages(browser, paper), paper, is_table=False),
+                 (batches, {label: lines_of(names, weights) for label, weights in cups.items()}))
+
+
 seeds = range(*map(int, sys.argv[1:] or [12]))
 with Browser(os.environ["SITE"]) as browser:
     for seed in seeds:
         print(f"seed {seed}", flush=True)
         draw = random.Random(seed)
-        check(browser, draw.choice(list(PAPERS)), draw_notebook(draw))
+        paper, saved = draw.choice(list(PAPERS)), draw_notebook(draw)
+        check(browser, paper, saved)
+        check_corners(browser, paper, saved)
     for paper, saved in zip(["A4", "A4", "Letter", "Letter"], extreme_notebooks(), strict=True):
         print(f"an extreme on {paper}", flush=True)
         check(browser, paper, saved)
+        check_corners(browser, paper, saved)
+
+    # In this second round, each corner has all 90 materials.
+    most = next(extreme_notebooks())
+    full = most["rounds"][0]["triangle"]
+    inner = {**twice_as_fine(most["rounds"][0], "a"), "origin": {"round": 0, "cell": {"row": 6, "column": 3}}}
+    inner["triangle"].update(least_a=full["spacing"], least_b=2 * full["spacing"], least_c=2 * full["spacing"])
+    check_corners(browser, "Letter", {**most, "rounds": most["rounds"] + [inner]})

@@ -6,8 +6,8 @@ import sys
 sys.dont_write_bytecode = True
 from browser import Browser
 from printer import PAPERS
-from printouts import (expect_equal, notebook, print_pages, read_cards, read_table, show_bucket,
-                       show_table, squeezed)
+from printouts import (expect_equal, from_corners, notebook, print_pages, read_cards,
+                       read_corner_sheets, read_table, show_bucket, show_table, squeezed)
 
 SIMPLE_RECIPES = [[("Silica", 60), ("Clay", 40)], [("Silica", 1), ("Whiting", 3)], [("Clay", 199), ("Cobalt", 1)]]
 NINETY_NAMES = [f"Material {corner}{number}" for corner in "ABC" for number in range(1, 31)]
@@ -131,6 +131,25 @@ def every_printout_begins_with_the_title(browser, paper, title):
     expect_start(browser, paper, f"{title} Mix a bucket")
 
 
+def corner_batches_are_printed_before_their_cups(browser, paper, is_table):
+    browser.open(from_corners({**notebook(SIMPLE_RECIPES, 5, 100, "tenth"), "title": "Harbor plates"}))
+    browser.click("Weigh")
+    browser.click("Table" if is_table else "Cards")
+    browser.find("tbody b" if is_table else ".sheet")
+    expect_start(browser, paper, "Harbor plates Round 1")
+    expect_once(page_texts(browser, paper)[0], "Stir before each pour.")
+
+    batches, cups = read_corner_sheets(print_pages(browser, paper), paper, is_table)
+    water = [squeezed("Then add 640.0 g of water. The cups take 1260.0 g, and leave 180.0 g.")]
+    expect_equal(batches, {
+        "1-Top": [["Silica", "480.0", "480.0"], ["Clay", "320.0", "800.0"], water],
+        "1-Left": [["Silica", "200.0", "200.0"], ["Whiting", "600.0", "800.0"], water],
+        "1-Right": [["Clay", "796.0", "796.0"], ["Cobalt", "4.0", "800.0"], water],
+    })
+    expect_equal(set(cups), {f"1-{number}" for number in range(1, 22)})
+    expect_equal([tuple(line[:2]) for line in cups["1-5"]], row(["Top", "Left", "Right"], "108.0 36.0 36.0"))
+
+
 with Browser(os.environ["SITE"]) as browser:
     for paper in PAPERS:
         for name in ["Cobalt carbonate",
@@ -142,3 +161,5 @@ with Browser(os.environ["SITE"]) as browser:
         a_bucket_is_printed_with_its_warning(browser, paper)
         for title in ["Harbor plates", "W" * 300, ""]:
             every_printout_begins_with_the_title(browser, paper, title)
+        for is_table in [False, True]:
+            corner_batches_are_printed_before_their_cups(browser, paper, is_table)

@@ -95,7 +95,10 @@ def read_runs(drawing, font, height):
                 drawn = [glyphs[int(code, 16)] for code in re.findall(r"\w{4}", codes)]
                 run = Run("".join(text for text, _ in drawn), x,
                           x + size * sum(width for _, width in drawn), height - y, size)
-                if runs and abs(runs[-1].y - run.y) < 0.1 and abs(runs[-1].right - run.left) < 1.5:
+
+                # Kerning tucks a letter under the last, as in "Top", and by more in larger type.
+                kerning = max(1.5, size / 6)
+                if runs and abs(runs[-1].y - run.y) < 0.1 and -kerning < run.left - runs[-1].right < 1.5:
                     runs[-1].text += run.text
                     runs[-1].right = run.right
                 else:

@@ -4,6 +4,7 @@ import re
 from printer import MARGIN, PAPERS, print_to_pdf, read_pages
 
 LABEL = re.compile(r"\d+-\d+")
+BATCH_LABEL = re.compile(r"\d+-(Top|Left|Right)")
 PART = re.compile(r"Part \d+ of \d+")
 WEIGHT = re.compile(r"–|≈?\d+(\.\d+)?")
 
@@ -21,6 +22,11 @@ def notebook(recipes, divisions, grams, scale):
             "batch": {"size": grams, "scale": scale},
         }],
     }
+
+
+def from_corners(saved, water=80, spare=10):
+    mixing = {"way": "corner_batches", "water": water, "spare": spare}
+    return {**saved, "rounds": [{**it, "mixing": mixing} for it in saved["rounds"]]}
 
 
 def expect_equal(found, wanted):
@@ -56,17 +62,21 @@ def print_pages(browser, paper):
     return pages
 
 
+def is_card_label(run):
+    return LABEL.fullmatch(run.text) or BATCH_LABEL.fullmatch(run.text)
+
+
 def read_cards(pages, paper, across):
     """Returns each card's lines under its label. A line is a name, a weight and a running total."""
     runs = [(page, run) for page in pages for run in page]
-    start = next(at for at, (_, run) in enumerate(runs) if LABEL.fullmatch(run.text))
+    start = next(at for at, (_, run) in enumerate(runs) if is_card_label(run))
     column_width = (PAPERS[paper][0] - 2 * MARGIN) / across
     cards = {}
     for column in range(across):
         for page, run in runs[start:]:
             if (run.left - MARGIN) // column_width != column:
                 continue
-            if LABEL.fullmatch(run.text):
+            if is_card_label(run):
                 assert run.text not in cards, f"{run.text} is printed twice"
                 lines = cards[run.text] = []
             elif run.text.startswith("☐"):
@@ -77,6 +87,19 @@ def read_cards(pages, paper, across):
             elif lines:
                 lines[-1][0] += squeezed(run.text)
     return cards
+
+
+def read_corner_sheets(pages, paper, is_table):
+    """Returns the batches' cards and the cups. A card's last line is its water and all that follows."""
+    runs = [(number, run) for number, page in enumerate(pages) for run in page]
+    first_cup = next(at for at, (_, run) in enumerate(runs) if run.text == "Tile" or LABEL.fullmatch(run.text))
+
+    def paged(part):
+        return [[run for number, run in part if number == page] for page in range(len(pages))]
+
+    batches = read_cards(paged(runs[:first_cup]), paper, across=3)
+    cups = paged(runs[first_cup:])
+    return batches, read_table(cups) if is_table else read_cards(cups, paper, across=3)
 
 
 def read_table(pages):
