@@ -1,4 +1,3 @@
-import ./blend { Corner }
 import ./triangle { Divisions, Zoom }
 import ./weighing { shelf_of, simple_bases }
 

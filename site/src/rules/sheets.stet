@@ -42,6 +42,14 @@ pub fn Sheet.of(shelf: Shelf, label: Str, blend: Blend, batch: Batch) -> Sheet {
 // Sets out the weights that these exact portions were rounded to.
 pub fn lines_of(names: [Text], portions: [Portion], weights: [Grams]) -> List<Line> {
   require names.size == weights.size and portions.size == weights.size
+  require weights.sum() >= 0
+  claim result.map(line => line.name) == names and result.map(line => line.weight) == weights
+  claim every i, line in result {
+    line.running_total == weights[..i + 1].sum()
+      and line.is_used == (portions[i] > 0)
+      and line.is_rough
+        == is_far_from(line.weight.units * portions.sum(), portions[i] * weights.sum().units)
+  }
 
   all_portions: i128 = portions.sum()
   total = weights.sum()

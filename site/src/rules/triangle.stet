@@ -1,6 +1,6 @@
 // A triangle of test tiles, and how a finer one is laid out inside it.
 import json { Json }
-import ./blend { Blend, Parts, whole }
+import ./blend { Blend, Corner, Parts, whole }
 
 // Tiles that differ by less than a thousandth couldn't be told apart after firing.
 pub const finest_spacing = whole / 1000
@@ -96,6 +96,15 @@ pub fn Triangle.blend_at(self, cell: Cell) -> Blend {
 // Returns how many parts of each of `corner_cells` make up a tile.
 pub fn Triangle.corner_shares(self, cell: Cell) -> [Size; 3] {
   require @has(cell)
+  claim result.sum() == @divisions
+
+  spec corners = @corner_cells()
+  claim every base: Corner {
+    result[0] * @blend_at(corners[0]).parts_of(base)
+        + result[1] * @blend_at(corners[1]).parts_of(base)
+        + result[2] * @blend_at(corners[2]).parts_of(base)
+      == @divisions * @blend_at(cell).parts_of(base)
+  }
 
   [@divisions - cell.row, cell.row - cell.column, cell.column]
 }

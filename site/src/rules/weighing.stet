@@ -25,6 +25,18 @@ pub fn Scale.can_read(self, weight: Grams) -> Bool { weight.units % @step.units 
 // Divides a weight in proportion to `portions`, in whole steps.
 pub fn Scale.divide(self, total: Grams, portions: [Portion]) -> List<Grams> {
   require @can_read(total) and total >= 0 and portions.sum() > 0
+  claim result.size == portions.size and result.sum() == total
+  claim every i, weight in result {
+    weight >= 0
+      and @can_read(weight)
+      and -@step.units * portions.sum()
+        < total.units * portions[i] - weight.units * portions.sum()
+        < @step.units * portions.sum()
+      and (portions[i] > 0 or weight == 0)
+  }
+
+  spec steps = result.map(weight => weight.units / @step.units)
+  claim is_closest(steps, total.units / @step.units, portions)
 
   step = @step
   apportion(total.units / step.units, portions).map(count => step * count)

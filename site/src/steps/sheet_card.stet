@@ -3,7 +3,13 @@ import ../rules/sheets { Sheet, rough_percent }
 import ../rules/weighing { BatchSize, Scale }
 import ../words
 
-pub view SheetCard(sheet: Sheet, scale: Scale, heading: Str = "Material", children: view(), footer: view() = view() {}) {
+pub view SheetCard(
+  sheet: Sheet,
+  scale: Scale,
+  heading: Str = "Material",
+  children: view(),
+  footer: view() = view() {},
+) {
   <article class="panel sheet" aria-label="Sheet {sheet.label}">
     <header><h2>{sheet.label}</h2><p class="hint">{words.mix(sheet.blend)}</p></header>
     children()
