@@ -3,7 +3,7 @@
 A web page for matching a plate with a blend of three base glazes. It opens on an example, whose recipes and results are made up. Start your own from the Notebook menu.
 
 1. **Set up** the three recipes, and the plate's color and surface.
-2. **Weigh** each tile from its sheet, on the screen or on paper. What the bases share is weighed once.
+2. **Weigh** each tile from its sheet, on the screen or on paper. What the bases share is weighed once. Or mix just the three corners, and pour the cups from those.
 3. **Paint** each fired tile with its color, surface and faults. Click, drag, or use the arrow keys and Enter.
 4. **Choose** a blend from where the wanted qualities overlap. Lay out a finer triangle around it and go round again, or mix a bucket of it.
 
@@ -45,7 +45,7 @@ A round's cups are weighed "Each cup dry", or poured "From corner batches", with
 - **Next to nothing matches pure black,** since colors are compared in Oklab. From there, #010101 is a gap of 6.7 and #141414 is 19.1. For a black plate, pick its real dark gray.
 - **A saved notebook that can't be read** is reported until the next change. Its text stays in the browser, where only a programmer can reach it.
 - **A palm that lands on a tile before the pen** paints it, and the pen is ignored until it lifts.
-- **A card of about 45 materials or more** runs on to the next page without its label. The Table layout does repeat its labels.
+- **A card of about 45 materials or more** runs on to the next page without its label. The Table layout does repeat its cups' labels, but corner batches are always cards, with Top, Left and Right side by side.
 - **An amount has at most two decimals.** For 0.125 of cobalt, enter the whole recipe ten times as large.
 
 ## The rules it keeps
@@ -53,8 +53,20 @@ A round's cups are weighed "Each cup dry", or poured "From corner batches", with
 The rules are in site/src/rules. A proof covers the calls that return, so that nothing panics or overflows is only tested.
 
 **Each recipe's weights add up to exactly the batch size, in steps that the scale can read.**
-- Proved: that holds for every sheet. The bases' materials are each there once, and each weight is less than one step from the exact share of the material that it names, going by the blend and the recipes as they were entered. Those that are rounded up are the nearest to the next step. A sheet leaves out just the materials that the blend has none of. Its running totals are right, and a weight is marked ≈ just when rounding has moved it by more than 10%.
+- Proved: that holds for every sheet of dry materials. The bases' materials are each there once, and each weight is less than one step from the exact share of the material that it names, going by the blend and the recipes as they were entered. Those that are rounded up are the nearest to the next step. A sheet leaves out just the materials that the blend has none of. Its running totals are right, and a weight is marked ≈ just when rounding has moved it by more than 10%.
 - Only tested: which names count as the same, how a weight is written out, a round's totals, and the warning that two tiles weigh the same.
+
+**A corner batch never runs out.**
+- Proved: the materials on its sheet and its water come to all that the cups' sheets take from it, plus the spare, and what it says is taken and left is right. All three are the same whole number of cups, in dry weight and in water, and one cup fewer wouldn't do. They're refused just when they'd have to weigh over 100000 g.
+- Only tested: the totals, the warning that two batches weigh the same, and the weight that a refusal gives.
+
+**A poured cup is exactly its tile's blend before rounding, in every round, and its portions add up to exactly its wet weight.**
+- Proved: every tile has a cup with its label. Its shares of the three batches' blends make exactly its own. Each portion can be read on the scale, is beside its corner's name, and is less than one step from its exact share. A cup leaves out just the corners that have no share in it. Its water is the nearest step, halves up. Each batch has its corner tile's blend, on a sheet like any other, so its materials add up to exactly its dry weight.
+- Only tested: which portions are rounded up, ties included, and a cup's running totals and ≈ marks.
+
+**A round keeps its own way of mixing.**
+- Proved: setting it changes nothing else, resizing keeps it, and a new round has that of the round it came from. A new notebook starts with "Each cup dry".
+- Only tested: that it's saved and follows Undo, that a bad setting isn't saved, and how older files open.
 
 **Untested tiles never count as successes.**
 - Proved: a tile succeeds exactly when its color and surface are both painted and wanted, and it has no fault. Just those tiles are in the overlap and the ranking, and each region has just the tiles that are known to have its quality. Every tile of a new round is untested.
@@ -64,8 +76,8 @@ The rules are in site/src/rules. A proof covers the calls that return, so that n
 - Proved: its margin is exactly the distance to the nearest failure of any round, untested tile of its own round, or blend in the first row past its triangle's edge. With none of those, it's 100%. The failure that it names is the nearest. Wider margins rank first, and then those that are farther from a failure.
 - Only tested: the ties that are left after that, and that no tile is listed twice.
 
-**A blend keeps the same recipe through every level of zoom.** A blend is a whole number of parts of each base, and weighing doesn't know which round it's from.
-- Proved: a new round is smaller than the one it came from and lies inside it. It has a tile with exactly the chosen blend, as near its middle as that round's sides allow, and one for each of that round's other blends that it covers. The tiles that are listed as the same blend are just those that are. Painting, changing a batch and adding a round change no base and no tile's blend. While there's a result or a second round, a recipe that has been entered can't be edited, and the first triangle can't be resized. Apart from that resizing, no method of a Notebook can change the blends of a round that it leaves there, painted or not.
+**A blend keeps the same recipe through every level of zoom.** A blend is a whole number of parts of each base, and weighing it dry doesn't know which round it's from. A poured cup is the same blend, but is rounded by way of its round's corners.
+- Proved: a new round is smaller than the one it came from and lies inside it. It has a tile with exactly the chosen blend, as near its middle as that round's sides allow, and one for each of that round's other blends that it covers. The tiles that are listed as the same blend are just those that are. Painting, changing a batch or the way of mixing, and adding a round change no base and no tile's blend. While there's a result or a second round, a recipe that has been entered can't be edited, and the first triangle can't be resized. Apart from that resizing, no method of a Notebook can change the blends of a round that it leaves there, painted or not.
 - Only tested: that each blend is drawn in its right place.
 
 **While round 1 is marked as weighed, no edit changes the blend or the recipe behind any of its labels.**
@@ -90,10 +102,10 @@ The rules are in site/src/rules. A proof covers the calls that return, so that n
 
 **Every weight reaches the paper, on upright A4 or Letter, at 8 points or more.** The printed weights are the screen's, each once. Materials that don't fit side by side carry on in another table, and every page of a table has its tiles' labels and its materials' names. A name may wrap, but a label or a weight doesn't.
 - Proved: splitting the table keeps each material's column once and in order. By the widths worked out for the columns, no part is wider than the room allowed, and a table that fits isn't split.
-- Only tested: that those widths do fit the paper, and all the rest, for cards and a bucket too. The scripts in site/test print from Chromium with its usual margins, and read the PDF back.
+- Only tested: that those widths do fit the paper, and all the rest, for cards, corner batches and a bucket too. So are the title and the parts' numbers. The scripts in site/test print from Chromium with its usual margins, and read the PDF back.
 
 **Work isn't lost without a question.** None of this is proved.
-- Tested: a change outlasts a reload, and a browser that's killed three seconds later. A title or a batch that's still being typed outlasts a reload. Escape and a reload ask before they drop a glaze's edits, though a phone may not ask at a reload. Another tab's save doesn't close a glaze's dialog.
+- Tested: a change outlasts a reload, and a browser that's killed three seconds later. A title, a batch, or a water or spare setting that's still being typed outlasts a reload. Escape and a reload ask before they drop a glaze's edits, though a phone may not ask at a reload. Another tab's save doesn't close a glaze's dialog.
 - Tested: painting, Undo and Redo in one tab don't erase another's results, even in a tab that missed them. Delete, Replace and Untick do nothing if another tab has changed the notebook since they asked.
 - Not covered: two tabs that save within milliseconds, and a browser that clears the site's data. Only a saved file outlasts that.
 
