@@ -16,6 +16,16 @@ The page is written in Stet, whose pages are experimental, and it has only been 
     stet prove
     stet release        # writes the site to site/dist
 
+## Renaming a material
+
+"Rename a material" is in Set up, and works at any stage once a glaze has a recipe. It offers each material once, as the sheets name and order them.
+
+- **Every row of that material takes the new name,** in all three glazes, whatever its case or spacing was. The rows keep their places and amounts, and nothing else in the notebook changes.
+- **Spaces at the name's ends are dropped,** and a blank name is refused. Changing only case or spacing counts as a rename.
+- **Another material's name is refused while the recipes are locked,** in any case or spacing. The two would be weighed as one, which would change the recipes behind cups, results or later rounds.
+- **Until they're locked, such a name asks first,** and then joins the two, as retyping it in each glaze would. The other material's rows keep their spelling, and the sheets use whichever comes first.
+- **A rename is saved, and is one step of Undo,** which brings back each row's own spelling. One that leaves every row as it was adds no step.
+
 ## Corner batches
 
 A round's cups are weighed "Each cup dry", or poured "From corner batches", with water from 0 to 200% of the dry weight and a spare from 0 to 100%.
@@ -34,7 +44,7 @@ A round's cups are weighed "Each cup dry", or poured "From corner batches", with
 
 ## Locks and warnings
 
-- **Weighed cups lock the recipes and the number of tiles,** as a result or a second round does. Names, the plate, the batch and the way of mixing can still change. Tick "These cups are weighed" in round 1's Weigh step, or print that round's sheets, mixed either way, which ticks it even if you then cancel. Printing a bucket or a later round doesn't. The box is there once all three glazes have recipes, and is saved with the notebook.
+- **Weighed cups lock the recipes and the number of tiles,** as a result or a second round does. The names of glazes and materials, the plate, the batch and the way of mixing can still change. Tick "These cups are weighed" in round 1's Weigh step, or print that round's sheets, mixed either way, which ticks it even if you then cancel. Printing a bucket or a later round doesn't. The box is there once all three glazes have recipes, and is saved with the notebook.
 - **Unticking asks first,** and lifts no lock that a result or a second round holds. Undo takes back a tick like any other change.
 - **A recipe that would lock as soon as it's saved is shown first,** with its total. Enter goes back to editing it. A locked glaze can be renamed, which leaves its recipe as it is.
 - **A deleted round's labels are used again,** so set aside any tiles that bear them. The Delete question says so.
