@@ -79,6 +79,33 @@ pub fn Bases.merged(self) -> Map<Text, Material> {
   materials
 }
 
+// Returns the materials as the sheets name and order them.
+pub fn Bases.material_names(self) -> List<Text> { @merged().values().map(it => it.name) }
+
+// Whether any glaze has a row of this material, however that's spelled.
+pub fn Bases.has_material(self, name: Str) -> Bool {
+  key = material_key(name)
+  Corner.all.any(corner => @at(corner).ingredients.any(row => material_key(row.name) == key))
+}
+
+// Whether giving a material this name would make it one with another.
+pub fn Bases.would_join(self, material: Str, name: Str) -> Bool {
+  material_key(name) != material_key(material) and @has_material(name)
+}
+
+pub fn Bases.renamed(self, material: Str, name: Str) -> Bases {
+  key = material_key(material)
+  Bases { a: @a.renamed(key, name), b: @b.renamed(key, name), c: @c.renamed(key, name) }
+}
+
+fn Base.renamed(self, key: Str, name: Str) -> Base {
+  ingredients = @ingredients.map(row => {
+    if material_key(row.name) == key { Ingredient { ..row, name } } else { row }
+  })
+
+  Base { ..self, ingredients }
+}
+
 fn merge_into(edit materials: Map<Text, Material>, corner: Corner, ingredients: [Ingredient]) {
   proved require is_keyed_by_name(materials)
   claim has_gained(old materials, materials, corner, ingredients)

@@ -1,6 +1,7 @@
 // Everything that's recorded while matching one plate.
 import json { Json }
-import ./bases { Base, Bases }
+import unicode
+import ./bases { Base, Bases, material_key }
 import ./blend { Blend, Corner }
 import ./mixing { Mixing }
 import ./tile { Brush, Quality, Target, Tile, Verdict, has_quality, is_painted }
@@ -47,16 +48,23 @@ pub type Notebook {
   claim every method { keeps_fired_blends(old @rounds, @rounds) }
   // Tiles are weighed and fired before they're painted, so a round with no results counts too.
   claim every method except [resize_first_round] { keeps_blends(old @rounds, @rounds) }
-  claim every method {
+  claim every method except [rename_material] {
     if has_results(old @rounds) or old @rounds.size > 1 { keeps_entered(old @bases, @bases) }
   }
   // A weighed cup stays what its label says, and only ticking or unticking changes the mark.
   claim every method {
-    if old @is_weighed {
-      @rounds[0].triangle == old @rounds[0].triangle and has_same_recipes(old @bases, @bases)
-    }
+    if old @is_weighed { @rounds[0].triangle == old @rounds[0].triangle }
+  }
+  claim every method except [rename_material] {
+    if old @is_weighed { has_same_recipes(old @bases, @bases) }
   }
   claim every method except [set_weighed] { @is_weighed == old @is_weighed }
+  // Even a rename changes no more of a locked recipe than what its materials are called.
+  claim every method {
+    if old @is_weighed or has_results(old @rounds) or old @rounds.size > 1 {
+      keeps_all_but_names(old @bases, @bases)
+    }
+  }
 
 pub Notebook is Json
 
@@ -223,6 +231,31 @@ pub fn Notebook.set_base(edit self, corner: Corner, base: Base) -> Bool {
   true
 }
 
+pub type RenameRefusal = blank | missing | taken
+
+// Joining two materials changes a recipe, so once those are locked, another's name is refused.
+pub fn Notebook.rename_material(edit self, material: Str, typed: Str) {
+  spec new_name = unicode.trim(typed)
+  spec is_free = not old @is_weighed and not (old self).is_under_way()
+  spec is_anothers =
+    material_key(new_name) != material_key(material) and lists(old @bases, new_name)
+  claim succeeds
+    == (new_name != "" and lists(old @bases, material) and (is_free or not is_anothers))
+  claim if fails { identical(self, old self) }
+  claim identical(self, Notebook { ..old self, bases: @bases })
+  claim if succeeds {
+    every corner: Corner {
+      is_renamed((old @bases).at(corner), @bases.at(corner), material, new_name)
+    }
+  }
+
+  name = unicode.trim(typed)
+  if not @bases.has_material(material) { fail RenameRefusal.missing }
+  if name.is_empty() { fail RenameRefusal.blank }
+  if @is_settled() and @bases.would_join(material, name) { fail RenameRefusal.taken }
+  @bases = @bases.renamed(material, name)
+}
+
 // Does nothing once the notebook is settled, since results would then land on other blends.
 pub fn Notebook.resize_first_round(edit self, divisions: Divisions) {
   spec is_free = not old @is_weighed and not (old self).is_under_way()
@@ -375,6 +408,48 @@ spec fn has_same_recipes(before: Bases, after: Bases) -> Bool {
   every corner: Corner {
     after.at(corner).ingredients == before.at(corner).ingredients
   }
+}
+
+// Each entered recipe has the same amounts in the same places, and two of their rows are one
+// material just if they were before.
+spec fn keeps_all_but_names(before: Bases, after: Bases) -> Bool {
+  has_same_amounts = every corner: Corner {
+    (rows, later) = (before.at(corner).ingredients, after.at(corner).ingredients)
+    rows.is_empty()
+      or (later.size == rows.size and every i, row in rows { later[i].amount == row.amount })
+  }
+
+  has_same_amounts and every one: Corner {
+    every other: Corner {
+      every i in 0..before.at(one).ingredients.size {
+        every j in 0..before.at(other).ingredients.size {
+          (key_at(after, one, i) == key_at(after, other, j))
+            == (key_at(before, one, i) == key_at(before, other, j))
+        }
+      }
+    }
+  }
+}
+
+spec fn key_at(bases: Bases, corner: Corner, row: Int) -> Text? {
+  bases.at(corner).ingredients.get(row).map(it => material_key(it.name))
+}
+
+spec fn lists(bases: Bases, material: Str) -> Bool {
+  any corner: Corner {
+    any row in bases.at(corner).ingredients { material_key(row.name) == material_key(material) }
+  }
+}
+
+// Every row of the material has the new name, and nothing else about the glaze has changed.
+spec fn is_renamed(before: Base, after: Base, material: Str, name: Str) -> Bool {
+  after.name == before.name
+    and after.ingredients.size == before.ingredients.size
+    and every i, row in before.ingredients {
+      is_chosen = material_key(row.name) == material_key(material)
+      after.ingredients[i].amount == row.amount
+        and after.ingredients[i].name == (if is_chosen { name } else { row.name })
+    }
 }
 
 spec fn changes_only_rounds(before: Notebook, after: Notebook) -> Bool {

@@ -1,5 +1,7 @@
 import colors
-import ./bases { Ingredient }
+import ./bases { Amount, Ingredient }
+import ./sheets { Sheet }
+import ./weighing { Shelf }
 
 const frit = Base { ingredients: [Ingredient { name: "Frit", amount: 100 }] }
 const ash = Base { ingredients: [Ingredient { name: "Ash", amount: 100 }] }
@@ -65,6 +67,85 @@ test "a notebook from before the mark isn't weighed" {
   notebook = Notebook(Bases { a: frit, b: frit, c: frit }, 6)
   older = json.encode(notebook).replace(`,"is_weighed":false`, "")
   expect not older.contains("weighed") and json.try_decode<Notebook>(older) == notebook
+}
+
+fn recipe(rows: [(Str, Amount)]) -> Base {
+  Base { ingredients: rows.map(it => Ingredient { name: it.0, amount: it.1 }) }
+}
+
+const clays = Bases {
+  a: recipe([("Ball clay", 30), ("Silica", 60), ("ball clay", 10)]),
+  b: recipe([("silica", 1), ("Whiting", 3)]),
+  c: recipe([("BALLCLAY", 199), ("Cobalt", 1)]),
+}
+
+type Lock = weighed | painted | zoomed
+
+fn locked(bases: Bases, lock: Lock) -> Notebook {
+  var notebook = Notebook(bases, 6)
+  match lock {
+    :weighed => notebook.set_weighed(true)
+    :painted => notebook.paint(middle, :surface(:matte))
+    :zoomed => _ = notebook.add_round(middle, 2, 3)
+  }
+
+  notebook
+}
+
+test "a rename reaches every spelling of its material, under any lock" {
+  lock = each(Lock.all)
+  var notebook = locked(clays, lock)
+  notebook.rename_material("Ball clay", "\u{a0} OM4\t")
+  a = recipe([("OM4", 30), ("Silica", 60), ("OM4", 10)])
+  expect notebook == locked(Bases { ..clays, a, c: recipe([("OM4", 199), ("Cobalt", 1)]) }, lock)
+  notebook.rename_material("OM4", "om 4")
+  expect notebook.bases.material_names() == ["om 4", "Silica", "Whiting", "Cobalt"]
+}
+
+test "a rename needs a name, and a material that's there" {
+  var notebook = Notebook(clays, 6)
+  blank = each("", "   ", "\u{a0}\u{3000}", "\u{feff} ")
+  expect notebook.rename_material("Silica", blank) fails RenameRefusal.blank
+  expect notebook.rename_material("Talc", "Flint") fails RenameRefusal.missing
+}
+
+test "two materials can be joined only until the recipes are locked" {
+  name = each("Whiting", " WHIT ING ")
+  var notebook = locked(clays, each(Lock.all))
+  expect notebook.rename_material("Cobalt", name) fails RenameRefusal.taken
+
+  notebook = Notebook(clays, 6)
+  notebook.rename_material("Cobalt", name)
+  expect notebook.bases == Bases { ..clays, c: recipe([("BALLCLAY", 199), (name.trim(), 1)]) }
+  expect notebook.bases.material_names() == ["Ball clay", "Silica", "Whiting"]
+}
+
+// There are few names to draw from, so that they often meet.
+const spellings = ["Clay", "clay", "CL AY", "Silica", " silica", "Talc", "Tin", "Ash", " "]
+type Spelling = Int where 0 <= it < 9
+type Rows = List<(Spelling, Amount)> where 1 <= it.size <= 4
+type Renames = List<(Spelling, Spelling)> where it.size <= 6
+
+fn weights(notebook: Notebook) -> List<List<Int>> {
+  shelf = Shelf.of(notebook.bases) else panic("all three have recipes")
+  notebook.all_tiles().map(id => {
+    sheet = Sheet.of(shelf, id.label(), notebook.blend_at(id), notebook.rounds[id.round].batch)
+    sheet.lines.map(line => line.weight.units)
+  })
+}
+
+test "no rename moves a weight on a locked notebook's sheets" (
+  rows: (Rows, Rows, Rows),
+  lock: Lock,
+  renames: Renames,
+) {
+  glazes = [rows.0, rows.1, rows.2].map(it => recipe(it.map(row => (spellings[row.0], row.1))))
+  var notebook = locked(Bases { a: glazes[0], b: glazes[1], c: glazes[2] }, lock)
+  before = weights(notebook)
+  for (material, name) in renames {
+    notebook.rename_material(spellings[material], spellings[name]) catch _ { continue }
+    expect weights(notebook) == before
+  }
 }
 
 const wet = Mixing { way: :corner_batches, water: 60, spare: 25 }
@@ -189,6 +270,7 @@ type Change =
   | remove_round
   | set_weighed(Bool)
   | set_recipe(Corner, is_entered: Bool)
+  | rename_frit(Text)
 
 type Changes = List<Change> where it.size <= 12
 
@@ -217,6 +299,7 @@ test "whatever is done to a notebook, it reads back as it was saved" (changes: C
       :set_recipe(corner, is_entered) => {
         _ = notebook.set_base(corner, if is_entered { ash } else { Base {} })
       }
+      :rename_frit(name) => notebook.rename_material("Frit", name) catch _ { continue }
     }
 
     expect json.try_decode<Notebook>(json.encode(notebook)) == notebook
