@@ -1,6 +1,5 @@
 // Edits one base glaze. Nothing is saved until the whole recipe can be read.
 import icons { Icon }
-import router
 import text_search
 import unicode
 import widgets/combobox
@@ -9,6 +8,7 @@ import ../rules/bases { Amount, Base, Ingredient, max_ingredients }
 import ../rules/blend { Corner }
 import ../rules/notebook { Notebook }
 import ../store
+import ./draft_dialog { DraftDialog }
 
 data Entry { name: Text = "", amount: Amount? = none }
 data BadRow { message: Text }
@@ -20,32 +20,10 @@ pub view RecipeDialog(notebook: Notebook, corner: Corner, on.close) {
   var about_to_lock: Base? = none
 
   // Offering the names that are in use keeps one material from being spelled in two ways.
-  live known = notebook.bases.merged().values().map(material => material.name)
+  live known = notebook.bases.material_names()
 
   live saved = notebook.bases.at(corner)
   live is_edited = @name != @saved.name or @entries != entries_of(@saved)
-
-  task guard_edits {
-    run while @is_edited
-
-    await router.ask_before_leaving("Leave without saving this glaze?")
-  }
-
-  // Escape also closes a material's suggestions, so it's easy to press once too often.
-  action escape() {
-    skip if running
-
-    question = "Discard the changes to this glaze?"
-    if not @is_edited
-        or await dialog.confirm(
-          question,
-          accept: "Discard",
-          decline: "Keep editing",
-          is_destructive: true,
-        ) {
-      await on.close()
-    }
-  }
 
   fn submit() {
     // The rows only differ from a locked recipe if another tab locked it while they were edited.
@@ -76,7 +54,7 @@ pub view RecipeDialog(notebook: Notebook, corner: Corner, on.close) {
     Window.focus("material-{@entries.size}")
   }
 
-  <dialog.AlertDialog aria-label="Glaze {corner.letter}" on.close={escape()}>
+  <DraftDialog label="Glaze {corner.letter}" subject="this glaze" is_edited={@is_edited} on.close={on.close()}>
     <form on.submit={submit()}>
       <h2>"Glaze {corner.letter}"</h2>
       <label>"Glaze name" <input maxlength="24" value={edit @name}/></label>
@@ -104,7 +82,7 @@ pub view RecipeDialog(notebook: Notebook, corner: Corner, on.close) {
         <button class="primary">"Save"</button>
       </footer>
     </form>
-  </dialog.AlertDialog>
+  </DraftDialog>
   if @about_to_lock is some(base) {
     <LockQuestion
       corner={corner}
