@@ -48,9 +48,10 @@ test "whatever is typed outlasts a reload, or else the browser asks first" {
       ["Set up", "Edit glaze A"],
       ["Glaze name", "Material 1", "Amount 1", "Material 2", "Amount 2"],
     ),
+    (["Set up", "Rename a material"], ["New name"]),
   ]
 
-  (way_there, fields) = screens[each(0..6)]
+  (way_there, fields) = screens[each(0..7)]
   tab = open_with(blank_notebook())
   for control in way_there { tab.click(control) }
 

@@ -6,7 +6,7 @@ import ./rules/bases { Amount, Base, Bases, Ingredient }
 import ./rules/notebook { Notebook }
 import ./rules/tile { Brush }
 
-fn base(name: Str, ingredients: [(Str, Amount)]) -> Base {
+pub fn base(name: Str, ingredients: [(Str, Amount)]) -> Base {
   Base { name, ingredients: ingredients.map(it => Ingredient { name: it.0, amount: it.1 }) }
 }
 

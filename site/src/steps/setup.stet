@@ -6,6 +6,7 @@ import ../store
 import ./next_round { TileCountField }
 import ./plate { PlatePanel }
 import ./recipe_dialog { RecipeDialog, RecipeList }
+import ./rename_dialog { RenameDialog }
 
 pub view SetupStep(notebook: Notebook) {
   <div class="setup">
@@ -41,6 +42,7 @@ pub view SetupStep(notebook: Notebook) {
             " Recipes are locked once results or later rounds rest on them. To use others, start a new notebook from the Notebook menu."
           </p>
         }
+        <RenameButton has_materials={not notebook.bases.material_names().is_empty()}/>
       </section>
       for corner in Corner.all { <BaseCard notebook={notebook} corner={corner}/> }
     </div>
@@ -60,6 +62,18 @@ view TitleField(title: Str) {
     "Notebook title"
     <input value={title} on.input={retitle(value)} on.blur={@is_typing = false}/>
   </label>
+}
+
+view RenameButton(has_materials: Bool) {
+  var is_renaming = false
+
+  <div class="row">
+    <button disabled={not has_materials} on.click={@is_renaming = true}>"Rename a material"</button>
+    if not has_materials {
+      <span class="hint">"No glaze has a recipe yet, so there's nothing to rename."</span>
+    }
+  </div>
+  if @is_renaming { <RenameDialog on.close={@is_renaming = false}/> }
 }
 
 view BaseCard(notebook: Notebook, corner: Corner) {
