@@ -159,3 +159,119 @@ test "there's nothing to rename until a glaze has a recipe, which a rename doesn
   tab.click("Save")
   expect recipe(tab, "a") == ["Silica 60.00", "Grolleg 45.00"]
 }
+
+fn weighed() -> Notebook {
+  var notebook = Notebook(simple, 5)
+  notebook.set_weighed(true)
+  notebook
+}
+
+test "another material's name is explained and refused once the recipes are locked" {
+  tab = open_with(weighed())
+  rename(tab, "Cobalt", each("Clay", " c LAY"))
+  expect tab.texts(problem) == [explain(:taken)]
+  expect stored_notebook(tab) == weighed() and tab.is_disabled("Undo")
+  tab.type("New name", "Cobalt oxide")
+  tab.click("Save")
+  expect recipe(tab, "c") == ["Clay 199.00", "Cobalt oxide 1.00"]
+}
+
+test "before that, it asks whether to join the two, and no number of Enters agrees" {
+  tab = open_simple()
+  begin_rename(tab, "Whiting", "silica")
+  for presses in 1..=4 {
+    tab.press("enter")
+    expect tab.is_visible("Join Whiting with silica?") == (presses % 2 == 1)
+    expect stored_notebook(tab) == Notebook(simple, 5)
+  }
+
+  for control in ["Save", "Join"] { tab.click(control) }
+  expect tab.count(css("dialog")) == 0 and recipe(tab, "b") == ["Silica 1.00", "silica 3.00"]
+  tab.click("Weigh")
+  expect lines(tab, "1-16") == ["Silica 100.0 100.0"]
+  tab.click("Undo")
+  expect stored_notebook(tab) == Notebook(simple, 5)
+}
+
+test "nothing is joined if another tab locks the recipes, before the question or during it" {
+  is_heard = each(true, false)
+  tab = open_simple()
+  begin_rename(tab, "Cobalt", "Clay")
+  if each(true, false) {
+    tab.store(:unsent, "notebook", json.encode(weighed()), is_heard: is_heard)
+    tab.click("Save")
+    expect tab.texts(problem) == [explain(:taken)]
+  } else {
+    tab.click("Save")
+    tab.store(:unsent, "notebook", json.encode(weighed()), is_heard: is_heard)
+    tab.click("Join")
+  }
+
+  expect stored_notebook(tab) == weighed()
+}
+
+test "a rename follows its own material when another tab changes the list" {
+  tab = open_simple()
+  begin_rename(tab, "Clay", "Grolleg")
+  var changed = Notebook(Bases { ..simple, a: base("", [("Talc", 1), ("Silica", 1)]) }, 5)
+  changed.paint(changed.tiles_of(0)[0], :surface(:dry))
+  tab.store(:unsent, "notebook", json.encode(changed), is_heard: each(true, false))
+  tab.click("Save")
+  expect recipe(tab, "a") == ["Talc 1.00", "Silica 1.00"]
+  expect recipe(tab, "c") == ["Grolleg 199.00", "Cobalt 1.00"]
+  expect stored_notebook(tab).rounds == changed.rounds
+}
+
+test "of two tabs that rename one material at once, the second is told that it's gone" {
+  (tab, other) = (open_simple(), open_tab("/"))
+  begin_rename(tab, "Clay", "Grolleg")
+  rename(other, "Clay", "OM4")
+  tab.click("Save")
+  expect tab.texts(problem) == [explain(:missing)]
+  expect stored_notebook(tab).bases.material_names() == ["Silica", "OM4", "Whiting", "Cobalt"]
+}
+
+test "Escape asks before it drops a typed name, and changes nothing" {
+  tab = open_simple()
+  begin_rename(tab, "Silica", "Flint")
+  tab.press("escape")
+  tab.click("Keep editing")
+  expect tab.value("New name") == "Flint"
+  tab.press("escape")
+  tab.click("Discard")
+  expect tab.count(css("dialog")) == 0 and stored_notebook(tab) == Notebook(simple, 5)
+}
+
+// Only a file that was edited by hand has such a name.
+test "a material with no name can be given one" {
+  tab = open_with(Notebook(Bases { ..simple, a: base("", [(" ", 60), ("Clay", 40)]) }, 5))
+  for control in ["Set up", "Rename a material"] { tab.click(control) }
+  tab.type("New name", "Talc")
+  tab.click("Save")
+  expect recipe(tab, "a") == ["Talc 60.00", "Clay 40.00"]
+}
+
+const spellings = ["Ball clay", "ball clay", "BALLCLAY", " Ball  Clay", "Ball-clay", "Tin", "TIN"]
+type Spelling = Int where 0 <= it < 7
+type Rows = List<Spelling> where it.size <= 4
+
+// The first four spellings are one material.
+fn spelled(rows: (Rows, Rows, Rows), clay: Str? = none) -> Notebook {
+  glazes = [copy rows.0 + [0], copy rows.1, copy rows.2].map(glaze => {
+    base("", glaze.map(it => (if it < 4 { clay else spellings[it] } else { spellings[it] }, 1)))
+  })
+
+  Notebook(Bases { a: glazes[0], b: glazes[1], c: glazes[2] }, 2)
+}
+
+test "whatever the rows, only the material's change, and one Undo restores them" (
+  rows: (Rows, Rows, Rows),
+) {
+  set_time_limit(120s)
+  tab = open_with(spelled(rows))
+  first = rows.0.first_where(it => it < 4) else 0
+  rename(tab, spellings[first].words().list().join(" "), "OM4")
+  expect stored_notebook(tab) == spelled(rows, clay: "OM4")
+  tab.click("Undo")
+  expect stored_notebook(tab) == spelled(rows) and tab.is_disabled("Undo")
+}
