@@ -16,6 +16,7 @@ data BadRow { message: Text }
 pub view RecipeDialog(notebook: Notebook, corner: Corner, on.close) {
   var name = notebook.bases.at(corner).name
   var entries = entries_of(notebook.bases.at(corner))
+  var first_entries = entries_of(notebook.bases.at(corner))
   var problem: Text? = none
   var about_to_lock: Base? = none
 
@@ -23,11 +24,14 @@ pub view RecipeDialog(notebook: Notebook, corner: Corner, on.close) {
   live known = notebook.bases.material_names()
 
   live saved = notebook.bases.at(corner)
-  live is_edited = @name != @saved.name or @entries != entries_of(@saved)
+
+  // Another tab can rename a material meanwhile, even a locked one, and that's no edit of these rows.
+  live are_rows_edited = @entries != @first_entries and @entries != entries_of(@saved)
+  live is_edited = @name != @saved.name or @are_rows_edited
 
   fn submit() {
-    // The rows only differ from a locked recipe if another tab locked it while they were edited.
-    if notebook.is_locked(corner) and @entries == entries_of(@saved) {
+    // A locked recipe only has edited rows if another tab locked it while they were edited.
+    if notebook.is_locked(corner) and not @are_rows_edited {
       rename(corner, unicode.trim(@name))
       on.close()
       return

@@ -258,3 +258,20 @@ test "accepting doesn't change a recipe that another tab has locked since it ask
   expect tab.is_visible("Results now rest on this recipe, so it can't be changed.")
   expect stored_notebook(tab) == fired_notebook()
 }
+
+test "a locked glaze can still be renamed after another tab renames one of its materials" {
+  var notebook = fired_notebook()
+  tab = open_with(notebook)
+  for control in ["Set up", "Rename glaze A"] { tab.click(control) }
+  notebook.rename_material("Clay", "Grolleg")
+  tab.store(:unsent, "notebook", json.encode(notebook), is_heard: each(true, false))
+  if each(true, false) {
+    tab.type("Glaze name", "Liner")
+    tab.click("Save")
+    expect tab.is_visible("A Liner") and recipe_a(tab) == ["Silica 60.00", "Grolleg 40.00"]
+  } else {
+    tab.press("escape")
+  }
+
+  expect tab.count(css("dialog")) == 0
+}
