@@ -25,7 +25,7 @@ pub view RecipeDialog(notebook: Notebook, corner: Corner, on.close) {
 
   live saved = notebook.bases.at(corner)
 
-  // Another tab can rename a material meanwhile, even a locked one, and that's no edit of these rows.
+  // Another tab may rename a material meanwhile, which is no edit of these rows.
   live are_rows_edited = @entries != @first_entries and @entries != entries_of(@saved)
   live is_edited = @name != @saved.name or @are_rows_edited
 
@@ -58,7 +58,12 @@ pub view RecipeDialog(notebook: Notebook, corner: Corner, on.close) {
     Window.focus("material-{@entries.size}")
   }
 
-  <DraftDialog label="Glaze {corner.letter}" subject="this glaze" is_edited={@is_edited} on.close={on.close()}>
+  <DraftDialog
+    label="Glaze {corner.letter}"
+    subject="this glaze"
+    is_edited={@is_edited}
+    on.close={on.close()}
+  >
     <form on.submit={submit()}>
       <h2>"Glaze {corner.letter}"</h2>
       <label>"Glaze name" <input maxlength="24" value={edit @name}/></label>

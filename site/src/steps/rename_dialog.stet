@@ -12,8 +12,7 @@ table explain(refusal: RenameRefusal) -> Str {
 }
 
 pub view RenameDialog(on.close) {
-  // The list stays as it opened, so that another tab's save can't move the pick to another
-  // material.
+  // The list stays as it opened, so that another tab's save can't change which one is picked.
   var materials = store.notebook.bases.material_names()
   var picked: Size = 0
   var name = ""

@@ -275,3 +275,14 @@ test "whatever the rows, only the material's change, and one Undo restores them"
   tab.click("Undo")
   expect stored_notebook(tab) == spelled(rows) and tab.is_disabled("Undo")
 }
+
+test "the dialog is in the middle of the screen, even on a phone with a long name" {
+  tab = open_with(Notebook(Bases { a: base("", [("W".repeat(300), 1)]) }, 5))
+  for control in ["Set up", "Rename a material"] { tab.click(control) }
+  for width in [360, 1280] {
+    tab.resize(width, 800)
+    box = tab.bounding_box(css("dialog"))
+    expect box.x > 0.0 and (box.x + box.width / 2.0 - F64(width) / 2.0).abs() < 10.0
+    expect not tab.overflows_horizontally(css("dialog"))
+  }
+}

@@ -72,8 +72,8 @@ view RenameButton(has_materials: Bool) {
     if not has_materials {
       <span class="hint">"No glaze has a recipe yet, so there's nothing to rename."</span>
     }
+    if @is_renaming { <RenameDialog on.close={@is_renaming = false}/> }
   </div>
-  if @is_renaming { <RenameDialog on.close={@is_renaming = false}/> }
 }
 
 view BaseCard(notebook: Notebook, corner: Corner) {
