@@ -1,7 +1,7 @@
 // Everything that's recorded while matching one plate.
 import json { Json }
 import unicode
-import ./bases { Base, Bases, material_key }
+import ./bases { Base, Bases, Ingredient, material_key }
 import ./blend { Blend, Corner }
 import ./mixing { Mixing }
 import ./tile { Brush, Quality, Target, Tile, Verdict, has_quality, is_painted }
@@ -62,7 +62,7 @@ pub type Notebook {
   // Even a rename changes no more of a locked recipe than what its materials are called.
   claim every method {
     if old @is_weighed or has_results(old @rounds) or old @rounds.size > 1 {
-      keeps_all_but_names(old @bases, @bases)
+      keeps_entered(old @bases, @bases) or differ_only_in_names(old @bases, @bases)
     }
   }
 
@@ -410,29 +410,28 @@ spec fn has_same_recipes(before: Bases, after: Bases) -> Bool {
   }
 }
 
-// Each entered recipe has the same amounts in the same places, and two of their rows are one
-// material just if they were before.
-spec fn keeps_all_but_names(before: Bases, after: Bases) -> Bool {
+// Each recipe has the same amounts in the same places, and two rows, of one glaze or of two, are
+// the same material just if they were before.
+spec fn differ_only_in_names(before: Bases, after: Bases) -> Bool {
   has_same_amounts = every corner: Corner {
     (rows, later) = (before.at(corner).ingredients, after.at(corner).ingredients)
-    rows.is_empty()
-      or (later.size == rows.size and every i, row in rows { later[i].amount == row.amount })
+    later.size == rows.size and every i, row in rows { later[i].amount == row.amount }
   }
 
   has_same_amounts and every one: Corner {
     every other: Corner {
-      every i in 0..before.at(one).ingredients.size {
-        every j in 0..before.at(other).ingredients.size {
-          (key_at(after, one, i) == key_at(after, other, j))
-            == (key_at(before, one, i) == key_at(before, other, j))
+      every i, row in before.at(one).ingredients {
+        every j, other_row in before.at(other).ingredients {
+          are_one_material(after.at(one).ingredients[i], after.at(other).ingredients[j])
+            == are_one_material(row, other_row)
         }
       }
     }
   }
 }
 
-spec fn key_at(bases: Bases, corner: Corner, row: Int) -> Text? {
-  bases.at(corner).ingredients.get(row).map(it => material_key(it.name))
+spec fn are_one_material(row: Ingredient, other: Ingredient) -> Bool {
+  material_key(row.name) == material_key(other.name)
 }
 
 spec fn lists(bases: Bases, material: Str) -> Bool {

@@ -1,5 +1,5 @@
 import colors
-import ./bases { Amount, Ingredient }
+import ./bases { Amount }
 import ./sheets { Sheet }
 import ./weighing { Shelf }
 
