@@ -150,6 +150,43 @@ def corner_batches_are_printed_before_their_cups(browser, paper, is_table):
     expect_equal([tuple(line[:2]) for line in cups["1-5"]], row(["Top", "Left", "Right"], "108.0 36.0 36.0"))
 
 
+def rename_material(browser, material, name):
+    browser.click("Set up")
+    browser.click("Rename a material")
+
+    # The list has the focus, and picks what's typed.
+    browser.find("dialog select:focus")
+    for letter in material:
+        browser.call("Input.dispatchKeyEvent", type="char", text=letter)
+    browser.type("dialog input", name)
+    browser.run(browser.find("dialog button", "Save") + ".click()")
+    browser.find(".base li", name)
+
+
+def a_renamed_material_is_printed_under_its_new_name(browser, paper):
+    browser.open(None)
+    rename_material(browser, "Kaolin", "EPK kaolin")
+    show_bucket(browser, 25, 5000)
+    bucket = read_cards(print_pages(browser, paper), paper, across=1)
+    expect_equal(bucket["1-25"][3][:2], [squeezed("EPK kaolin"), "796"])
+
+    browser.open(notebook(SIMPLE_RECIPES, 5, 100, "tenth"))
+    rename_material(browser, "Cobalt", "Cobalt carbonate")
+    wanted = row(["Silica", "Clay", "Whiting", "Cobalt carbonate"], "41.0 43.9 15.0 0.1")
+    show_table(browser)
+    pages = print_pages(browser, paper)
+    expect_equal(read_table(pages)["1-5"], wanted)
+    expect_once(squeezed("".join(run.text for run in pages[0])), "Cobalt carbonate 3.5 g")
+    browser.click("Cards")
+    browser.find(".sheet")
+    cards = read_cards(print_pages(browser, paper), paper, across=3)
+    expect_equal([tuple(line[:2]) for line in cards["1-5"]], wanted)
+    browser.click("From corner batches")
+    browser.find(".batches")
+    batches, _ = read_corner_sheets(print_pages(browser, paper), paper, is_table=False)
+    expect_equal(batches["1-Right"][1], [squeezed("Cobalt carbonate"), "4.0", "800.0"])
+
+
 with Browser(os.environ["SITE"]) as browser:
     for paper in PAPERS:
         for name in ["Cobalt carbonate",
@@ -159,6 +196,7 @@ with Browser(os.environ["SITE"]) as browser:
         the_example_is_one_table_with_names_on_each_page(browser, paper)
         a_card_and_a_bucket_have_all_ninety_lines(browser, paper)
         a_bucket_is_printed_with_its_warning(browser, paper)
+        a_renamed_material_is_printed_under_its_new_name(browser, paper)
         for title in ["Harbor plates", "W" * 300, ""]:
             every_printout_begins_with_the_title(browser, paper, title)
         for is_table in [False, True]:
