@@ -56,6 +56,7 @@ A round's cups are weighed "Each cup dry", or poured "From corner batches", with
 - **A saved notebook that can't be read** is reported until the next change. Its text stays in the browser, where only a programmer can reach it.
 - **A palm that lands on a tile before the pen** paints it, and the pen is ignored until it lifts.
 - **A card of about 45 materials or more** runs on to the next page without its label. The Table layout does repeat its cups' labels, but corner batches are always cards, with Top, Left and Right side by side.
+- **An unlocked glaze is saved as its dialog shows it,** so if another tab has renamed a material since that opened, the glaze gets the old name back.
 - **An amount has at most two decimals.** For 0.125 of cobalt, enter the whole recipe ten times as large.
 
 ## The rules it keeps
@@ -87,12 +88,17 @@ The rules are in site/src/rules. A proof covers the calls that return, so that n
 - Only tested: the ties that are left after that, and that no tile is listed twice.
 
 **A blend keeps the same recipe through every level of zoom.** A blend is a whole number of parts of each base, and weighing it dry doesn't know which round it's from. A poured cup is the same blend, but is rounded by way of its round's corners.
-- Proved: a new round is smaller than the one it came from and lies inside it. It has a tile with exactly the chosen blend, as near its middle as that round's sides allow, and one for each of that round's other blends that it covers. The tiles that are listed as the same blend are just those that are. Painting, changing a batch or the way of mixing, and adding a round change no base and no tile's blend. While there's a result or a second round, a recipe that has been entered can't be edited, and the first triangle can't be resized. Apart from that resizing, no method of a Notebook can change the blends of a round that it leaves there, painted or not.
+- Proved: a new round is smaller than the one it came from and lies inside it. It has a tile with exactly the chosen blend, as near its middle as that round's sides allow, and one for each of that round's other blends that it covers. The tiles that are listed as the same blend are just those that are. Painting, changing a batch or the way of mixing, and adding a round change no base and no tile's blend. While there's a result or a second round, a recipe that has been entered can't be edited, apart from renaming its materials, and the first triangle can't be resized. Apart from that resizing, no method of a Notebook can change the blends of a round that it leaves there, painted or not.
 - Only tested: that each blend is drawn in its right place.
 
 **While round 1 is marked as weighed, no edit changes the blend or the recipe behind any of its labels.**
-- Proved: no method of a Notebook, even one that's added later, then changes the first triangle or any recipe. Only ticking and unticking change the mark, and they change nothing else, so they lift no other lock. A tick takes whenever all three recipes are entered. With no mark, result or second round, the recipes and the number of tiles can be changed.
+- Proved: no method of a Notebook, even one that's added later, then changes the first triangle or any recipe, apart from what its materials are called. Only ticking and unticking change the mark, and they change nothing else, so they lift no other lock. A tick takes whenever all three recipes are entered. With no mark, result or second round, the recipes and the number of tiles can be changed.
 - Only tested: that printing ticks the box, that unticking asks, and that the mark is saved. Undo, opening a file and starting afresh replace the whole notebook, with its mark.
+
+**A rename reaches every row of its material, and no other.**
+- Proved: each of those rows gets the name without the spaces at its ends, and keeps its place and amount. Nothing else in the notebook changes. A rename is refused, and changes nothing, just when the name is blank, the material isn't there, or the name is another material's while the recipes are locked.
+- Proved: no method of a Notebook, a rename included, changes a locked recipe's amounts, joins two of the locked recipes' materials or splits one.
+- Only tested: which names count as the same, that a locked notebook's dry sheets keep every weight, the list of materials, the question before joining, and that the name reaches the screen, the paper and a file. So is Undo, with each row's own spelling.
 
 **A bucket is free of its warning only if its own tile succeeded, and no tile of the same blend failed.**
 - Proved: the tiles to warn of are exactly the selected one, unless it succeeded, and every other tile of that blend that failed, in any round. Those others are also the ones for the triangle's and the next firing's warnings.
@@ -103,7 +109,7 @@ The rules are in site/src/rules. A proof covers the calls that return, so that n
 - Only tested: that the dialog then asks, what it shows, and that Enter doesn't accept.
 
 **A result stays on the tile that it was painted on.**
-- Proved: a brush changes just what it names, on one tile of one round. Editing a base, changing a batch, resizing and adding a round change no result. Deleting a round takes only the last, and never the first. Apart from painting and that, no method of a Notebook can change a result, even one that's added later. None at all can change a result's blend, or the entered recipes behind it.
+- Proved: a brush changes just what it names, on one tile of one round. Editing a base, changing a batch, resizing and adding a round change no result. Deleting a round takes only the last, and never the first. Apart from painting and that, no method of a Notebook can change a result, even one that's added later. None at all can change a result's blend, or more of the entered recipes behind it than what their materials are called.
 - Only tested: which tiles a click, a finger, a pen or a key reaches. Undo, opening a file and starting afresh replace the whole notebook, so those proofs don't cover them.
 
 **A notebook's rounds fit together.** The first is the full triangle. Each later one is a smaller and finer triangle inside an earlier round, around a tile that both have. Every result is on a tile of its round, and weighed cups have all three recipes.
@@ -115,8 +121,8 @@ The rules are in site/src/rules. A proof covers the calls that return, so that n
 - Only tested: that those widths do fit the paper, and all the rest, for cards, corner batches and a bucket too. So are the title and the parts' numbers. The scripts in site/test print from Chromium with its usual margins, and read the PDF back.
 
 **Work isn't lost without a question.** None of this is proved.
-- Tested: a change outlasts a reload, and a browser that's killed three seconds later. A title, a batch, or a water or spare setting that's still being typed outlasts a reload. Escape and a reload ask before they drop a glaze's edits, though a phone may not ask at a reload. Another tab's save doesn't close a glaze's dialog.
-- Tested: painting, Undo and Redo in one tab don't erase another's results, even in a tab that missed them. Delete, Replace and Untick do nothing if another tab has changed the notebook since they asked.
+- Tested: a change outlasts a reload, and a browser that's killed three seconds later. A title, a batch, or a water or spare setting that's still being typed outlasts a reload. Escape and a reload ask before they drop a glaze's edits or a material's new name, though a phone may not ask at a reload. Another tab's save doesn't close a glaze's dialog.
+- Tested: painting, Undo and Redo in one tab don't erase another's results, even in a tab that missed them. Delete, Replace, Untick and Join do nothing if another tab has changed the notebook since they asked.
 - Not covered: two tabs that save within milliseconds, and a browser that clears the site's data. Only a saved file outlasts that.
 
 All that the page draws is only tested, and so are its handlers. Touch and a pen are tested with Chromium's simulated ones, and haven't been tried on a real screen.
@@ -140,5 +146,6 @@ All that the page draws is only tested, and so are its handlers. Touch and a pen
 It uses the look, icons, tabs, menus, dialog, toasts, tooltips, shortcuts, combobox, extra/undo and extra/data_table. These were left:
 - extra/data_table for the recipe cards. Each is a short checklist that has to keep its order and print in one piece. The Table layout does use it.
 - dialog's `confirm` for the question before a recipe locks. It takes only text, so that question is an AlertDialog with a list.
+- combobox for picking the material to rename. That's one of a short, fixed list, so it's a plain select.
 - extra/zoomable. Zooming here lays out new blends, and a drag paints.
 - extra/tree_view. A notebook has a few rounds, in the order of their firings.
