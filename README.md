@@ -56,76 +56,87 @@ A round's cups are weighed "Each cup dry", or poured "From corner batches", with
 - **A saved notebook that can't be read** is reported until the next change. Its text stays in the browser, where only a programmer can reach it.
 - **A palm that lands on a tile before the pen** paints it, and the pen is ignored until it lifts.
 - **A card of about 45 materials or more** runs on to the next page without its label. The Table layout does repeat its cups' labels, but corner batches are always cards, with Top, Left and Right side by side.
-- **An unlocked glaze is saved as its dialog shows it,** so if another tab has renamed a material since that opened, the glaze gets the old name back.
+- **An unlocked glaze is saved as its dialog shows it,** and nothing asks. If another tab has changed that glaze since the dialog opened, the change is lost, whether it was to an amount, a row or a material's name.
 - **An amount has at most two decimals.** For 0.125 of cobalt, enter the whole recipe ten times as large.
 
 ## The rules it keeps
 
-The rules are in site/src/rules. A proof covers the calls that return, so that nothing panics or overflows is only tested.
+The rules and their proofs are in site/src/rules. Every proof below has these gaps:
+
+- **The page itself is only tested.** That's how it reads what you type, which tile a click or a key reaches, and all that it draws, prints and saves. Touch and a pen are tested with Chromium's simulated ones, and haven't been tried on a real screen.
+- **Undo, Redo, opening a file and starting afresh replace the whole notebook,** so no lock holds them back. Undo can take away a result, a round or the weighed mark without asking. An "edit" below is any other change, including any kind that's added later.
+- **Which names count as the same material is only tested.**
+- **A proof says that an answer is right, and not that there will be one.** That nothing stops with an error, such as a number that's too large, is only tested.
 
 **Each recipe's weights add up to exactly the batch size, in steps that the scale can read.**
-- Proved: that holds for every sheet of dry materials. The bases' materials are each there once, and each weight is less than one step from the exact share of the material that it names, going by the blend and the recipes as they were entered. Those that are rounded up are the nearest to the next step. A sheet leaves out just the materials that the blend has none of. Its running totals are right, and a weight is marked ≈ just when rounding has moved it by more than 10%.
-- Only tested: which names count as the same, how a weight is written out, a round's totals, and the warning that two tiles weigh the same.
+- Proved: that holds for every sheet of dry materials. Each material is there once, and a sheet leaves out just those that its blend has none of.
+- Proved: each weight is less than one step from its material's exact share, going by the blend and the saved recipes. The weights that are rounded up are those nearest to the next step. The running totals are right, and a weight is marked ≈ just when rounding has moved it by more than 10%.
+- Only tested: that a dry cup's or a bucket's sheet is given its own tile's blend and the batch size that you typed. So are how a weight is written out, a round's totals, and the warning that two tiles weigh the same.
 
 **A corner batch never runs out.**
-- Proved: the materials on its sheet and its water come to all that the cups' sheets take from it, plus the spare, and what it says is taken and left is right. All three are the same whole number of cups, in dry weight and in water, and one cup fewer wouldn't do. They're refused just when they'd have to weigh over 100000 g.
+- Proved: with its water, a batch holds all that the cups' sheets take from it, plus the spare. What it says is taken and left is right.
+- Proved: all three batches are the same whole number of cups, in dry weight and in water, and one cup fewer wouldn't do. They're refused just when each would have to weigh over 100000 g with its water.
 - Only tested: the totals, the warning that two batches weigh the same, and the weight that a refusal gives.
 
 **A poured cup is exactly its tile's blend before rounding, in every round, and its portions add up to exactly its wet weight.**
-- Proved: every tile has a cup with its label. Its shares of the three batches' blends make exactly its own. Each portion can be read on the scale, is beside its corner's name, and is less than one step from its exact share. A cup leaves out just the corners that have no share in it. Its water is the nearest step, halves up. Each batch has its corner tile's blend, on a sheet like any other, so its materials add up to exactly its dry weight.
+- Proved: every tile has a cup with its label, whose shares of the three batches make exactly that tile's blend. Each batch is its corner tile's blend, weighed like any other dry sheet.
+- Proved: each portion is beside its corner's name, can be read on the scale, and is less than one step from its exact share. A cup leaves out just the corners that have no share in it. Its water is rounded to the nearest step, halves up.
 - Only tested: which portions are rounded up, ties included, and a cup's running totals and ≈ marks.
 
 **A round keeps its own way of mixing.**
-- Proved: setting it changes nothing else, resizing keeps it, and a new round has that of the round it came from. A new notebook starts with "Each cup dry".
+- Proved: setting it changes nothing else, and changing the number of tiles keeps it. A new round has that of the round it came from, and a new notebook starts with "Each cup dry".
 - Only tested: that it's saved and follows Undo, that a bad setting isn't saved, and how older files open.
 
 **Untested tiles never count as successes.**
-- Proved: a tile succeeds exactly when its color and surface are both painted and wanted, and it has no fault. Just those tiles are in the overlap and the ranking, and each region has just the tiles that are known to have its quality. Every tile of a new round is untested.
+- Proved: a tile succeeds exactly when its color and surface are both painted and wanted, and it has no fault. Just those tiles are in the overlap and the ranking. Each quality's region has just the tiles that are known to have it. Every tile of a new round is untested.
 - Only tested: the distance between colors, and so which colors are wanted.
 
 **A pick is as far from trouble as it says.**
-- Proved: its margin is exactly the distance to the nearest failure of any round, untested tile of its own round, or blend in the first row past its triangle's edge. With none of those, it's 100%. The failure that it names is the nearest. Wider margins rank first, and then those that are farther from a failure.
+- Proved: its margin is exactly the distance to the nearest trouble, or 100% if there's none. Trouble is a failure in any round, an untested tile of its own round, or the first row of blends past its triangle's edge. The blends between tiles haven't been fired, and don't count as trouble.
+- Proved: its nearest failure is the right one. Wider margins rank first, and then picks that are farther from a failure.
 - Only tested: the ties that are left after that, and that no tile is listed twice.
 
-**A blend keeps the same recipe through every level of zoom.** A blend is a whole number of parts of each base, and weighing it dry doesn't know which round it's from. A poured cup is the same blend, but is rounded by way of its round's corners.
-- Proved: a new round is smaller than the one it came from and lies inside it. It has a tile with exactly the chosen blend, as near its middle as that round's sides allow, and one for each of that round's other blends that it covers. The tiles that are listed as the same blend are just those that are. Painting, changing a batch or the way of mixing, and adding a round change no base and no tile's blend. While there's a result or a second round, a recipe that has been entered can't be edited, apart from renaming its materials, and the first triangle can't be resized. Apart from that resizing, no method of a Notebook can change the blends of a round that it leaves there, painted or not.
+**A blend keeps the same recipe through every level of zoom.** A blend is an exact mix of the three glazes, so the same batch on the same scale weighs out the same in any round. A poured cup is the same blend, but is rounded by way of its round's corners.
+- Proved: a new round is smaller than the one it came from, and lies inside it. It has a tile with exactly the chosen blend, as near its middle as the older round's sides allow. It also has a tile for each of the older round's other blends that it covers.
+- Proved: the tiles that are listed as the same blend are just those that are.
+- Proved: no edit changes a tile's blend, apart from changing the number of tiles in round 1. Painting, changing a batch or the way of mixing, and adding a round change no recipe.
 - Only tested: that each blend is drawn in its right place.
 
-**While round 1 is marked as weighed, no edit changes the blend or the recipe behind any of its labels.**
-- Proved: no method of a Notebook, even one that's added later, then changes the first triangle or any recipe, apart from what its materials are called. Only ticking and unticking change the mark, and they change nothing else, so they lift no other lock. A tick takes whenever all three recipes are entered. With no mark, result or second round, the recipes and the number of tiles can be changed.
-- Only tested: that printing ticks the box, that unticking asks, and that the mark is saved. Undo, opening a file and starting afresh replace the whole notebook, with its mark.
+**Weighed cups, a result or a second round lock the recipes that have been entered, and round 1's blends.**
+- Proved: no edit then changes round 1's blends or a locked recipe's amounts, and none joins two of the locked materials or splits one. With none of those locks, the recipes and the number of tiles can be changed.
+- Proved: the only edits that change the weighed mark are ticking and unticking. They change nothing else, so they lift no other lock. Ticking works whenever all three recipes are entered.
+- Only tested: that printing ticks the box, that unticking asks, and that the mark is saved.
+- Not covered: what a locked material is called. The page can't tell a corrected name from a different material, and three renames can swap two.
 
 **A rename reaches every row of its material, and no other.**
-- Proved: each of those rows gets the name without the spaces at its ends, and keeps its place and amount. Nothing else in the notebook changes. A rename is refused, and changes nothing, just when the name is blank, the material isn't there, or the name is another material's while the recipes are locked.
-- Proved: no method of a Notebook, a rename included, changes a locked recipe's amounts, joins two of the locked recipes' materials or splits one.
-- Only tested: which names count as the same, that a locked notebook's dry sheets keep every weight, the list of materials, the question before joining, and that the name reaches the screen, the paper and a file. So is Undo, with each row's own spelling.
+- Proved: each of those rows gets the new name, without the spaces at its ends, and keeps its place and amount. Nothing else in the notebook changes.
+- Proved: a rename is refused just when the name is empty or all spaces, the material isn't there, or the name is another material's while the recipes are locked. It then changes nothing.
+- Only tested: that a locked notebook's dry sheets keep every weight, the list of materials, the question before joining, and that the name reaches the screen, the paper and a file. So is Undo, with each row's own spelling.
 
 **A bucket is free of its warning only if its own tile succeeded, and no tile of the same blend failed.**
-- Proved: the tiles to warn of are exactly the selected one, unless it succeeded, and every other tile of that blend that failed, in any round. Those others are also the ones for the triangle's and the next firing's warnings.
+- Proved: it warns of its own tile unless that succeeded, of every other tile of that blend that failed in any round, and of no others. The warnings under the triangle and for the next firing have those same other tiles.
 - Only tested: the warning's words, which give the reasons, and that it reaches the screen and the paper.
 
 **A recipe doesn't lock as it's saved without a question.**
-- Proved: the test of whether a save would lock a recipe is right, and no save unlocks one.
+- Proved: the check for whether a save would lock a recipe is right, and no save unlocks one.
 - Only tested: that the dialog then asks, what it shows, and that Enter doesn't accept.
 
 **A result stays on the tile that it was painted on.**
-- Proved: a brush changes just what it names, on one tile of one round. Editing a base, changing a batch, resizing and adding a round change no result. Deleting a round takes only the last, and never the first. Apart from painting and that, no method of a Notebook can change a result, even one that's added later. None at all can change a result's blend, or more of the entered recipes behind it than what their materials are called.
-- Only tested: which tiles a click, a finger, a pen or a key reaches. Undo, opening a file and starting afresh replace the whole notebook, so those proofs don't cover them.
+- Proved: a brush changes just what it names, on one tile of one round. No other edit changes a result, apart from deleting its round. Only the last round can be deleted, and never the first.
+- Only tested: which tiles a click, a finger, a pen or a key reaches.
 
 **A notebook's rounds fit together.** The first is the full triangle. Each later one is a smaller and finer triangle inside an earlier round, around a tile that both have. Every result is on a tile of its round, and weighed cups have all three recipes.
-- Proved: every change keeps that true, so only weighed cups, a second round or a result on a real tile can lock the recipes.
-- Checked each time that a notebook is read: a file that breaks it is refused. If the browser's own copy does, the page says so and shows the example.
+- Proved: every edit keeps that true, so only weighed cups, a second round or a result on a real tile can lock the recipes.
+- Checked each time that a notebook is read: a file that breaks it is refused. If the browser's own copy does, the page says so, and shows an older copy or the example.
 
 **Every weight reaches the paper, on upright A4 or Letter, at 8 points or more.** The printed weights are the screen's, each once. Materials that don't fit side by side carry on in another table, and every page of a table has its tiles' labels and its materials' names. A name may wrap, but a label or a weight doesn't.
-- Proved: splitting the table keeps each material's column once and in order. By the widths worked out for the columns, no part is wider than the room allowed, and a table that fits isn't split.
-- Only tested: that those widths do fit the paper, and all the rest, for cards, corner batches and a bucket too. So are the title and the parts' numbers. The scripts in site/test print from Chromium with its usual margins, and read the PDF back.
+- Proved: splitting the table keeps each material's column once and in order. Going by the page's own estimates of width, no part is too wide, and a table that fits isn't split.
+- Only tested: that those estimates do fit the paper, and all the rest, for cards, corner batches and a bucket too. So are the title and the parts' numbers. The scripts in site/test print from Chromium with its usual margins, and read the PDF back.
 
 **Work isn't lost without a question.** None of this is proved.
 - Tested: a change outlasts a reload, and a browser that's killed three seconds later. A title, a batch, or a water or spare setting that's still being typed outlasts a reload. Escape and a reload ask before they drop a glaze's edits or a material's new name, though a phone may not ask at a reload. Another tab's save doesn't close a glaze's dialog.
 - Tested: painting, Undo and Redo in one tab don't erase another's results, even in a tab that missed them. Delete, Replace, Untick and Join do nothing if another tab has changed the notebook since they asked.
-- Not covered: two tabs that save within milliseconds, and a browser that clears the site's data. Only a saved file outlasts that.
-
-All that the page draws is only tested, and so are its handlers. Touch and a pen are tested with Chromium's simulated ones, and haven't been tried on a real screen.
+- Not covered: one glaze that's edited in two tabs (see Limits), two tabs that save within milliseconds, and a browser that clears the site's data. Only a saved file outlasts that.
 
 ## Where the brief was silent
 
