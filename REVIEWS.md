@@ -7,6 +7,7 @@ Two bugs, neither in the weighing, ranking or renaming. All of this was seen in 
 ### What I tried
 
 - **The proved rules,** against a separate model in exact fractions: 150 random notebooks, with 482 rounds and 14084 sheets, mixed both ways, on every scale, and up to the largest recipes and batch. Every weight, ≈ mark, total, refusal, shaded tile, pick and margin agreed.
+- **Zoom:** 114 rounds laid out in the page, in chains. Each lay inside the last, and every blend that both had weighed out the same.
 - **Typing:** odd amounts, batches, water settings and names, removing rows, and Escape and Ctrl+Z in dialogs.
 - **Saved work:** replacing a notebook and getting it back, two tabs, a killed browser, saved notebooks that break the rules, and files that are cut short, doubled, nested or empty.
 - **Painting and paper:** strokes that leave the triangle, double clicks, touch, and PDFs of buckets and corner batches.
