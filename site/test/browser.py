@@ -103,3 +103,39 @@ class Browser:
     def type(self, selector, text):
         self.run(f"{self.find(selector)}.select()")
         self.call("Input.insertText", text=text)
+
+    def resize(self, width, height, pointer="mouse"):
+        self.call("Emulation.setDeviceMetricsOverride", width=width, height=height, deviceScaleFactor=1, mobile=False)
+        self.call("Emulation.setTouchEmulationEnabled", enabled=pointer == "touch")
+
+    def middle(self, selector, text=""):
+        """Returns where an element is in the window, once it has stopped moving."""
+        element = self.find(selector, text)
+        self.run("document.getAnimations().forEach(it => it.finish())")
+        box = self.run(f"{element}.getBoundingClientRect().toJSON()")
+        return box["x"] + box["width"] / 2, box["y"] + box["height"] / 2
+
+    def press(self, pointer, points, gap=0):
+        """Clicks or taps each point of the window, `gap` seconds apart, whatever is there by then."""
+        start = time.time()
+        for number, (x, y) in enumerate(points):
+            # The events say when they were due, so a busy machine doesn't stretch the gap.
+            due = start + number * gap
+            time.sleep(max(0, due - time.time()))
+            if pointer == "touch":
+                self.call("Input.dispatchTouchEvent", type="touchStart", touchPoints=[{"x": x, "y": y}], timestamp=due)
+                self.call("Input.dispatchTouchEvent", type="touchEnd", touchPoints=[], timestamp=due)
+            else:
+                count = 2 if number and gap < 0.5 and points[number - 1] == (x, y) else 1
+                for event, buttons in [("mousePressed", 1), ("mouseReleased", 0)]:
+                    self.call("Input.dispatchMouseEvent", type=event, x=x, y=y, button="left", buttons=buttons,
+                              force=0.5 * buttons, clickCount=count, timestamp=due)
+        self.run("new Promise(done => setTimeout(() => requestAnimationFrame(done), 50))")
+
+    def pick(self, item):
+        """Picks from the Notebook menu. Its questions are withdrawn after a script's click."""
+        self.press("mouse", [self.middle("[aria-label=Notebook]")])
+        self.press("mouse", [self.middle("[role=menuitem]", item)])
+
+    def texts(self, selector):
+        return self.run(f"[...document.querySelectorAll({json.dumps(selector)})].map(it => it.textContent)")

@@ -6,10 +6,9 @@ import sys
 sys.dont_write_bytecode = True
 from browser import Browser
 from printer import PAPERS
-from printouts import (expect_equal, from_corners, notebook, print_pages, read_cards,
+from printouts import (SIMPLE_RECIPES, expect_equal, from_corners, notebook, print_pages, read_cards,
                        read_corner_sheets, read_table, show_bucket, show_table, squeezed)
 
-SIMPLE_RECIPES = [[("Silica", 60), ("Clay", 40)], [("Silica", 1), ("Whiting", 3)], [("Clay", 199), ("Cobalt", 1)]]
 NINETY_NAMES = [f"Material {corner}{number}" for corner in "ABC" for number in range(1, 31)]
 NINETY = notebook([[(name, 1) for name in NINETY_NAMES[at:at + 30]] for at in (0, 30, 60)], 3, 900, "tenth")
 

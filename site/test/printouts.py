@@ -7,6 +7,7 @@ LABEL = re.compile(r"\d+-\d+")
 BATCH_LABEL = re.compile(r"\d+-(Top|Left|Right)")
 PART = re.compile(r"Part \d+ of \d+")
 WEIGHT = re.compile(r"–|≈?\d+(\.\d+)?")
+SIMPLE_RECIPES = [[("Silica", 60), ("Clay", 40)], [("Silica", 1), ("Whiting", 3)], [("Clay", 199), ("Cobalt", 1)]]
 
 
 def notebook(recipes, divisions, grams, scale):
