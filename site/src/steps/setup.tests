@@ -275,3 +275,23 @@ test "a locked glaze can still be renamed after another tab renames one of its m
 
   expect tab.count(css("dialog")) == 0
 }
+
+type RowCount = Int where 2 <= it <= 30
+type WindowHeight = Int where 400 <= it <= 1000
+
+test "in any recipe and window, a double click on a row's × takes that row alone" (
+  count: RowCount,
+  height: WindowHeight,
+  place: u8,
+) {
+  set_time_limit(120s)
+  var rows = List.filled_by(count, i => Ingredient { name: "M{i + 1}", amount: 1 })
+  tab = open_with(Notebook(Bases { a: Base { ingredients: rows } }, 2))
+  tab.resize(1280, height)
+  for control in ["Set up", "Edit glaze A"] { tab.click(control) }
+  removed = Int(place) % count
+  tab.double_click("Remove material {removed + 1}")
+  tab.press_in("Glaze name", "enter")
+  _ = rows.remove(removed)
+  expect stored_notebook(tab).bases.a.ingredients == rows
+}
