@@ -138,6 +138,11 @@ The rules and their proofs are in site/src/rules. Every proof below has these ga
 - Tested: painting, Undo and Redo in one tab don't erase another's results, even in a tab that missed them. Delete, Replace, Untick and Join do nothing if another tab has changed the notebook since they asked.
 - Not covered: one glaze that's edited in two tabs (see Limits), two tabs that save within milliseconds, and a browser that clears the site's data. Only a saved file outlasts that.
 
+**The second half of a double click or tap never acts on what the first half uncovered or moved there.** None of this is proved.
+- A second half is a press within half a second of the first, and within 8 pixels of it, or 40 for a finger or a pen. Quick presses on one control all count, and so do those on two tiles.
+- Tested: each kind of control behind a question and behind the menu, with a mouse and a finger, and each row's × in a long recipe.
+- Not covered: a first half that the page never hears, in one of the browser's own lists, pickers or print dialogs.
+
 ## Where the brief was silent
 
 - Bases are blended by dry weight, each scaled to its own total with its additions.

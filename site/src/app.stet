@@ -5,6 +5,7 @@ import widgets/tabs
 import widgets/toasts
 import widgets/tooltips
 import ./board/tile_art { Finishes }
+import ./double_press { guard_double_presses }
 import ./notebook_menu { NotebookMenu }
 import ./place { Step }
 import ./rounds { Rounds }
@@ -32,7 +33,7 @@ view Page() {
     }
   }
 
-  <div class="page" on.keydown={press(event)}>
+  <div class="page" on.mount={guard_double_presses()} on.keydown={press(event)}>
     <TopBar/>
     if store.is_unreadable {
       <p class="alert warning" role="alert">

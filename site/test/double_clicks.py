@@ -72,10 +72,26 @@ def removing_takes_one_row(browser, gap, removed):
                  [f"{name} " for name in names if name not in removed])
 
 
+def a_drifting_finger_takes_only_what_was_there(browser, gap):
+    browser.resize(360, 740, "touch")
+    browser.open(notebook(SIMPLE_RECIPES, 10, 100, "tenth"))
+    browser.click("Paint")
+
+    # These tiles are closer together than the halves of a double tap may be.
+    browser.press("touch", [browser.middle(f"#tile-{number}") for number in (12, 13, 14)], gap)
+    expect_equal(browser.texts(".tile text:not(.on-nothing)"), ["12", "13", "14"])
+
+    x, y = browser.middle("[aria-label=Notebook]")
+    browser.press("touch", [(x, y), (x, y + 35)], gap)
+    expect_equal(browser.run(f"document.elementFromPoint({x}, {y + 35}).textContent"), "New notebook")
+    expect_equal(browser.texts("dialog"), [])
+
+
 with Browser(os.environ["SITE"]) as browser:
     for gap in [0.08, 0.25]:
         canceling_paints_nothing(browser, gap)
         deleting_paints_nothing(browser, gap, "mouse", 1024, 768, behind=21)
         deleting_paints_nothing(browser, gap, "touch", 820, 1180, behind=27)
         removing_takes_one_row(browser, gap, ["M2"])
+        a_drifting_finger_takes_only_what_was_there(browser, gap)
     removing_takes_one_row(browser, 1, ["M2", "M3"])

@@ -11,11 +11,16 @@ import ../store
 import ./draft_dialog { DraftDialog }
 
 data Entry { name: Text = "", amount: Amount? = none }
+
+// A row keeps its own fields and button when one above it is removed.
+data Row { key id: Int, entry: Entry = Entry {} }
+
 data BadRow { message: Text }
 
 pub view RecipeDialog(notebook: Notebook, corner: Corner, on.close) {
   var name = notebook.bases.at(corner).name
-  var entries = entries_of(notebook.bases.at(corner))
+  var rows = rows_of(notebook.bases.at(corner))
+  var next_id = @rows.size
   var first_entries = entries_of(notebook.bases.at(corner))
   var problem: Text? = none
   var about_to_lock: Base? = none
@@ -24,6 +29,7 @@ pub view RecipeDialog(notebook: Notebook, corner: Corner, on.close) {
   live known = notebook.bases.material_names()
 
   live saved = notebook.bases.at(corner)
+  live entries = @rows.map(row => row.entry)
 
   // Another tab may rename a material meanwhile, which is no edit of these rows.
   live are_rows_edited = @entries != @first_entries and @entries != entries_of(@saved)
@@ -54,8 +60,15 @@ pub view RecipeDialog(notebook: Notebook, corner: Corner, on.close) {
   }
 
   fn add_entry() {
-    @entries.push(Entry {})
-    Window.focus("material-{@entries.size}")
+    @rows.push(Row { id: @next_id })
+    @next_id += 1
+    Window.focus("material-{@rows.size}")
+  }
+
+  fn remove_entry(id: Int) {
+    index = @rows.find_where(row => row.id == id) else return
+    _ = @rows.remove(index)
+    if index < @rows.size { Window.focus("remove-{index + 1}") }
   }
 
   <DraftDialog
@@ -69,12 +82,13 @@ pub view RecipeDialog(notebook: Notebook, corner: Corner, on.close) {
       <label>"Glaze name" <input maxlength="24" value={edit @name}/></label>
       if not notebook.is_locked(corner) {
         <div class="entries">
-          for i in 0..@entries.size {
+          for i, row in @rows {
+            // allow(old-index): the number only labels the row.
             <EntryRow
               number={i + 1}
-              entry={edit @entries[i]}
+              row={edit @rows[i]}
               known={@known}
-              on.remove={_ = @entries.remove(i)}
+              on.remove={remove_entry(row.id)}
             />
           }
         </div>
@@ -130,19 +144,19 @@ pub view RecipeList(recipe: [Ingredient], children: view()) {
   </ul>
 }
 
-view EntryRow(number: Int, edit entry: Entry, known: [Text], on.remove) {
+view EntryRow(number: Int, edit row: Row, known: [Text], on.remove) {
   <div class="entry">
     <div>
       <combobox.Combobox
         id="material-{number}"
         aria-label="Material {number}"
         placeholder="Material"
-        text={@entry.name}
+        text={@row.entry.name}
         options={known.filter(
-          name => name != @entry.name and text_search.contains(name, @entry.name)
+          name => name != @row.entry.name and text_search.contains(name, @row.entry.name)
         )}
-        on.input={@entry.name = value}
-        on.pick={@entry.name = value}
+        on.input={@row.entry.name = value}
+        on.pick={@row.entry.name = value}
       >
         view row(name) { {name} }
       </combobox.Combobox>
@@ -151,10 +165,11 @@ view EntryRow(number: Int, edit entry: Entry, known: [Text], on.remove) {
       inputmode="decimal"
       aria-label="Amount {number}"
       placeholder="Amount"
-      value={edit @entry.amount}
+      value={edit @row.entry.amount}
     />
     <button
       type="button"
+      id="remove-{number}"
       class="ghost icon"
       aria-label="Remove material {number}"
       on.click={on.remove()}
@@ -167,6 +182,11 @@ view EntryRow(number: Int, edit entry: Entry, known: [Text], on.remove) {
 fn entries_of(base: Base) -> List<Entry> {
   if base.ingredients.is_empty() { return List.filled(4, Entry {}) }
   base.ingredients.map(it => Entry { name: it.name, amount: it.amount })
+}
+
+fn rows_of(base: Base) -> List<Row> {
+  entries = entries_of(base)
+  List.filled_by(entries.size, id => Row { id, entry: entries[id] })
 }
 
 // This keeps the recipe exactly as it is, where saving its rows would tidy them.

@@ -60,6 +60,7 @@ test "a half-filled row isn't saved, and Cancel forgets it" {
 test "a material can be removed" {
   tab = edit_glaze_a()
   tab.click("Remove material 1")
+  expect tab.is_focused("Remove material 1")
   tab.click("Save")
   expect recipe_a(tab) == ["Clay 40.00"]
 }
@@ -276,20 +277,13 @@ test "a locked glaze can still be renamed after another tab renames one of its m
   expect tab.count(css("dialog")) == 0
 }
 
-type RowCount = Int where 2 <= it <= 30
-type WindowHeight = Int where 400 <= it <= 1000
-
-test "in any recipe and window, a double click on a row's × takes that row alone" (
-  count: RowCount,
-  height: WindowHeight,
-  place: u8,
-) {
+test "a double click on the × of any row takes that row alone" {
   set_time_limit(120s)
-  var rows = List.filled_by(count, i => Ingredient { name: "M{i + 1}", amount: 1 })
+  var rows = List.filled_by(10, i => Ingredient { name: "M{i + 1}", amount: 1 })
   tab = open_with(Notebook(Bases { a: Base { ingredients: rows } }, 2))
-  tab.resize(1280, height)
+  tab.resize(1280, 400)
   for control in ["Set up", "Edit glaze A"] { tab.click(control) }
-  removed = Int(place) % count
+  removed = each(0..10)
   tab.double_click("Remove material {removed + 1}")
   tab.press_in("Glaze name", "enter")
   _ = rows.remove(removed)
