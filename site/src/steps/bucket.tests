@@ -1,5 +1,7 @@
+import json
 import test_tabs { BrowserTab, css, open_tab }
-import ../testing { fired_notebook, lines, open_with }
+import ../rules/tile { Brush }
+import ../testing { blank_notebook, fired_notebook, lines, open_with }
 
 with test_tabs
 
@@ -43,4 +45,57 @@ test "a bucket of the safest blend stays that blend when another tab paints its 
   // The selection itself still follows the safest blend.
   tab.click("Close")
   expect tab.texts(css(".tile[aria-current=true]")) == ["18"]
+}
+
+// Two rounds of six tiles. Only 1-1, 1-2 and 2-1 have succeeded, and 2-1 is the blend of 1-1.
+fn few_successes() -> Notebook {
+  var notebook = Notebook(blank_notebook().bases, 2)
+  refired = notebook.add_round(notebook.tiles_of(0)[0], 2, 2)
+  for id in [notebook.tiles_of(0)[0], notebook.tiles_of(0)[1], refired] {
+    notebook.paint(id, :color(notebook.target.color))
+    notebook.paint(id, :surface(:satin))
+  }
+
+  notebook
+}
+
+type TileIndex = Int where 0 <= it < 12
+type Strokes = List<(TileIndex, Brush)> where it.size <= 6
+
+test "no painting changes an open bucket's tile or weights, or closes it" (
+  strokes: Strokes,
+  is_clicked: Bool,
+) {
+  set_time_limit(120s)
+  var notebook = few_successes()
+  tab = open_with(notebook)
+  if is_clicked {
+    tab.click("Round 1")
+    tab.press_in(css("#tile-2"), "enter")
+  }
+
+  tab.click("Mix a bucket of this")
+  tab.type("Dry batch in grams", "800")
+  id = if is_clicked { notebook.tiles_of(0)[1] } else { notebook.tiles_of(1)[0] }
+  weights = lines(tab, id.label())
+  expect weights[0] == (if is_clicked { "Silica 340 340" } else { "Silica 480 480" })
+  for (index, brush) in strokes {
+    notebook.paint(notebook.all_tiles()[index], brush)
+    tab.store(:unsent, "notebook", json.encode(notebook))
+    expect bucket_label(tab) == [id.label()] and lines(tab, id.label()) == weights
+    expect warnings(tab).is_empty() == bucket_doubts(notebook, id).is_empty()
+  }
+}
+
+test "a bucket closes, and stays closed, once its label means another blend" {
+  var notebook = blank_notebook()
+  tab = open_with(notebook)
+  tab.press_in(css("#tile-5"), "enter")
+  tab.click("Mix a bucket of this")
+  expect bucket_label(tab) == ["1-5"]
+  for divisions in [5, 4] {
+    notebook.resize_first_round(divisions)
+    tab.store(:unsent, "notebook", json.encode(notebook))
+    expect bucket_label(tab).is_empty()
+  }
 }
