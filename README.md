@@ -49,6 +49,7 @@ A round's cups are weighed "Each cup dry", or poured "From corner batches", with
 - **A recipe that would lock as soon as it's saved is shown first,** with its total. Enter goes back to editing it. A locked glaze can be renamed, which leaves its recipe as it is.
 - **A deleted round's labels are used again,** so set aside any tiles that bear them. The Delete question says so.
 - **A blend that failed in another round says so,** under the triangle, in the next firing's panel and on its bucket, naming each tile that failed and why. Shading and counts still go by each tile's own firing. A bucket also warns if its own tile failed or is untested. Its warning is printed, stops nothing and changes no weight.
+- **An open bucket stays on its tile,** even when another blend becomes the safest. It closes if its round is deleted, or its label comes to mean another blend.
 
 ## Limits
 
@@ -116,6 +117,11 @@ The rules and their proofs are in site/src/rules. Every proof below has these ga
 **A bucket is free of its warning only if its own tile succeeded, and no tile of the same blend failed.**
 - Proved: it warns of its own tile unless that succeeded, of every other tile of that blend that failed in any round, and of no others. The warnings under the triangle and for the next firing have those same other tiles.
 - Only tested: the warning's words, which give the reasons, and that it reaches the screen and the paper.
+
+**While a bucket is open, no painting in any tab changes its tile or its weights.**
+- Proved: painting changes no recipe and no tile's blend.
+- Only tested: that the open bucket keeps to its tile.
+- Not covered: another tab's edit of a recipe that isn't locked yet, which an open bucket follows.
 
 **A recipe doesn't lock as it's saved without a question.**
 - Proved: the check for whether a save would lock a recipe is right, and no save unlocks one.

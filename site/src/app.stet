@@ -1,4 +1,5 @@
 import icons { Icon }
+import json
 import widgets/dialog
 import widgets/shortcuts
 import widgets/tabs
@@ -67,11 +68,14 @@ view Page() {
 
 // A step starts afresh with each round, apart from Set up, where a recipe may be half typed.
 view OpenStep(notebook: Notebook, round: Size) {
+  // A round's number can pass to other blends, or to another notebook.
+  identity = "{store.opening} {round} {json.encode(notebook.rounds[round].triangle)}"
+
   match place.step {
     :setup => <SetupStep notebook={notebook}/>
     :weigh => <WeighStep key={round} notebook={notebook} round={round}/>
     :paint => <PaintStep key={round} notebook={notebook} round={round}/>
-    :choose => <ChooseStep key="{store.opening} {round}" notebook={notebook} round={round}/>
+    :choose => <ChooseStep key={identity} notebook={notebook} round={round}/>
   }
 }
 

@@ -1,6 +1,7 @@
+import colors
 import json
 import test_tabs { BrowserTab, css, open_tab }
-import ../rules/tile { Brush }
+import ../rules/tile { Brush, Fault, Surface }
 import ../testing { blank_notebook, fired_notebook, lines, open_with }
 
 with test_tabs
@@ -60,7 +61,10 @@ fn few_successes() -> Notebook {
 }
 
 type TileIndex = Int where 0 <= it < 12
-type Strokes = List<(TileIndex, Brush)> where it.size <= 6
+
+// A Brush's color can't be generated, so this has shades of gray.
+type Paint = gray(u8) | surface(Surface) | fault(Fault) | no_faults | eraser
+type Strokes = List<(TileIndex, Paint)> where it.size <= 6
 
 test "no painting changes an open bucket's tile or weights, or closes it" (
   strokes: Strokes,
@@ -79,7 +83,15 @@ test "no painting changes an open bucket's tile or weights, or closes it" (
   id = if is_clicked { notebook.tiles_of(0)[1] } else { notebook.tiles_of(1)[0] }
   weights = lines(tab, id.label())
   expect weights[0] == (if is_clicked { "Silica 340 340" } else { "Silica 480 480" })
-  for (index, brush) in strokes {
+  for (index, paint) in strokes {
+    brush: Brush = match paint {
+      :gray(level) => :color(colors.rgb(level, level, level))
+      :surface(surface) => :surface(surface)
+      :fault(fault) => :fault(fault)
+      :no_faults => :no_faults
+      :eraser => :eraser
+    }
+
     notebook.paint(notebook.all_tiles()[index], brush)
     tab.store(:unsent, "notebook", json.encode(notebook))
     expect bucket_label(tab) == [id.label()] and lines(tab, id.label()) == weights

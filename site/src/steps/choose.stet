@@ -57,10 +57,10 @@ pub view ChooseStep(notebook: Notebook, round: Size) {
       <figcaption>
         if @selected is some(id) {
           <TileFacts notebook={notebook} id={id}/>
-          <BucketButton notebook={notebook} id={id}/>
         } else {
           "Click a tile to see its blend."
         }
+        <BucketButton notebook={notebook} selected={@selected}/>
       </figcaption>
     </figure>
     <aside>
@@ -157,13 +157,16 @@ view TileFacts(notebook: Notebook, id: TileId) {
   <BlendWarning notebook={notebook} selected={id} doubts={failed_twins(notebook, id)}/>
 }
 
-view BucketButton(notebook: Notebook, id: TileId) {
-  var is_open = false
+view BucketButton(notebook: Notebook, selected: TileId?) {
+  // Painting can move the selection or take it away, so an open bucket remembers its own tile.
+  var opened: TileId? = none
 
   shelf = Shelf.of(notebook.bases) else return
 
-  <button class="link" on.click={@is_open = true}>"Mix a bucket of this"</button>
-  if @is_open {
-    <BucketDialog shelf={shelf} notebook={notebook} id={id} on.close={@is_open = false}/>
+  if selected is some(id) {
+    <button class="link" on.click={@opened = id}>"Mix a bucket of this"</button>
+  }
+  if @opened is some(id) {
+    <BucketDialog shelf={shelf} notebook={notebook} id={id} on.close={@opened = none}/>
   }
 }
