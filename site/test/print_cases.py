@@ -101,6 +101,13 @@ def a_bucket_is_printed_with_its_warning(browser, paper):
     expect_once(page, "The same blend failed as 2-13: crazing.")
     expect_once(page, "Potash feldspar 1659")
 
+    browser.open(notebook(SIMPLE_RECIPES, 5, 100, "one"))
+    show_bucket(browser, 13, 5000)
+    page = bucket_page(browser, paper)
+    expect_once(page, "Tile 1-13 has a rough cup, so this bucket may not match it. "
+                      "Rounding moved these by more than 10%: Cobalt.")
+    expect_once(page, "Cobalt 10")
+
     # This card is longer than a page.
     browser.open(NINETY)
     show_bucket(browser, 5, 4500)

@@ -1,8 +1,9 @@
 import colors
 import json
 import test_tabs { BrowserTab, css, open_tab }
+import ../rules/bases { Bases }
 import ../rules/tile { Brush, Fault, Surface }
-import ../testing { blank_notebook, fired_notebook, lines, open_with }
+import ../testing { base, blank_notebook, fired_notebook, lines, open_with }
 
 with test_tabs
 
@@ -110,4 +111,79 @@ test "a bucket closes, and stays closed, once its label means another blend" {
     tab.store(:unsent, "notebook", json.encode(notebook))
     expect bucket_label(tab).is_empty()
   }
+}
+
+// Has 21 tiles, of which 1-11 and 1-13 have succeeded.
+fn two_successes() -> Notebook {
+  var notebook = Notebook(
+    Bases {
+      a: base("", [("Silica", 60), ("Clay", 40)]),
+      b: base("", [("Silica", 1), ("Whiting", 3)]),
+      c: base("", [("Clay", 199), ("Cobalt", 1)]),
+    },
+    5,
+  )
+  for number in [11, 13] {
+    notebook.paint(notebook.tiles_of(0)[number - 1], :color(notebook.target.color))
+    notebook.paint(notebook.tiles_of(0)[number - 1], :surface(:satin))
+  }
+
+  notebook
+}
+
+fn open_bucket(tab: BrowserTab, number: Int) {
+  tab.click("Choose")
+  tab.press_in(css("#tile-{number}"), "enter")
+  tab.click("Mix a bucket of this")
+}
+
+fn warnings_of(tab: BrowserTab, number: Int) -> List<Text> {
+  open_bucket(tab, number)
+  found = tab.texts(css("dialog .alert"))
+  tab.click("Close")
+  found
+}
+
+fn set_scale(tab: BrowserTab, step: Str) {
+  tab.click("Weigh")
+  tab.type("Scale reads to", step)
+}
+
+fn rough(label: Str, names: Str) -> Text {
+  "Tile {label} has a rough cup, so this bucket may not match it. Rounding moved these by more than 10%: {names}."
+}
+
+test "a bucket names what was rough in its tile's cup, by the round's scale as it now is" {
+  tab = open_with(two_successes())
+  set_scale(tab, "1 g")
+  expect lines(tab, "1-13")[3] == "Cobalt ≈0 100"
+  expect warnings_of(tab, 13) == [rough("1-13", "Cobalt")] and warnings_of(tab, 11).is_empty()
+
+  open_bucket(tab, 13)
+  expect lines(tab, "1-13")
+    == ["Silica 1100 1100", "Clay 2390 3490", "Whiting 1500 4990", "Cobalt 10 5000"]
+  expect not tab.is_disabled("Print")
+  tab.type("Dry batch in grams", "")
+  expect warnings(tab) == [rough("1-13", "Cobalt")]
+  tab.click("Close")
+
+  set_scale(tab, "0.1 g")
+  expect lines(tab, "1-13")[3] == "Cobalt 0.2 100.0" and warnings_of(tab, 13).is_empty()
+}
+
+test "the example's safest blend has no warning" {
+  expect warnings_of(open_tab("/"), 25).is_empty()
+}
+
+test "a poured cup is as rough as the batches that it takes from" {
+  tab = open_with(two_successes())
+  set_scale(tab, "1 g")
+  tab.click("From corner batches")
+  expect lines(tab, "1-Right") == ["Clay 796 796", "Cobalt 4 800"]
+  expect warnings_of(tab, 13).is_empty() and warnings_of(tab, 11).is_empty()
+
+  set_scale(tab, "5 g")
+  expect lines(tab, "1-Right") == ["Clay 795 795", "Cobalt ≈5 800"]
+  expect lines(tab, "1-13")[2] == "Right 70 180"
+  expect warnings_of(tab, 13) == [rough("1-13", "Cobalt")] and warnings_of(tab, 11).is_empty()
 }
