@@ -2,7 +2,9 @@ import colors
 import json
 import test_tabs { BrowserTab, css, open_tab }
 import ../rules/bases { Bases }
+import ../rules/mixing { Mixing }
 import ../rules/tile { Brush, Fault, Surface }
+import ../rules/weighing { Grams }
 import ../testing { base, blank_notebook, fired_notebook, lines, open_with }
 
 with test_tabs
@@ -186,4 +188,47 @@ test "a poured cup is as rough as the batches that it takes from" {
   expect lines(tab, "1-Right") == ["Clay 795 795", "Cobalt ≈5 800"]
   expect lines(tab, "1-13")[2] == "Right 70 180"
   expect warnings_of(tab, 13) == [rough("1-13", "Cobalt")] and warnings_of(tab, 11).is_empty()
+}
+
+// Returns the names that the Weigh step marks with ≈ on a sheet.
+fn marked(tab: BrowserTab, label: Str) -> List<Text> {
+  lines(tab, label).filter(it => it.contains("≈")).map(it => copy it.cut(' ').0)
+}
+
+type CupSteps = Int where 1 <= it <= 60
+type CupIndex = Int where 0 <= it < 20
+
+test "a bucket names just what's marked on the sheets behind its tile, each once" (
+  steps: CupSteps,
+  mixing: Mixing,
+  index: CupIndex,
+) {
+  set_time_limit(120s)
+  var notebook = Notebook(
+    Bases {
+      a: base("", [("Silica", 90), ("Tin", 3)]),
+      b: base("", [("Clay", 80), ("Tin", 2), ("Rutile", 7)]),
+      c: base("", [("Clay", 199), ("Cobalt", 1)]),
+    },
+    3,
+  )
+  _ = notebook.add_round(notebook.tiles_of(0)[4], 2, 3)
+  id = notebook.all_tiles()[index]
+  notebook.set_batch(id.round, Batch { size: Grams.units(steps * 200), scale: :two })
+  notebook.set_mixing(id.round, mixing)
+  tab = open_with(notebook)
+  for control in ["Round {id.round + 1}", "Weigh"] { tab.click(control) }
+
+  var wanted = marked(tab, id.label())
+  if mixing.way == :corner_batches {
+    wanted = wanted.map(corner => "the portion of {corner}")
+    poured = lines(tab, id.label()).filter(it => not it.contains("≈0"))
+    in_batches = poured.flat_map(it => marked(tab, "{id.round + 1}-{it.cut(' ').0}"))
+    wanted += notebook.bases.material_names().filter(name => in_batches.has(name))
+  }
+
+  open_bucket(tab, id.cell.number())
+  expect warnings(tab)[0] == "Tile {id.label()} is untested."
+  expect warnings(tab)[1..]
+    == (if wanted.is_empty() { [] } else { [rough(id.label(), wanted.join(", "))] })
 }
