@@ -49,6 +49,7 @@ A round's cups are weighed "Each cup dry", or poured "From corner batches", with
 - **A recipe that would lock as soon as it's saved is shown first,** with its total. Enter goes back to editing it. A locked glaze can be renamed, which leaves its recipe as it is.
 - **A deleted round's labels are used again,** so set aside any tiles that bear them. The Delete question says so.
 - **A blend that failed in another round says so,** under the triangle, in the next firing's panel and on its bucket, naming each tile that failed and why. Shading and counts still go by each tile's own firing. A bucket also warns if its own tile failed or is untested. Its warning is printed, stops nothing and changes no weight.
+- **A bucket warns if its own tile has a rough cup,** and names each line that's marked ≈ on that tile's sheet, once. For a poured cup, that includes the sheets of the corner batches that it takes from, and a portion of ≈0 takes nothing. This is printed too, stops nothing and changes no weight.
 - **An open bucket stays on its tile,** even when another blend becomes the safest. It closes if its round is deleted, or its label comes to mean another blend.
 
 ## Limits
@@ -58,6 +59,7 @@ A round's cups are weighed "Each cup dry", or poured "From corner batches", with
 - **A palm that lands on a tile before the pen** paints it, and the pen is ignored until it lifts.
 - **A card of about 45 materials or more** runs on to the next page without its label. The Table layout does repeat its cups' labels, but corner batches are always cards, with Top, Left and Right side by side.
 - **An unlocked glaze is saved as its dialog shows it,** and nothing asks. If another tab has changed that glaze since the dialog opened, the change is lost, whether it was to an amount, a row or a material's name.
+- **A bucket's warning of a rough cup goes by its round's batch, scale and way of mixing as they're now saved,** and not as they were when the cup was weighed. Changing them can raise or clear it. If they give no sheets, there's no warning.
 - **An amount has at most two decimals.** For 0.125 of cobalt, enter the whole recipe ten times as large.
 
 ## The rules it keeps
@@ -117,6 +119,10 @@ The rules and their proofs are in site/src/rules. Every proof below has these ga
 **A bucket is free of its warning only if its own tile succeeded, and no tile of the same blend failed.**
 - Proved: it warns of its own tile unless that succeeded, of every other tile of that blend that failed in any round, and of no others. The warnings under the triangle and for the next firing have those same other tiles.
 - Only tested: the warning's words, which give the reasons, and that it reaches the screen and the paper.
+
+**A bucket names just the rough lines behind its own tile.**
+- Proved: those are the lines that are marked ≈ on the tile's dry sheet, or else on its poured cup's sheet and on the batches that the cup takes anything from.
+- Only tested: that each is named once, that a round with no sheets gives no warning, and that the warning reaches the screen and the paper.
 
 **While a bucket is open, no painting in any tab changes its tile or its weights.**
 - Proved: painting changes no recipe and no tile's blend.

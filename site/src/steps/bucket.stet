@@ -2,9 +2,10 @@
 import widgets/dialog
 import ../rules/doubts { bucket_doubts }
 import ../rules/notebook { Notebook, TileId }
+import ../rules/rough_cup { rough_lines }
 import ../rules/sheets { Sheet }
 import ../rules/weighing { Batch, BatchSize, Scale, Shelf }
-import ./blend_warning { BlendWarning }
+import ./blend_warning { BlendWarning, RoughCupWarning }
 import ./paper_title { PaperTitle }
 import ./sheet_card { BatchFields, BatchProblem, RoughWarning, SheetCard }
 
@@ -13,7 +14,6 @@ pub view BucketDialog(shelf: Shelf, notebook: Notebook, id: TileId, on.close) {
   var scale = Scale.one
 
   live batch = Batch.readable(@size, @scale)
-  live doubts = bucket_doubts(notebook, id)
 
   <dialog.Dialog aria-label="Mix a bucket" on.close={on.close()}>
     <div class="stack">
@@ -26,11 +26,11 @@ pub view BucketDialog(shelf: Shelf, notebook: Notebook, id: TileId, on.close) {
 
         // On the card, the warning can't be left behind on another page.
         <SheetCard sheet={sheet} scale={batch.scale}>
-          <BlendWarning notebook={notebook} selected={id} doubts={@doubts}/>
+          <Warnings shelf={shelf} notebook={notebook} id={id}/>
         </SheetCard>
       } else {
         <BatchProblem size={@size} scale={@scale}/>
-        <BlendWarning notebook={notebook} selected={id} doubts={@doubts}/>
+        <Warnings shelf={shelf} notebook={notebook} id={id}/>
       }
       <footer class="row screen-only">
         <button class="end" on.click={on.close()}>"Close"</button>
@@ -38,4 +38,9 @@ pub view BucketDialog(shelf: Shelf, notebook: Notebook, id: TileId, on.close) {
       </footer>
     </div>
   </dialog.Dialog>
+}
+
+view Warnings(shelf: Shelf, notebook: Notebook, id: TileId) {
+  <BlendWarning notebook={notebook} selected={id} doubts={bucket_doubts(notebook, id)}/>
+  <RoughCupWarning id={id} rough={rough_lines(shelf, notebook, id)}/>
 }

@@ -232,3 +232,22 @@ test "a bucket names just what's marked on the sheets behind its tile, each once
   expect warnings(tab)[1..]
     == (if wanted.is_empty() { [] } else { [rough(id.label(), wanted.join(", "))] })
 }
+
+test "a batch that a cup takes nothing from is named only as a portion" {
+  var notebook = two_successes()
+  notebook.set_batch(0, Batch { size: 5, scale: :five })
+  notebook.set_mixing(0, Mixing { way: :corner_batches, water: 0 })
+  tab = open_with(notebook)
+  tab.click("Weigh")
+  expect lines(tab, "1-3") == ["Top ≈5 5", "Right ≈0 5"] and marked(tab, "1-Right") == ["Cobalt"]
+  expect lines(tab, "1-Top") == ["Silica 25 25", "Clay ≈20 45"]
+  expect warnings_of(tab, 3)[1] == rough("1-3", "the portion of Top, the portion of Right, Clay")
+}
+
+test "a round whose batches are too heavy for sheets has nothing marked" {
+  var notebook = two_successes()
+  notebook.set_batch(0, Batch { size: 100_000, scale: :five })
+  notebook.set_mixing(0, Mixing { way: :corner_batches })
+  tab = open_with(notebook)
+  expect warnings_of(tab, 13).is_empty()
+}

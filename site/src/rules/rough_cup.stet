@@ -1,0 +1,82 @@
+// Finds the weights that rounding moved too far on the way to a tile's cup.
+import ./notebook { Notebook, TileId }
+import ./pouring { Pouring, corner_names }
+import ./sheets { Sheet }
+import ./weighing { Shelf }
+
+// `portions` names the corner batches that were poured roughly.
+pub data RoughLines { portions: List<Text> = [], materials: List<Text> = [] }
+
+// This goes by the round's settings as they are now. If those give no sheets, nothing is marked.
+pub fn rough_lines(shelf: Shelf, notebook: Notebook, id: TileId) -> RoughLines {
+  require notebook.has(id)
+
+  spec saved = notebook.rounds[id.round]
+  claim if saved.mixing.way == :each_cup_dry {
+    sheet = Sheet.of(shelf, id.label(), notebook.blend_at(id), saved.batch)
+    result.portions.is_empty()
+      and every name: Text { result.materials.has(name) == marks(sheet, name) }
+  }
+
+  claim if saved.mixing.way == :corner_batches {
+    (water, spare) = (saved.mixing.water, saved.mixing.spare)
+    if Pouring.of(shelf, notebook, id.round, saved.batch, water, spare) returns plan {
+      any cup in plan.cups {
+        cup.label == id.label() and are_marks_behind(result, cup, plan)
+      }
+    }
+  }
+
+  (batch, mixing) = (notebook.rounds[id.round].batch, notebook.rounds[id.round].mixing)
+  names = shelf.materials.map(material => material.name)
+  if mixing.way == :each_cup_dry {
+    sheet = Sheet.of(shelf, id.label(), notebook.blend_at(id), batch)
+    return RoughLines { materials: marked(names, [sheet]) }
+  }
+
+  plan = Pouring.of(shelf, notebook, id.round, batch, mixing.water, mixing.spare) catch _ {
+    return RoughLines {}
+  }
+
+  cup = plan.cups.first_where(it => it.label == id.label()) else panic("every tile has a cup")
+  poured_roughly(names, cup, plan)
+}
+
+fn poured_roughly(names: [Text], cup: Sheet, plan: Pouring) -> RoughLines {
+  proved require cup.lines.size == 3 and plan.batches.size == 3
+  proved require every line in cup.lines { corner_names.has(line.name) }
+  proved require every batch in plan.batches {
+    every line in batch.sheet.lines { names.has(line.name) }
+  }
+
+  claim are_marks_behind(result, cup, plan)
+
+  sources = [0, 1, 2].filter(corner => cup.lines[corner].weight > 0)
+  RoughLines {
+    portions: marked(corner_names, [cup]),
+    materials: marked(names, sources.map(corner => plan.batches[corner].sheet)),
+  }
+}
+
+fn marked(names: [Text], sheets: [Sheet]) -> List<Text> {
+  claim every name: Text {
+    result.has(name) == (names.has(name) and any sheet in sheets { marks(sheet, name) })
+  }
+
+  names.filter(name => sheets.any(sheet => sheet.lines.any(it => it.is_rough and it.name == name)))
+}
+
+spec fn marks(sheet: Sheet, name: Text) -> Bool {
+  any line in sheet.lines { line.is_rough and line.name == name }
+}
+
+// These are just the marks on the cup's own sheet, and on the batches that it takes anything from.
+spec fn are_marks_behind(found: RoughLines, cup: Sheet, plan: Pouring) -> Bool {
+  cup.lines.size == 3 and plan.batches.size == 3 and every name: Text {
+    is_in_a_source = any corner in 0..3 {
+      cup.lines[corner].weight > 0 and marks(plan.batches[corner].sheet, name)
+    }
+
+    found.portions.has(name) == marks(cup, name) and found.materials.has(name) == is_in_a_source
+  }
+}
