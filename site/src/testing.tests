@@ -22,6 +22,18 @@ pub fn blank_notebook() -> Notebook {
   )
 }
 
+// Returns 21 untested tiles of the same recipes, whose glazes have no names.
+pub fn usual_notebook() -> Notebook {
+  Notebook(
+    Bases {
+      a: base("", [("Silica", 60), ("Clay", 40)]),
+      b: base("", [("Silica", 1), ("Whiting", 3)]),
+      c: base("", [("Clay", 199), ("Cobalt", 1)]),
+    },
+    5,
+  )
+}
+
 pub fn open_with(notebook: Notebook) -> BrowserTab {
   tab = open_tab("/")
   tab.store(:unsent, "notebook", json.encode(notebook))

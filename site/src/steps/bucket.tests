@@ -5,7 +5,7 @@ import ../rules/bases { Bases }
 import ../rules/mixing { Mixing }
 import ../rules/tile { Brush, Fault, Surface }
 import ../rules/weighing { Grams }
-import ../testing { base, blank_notebook, fired_notebook, lines, open_with }
+import ../testing { base, blank_notebook, fired_notebook, lines, open_with, usual_notebook }
 
 with test_tabs
 
@@ -115,16 +115,8 @@ test "a bucket closes, and stays closed, once its label means another blend" {
   }
 }
 
-// Has 21 tiles, of which 1-11 and 1-13 have succeeded.
 fn two_successes() -> Notebook {
-  var notebook = Notebook(
-    Bases {
-      a: base("", [("Silica", 60), ("Clay", 40)]),
-      b: base("", [("Silica", 1), ("Whiting", 3)]),
-      c: base("", [("Clay", 199), ("Cobalt", 1)]),
-    },
-    5,
-  )
+  var notebook = usual_notebook()
   for number in [11, 13] {
     notebook.paint(notebook.tiles_of(0)[number - 1], :color(notebook.target.color))
     notebook.paint(notebook.tiles_of(0)[number - 1], :surface(:satin))
