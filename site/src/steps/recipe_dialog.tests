@@ -1,5 +1,7 @@
+import json
 import test_tabs { BrowserTab, css, open_tab }
-import ../testing { base, lines, open_with, stored_notebook, usual_notebook }
+import ../rules/bases { Bases }
+import ../testing { base, lines, open_with, pick, stored_notebook, usual_notebook }
 
 with test_tabs
 
@@ -56,4 +58,58 @@ test "rows replace another tab's only after a question, and leave its name for t
   for control in ["Save", "Replace"] { tab.click(control) }
   expect tab.count(css("dialog")) == 0
   expect stored_notebook(tab).bases.a == base("Liner", [("Silica", 65), ("Clay", 40)])
+}
+
+// Each part of the glaze opens as version 0.
+type Version = Int where 0 <= it <= 2
+data Versions { name: Version, rows: Version }
+
+fn glaze(versions: Versions) -> Base {
+  base("Glaze {versions.name}", [("Silica", Amount.units(6000 + versions.rows)), ("Clay", 40)])
+}
+
+fn with_glaze(versions: Versions) -> Notebook {
+  Notebook(Bases { ..usual_notebook().bases, a: glaze(versions) }, 2)
+}
+
+test "whatever two tabs edit, neither's work is lost without a question" (
+  mine: Versions,
+  theirs: Versions,
+  is_heard: Bool,
+  accepts: Bool,
+) {
+  set_time_limit(120s)
+  tab = edit_glaze(open_with(with_glaze(Versions { name: 0, rows: 0 })), "A")
+  tab.type("Glaze name", glaze(mine).name)
+  tab.type("Amount 1", "60.0{mine.rows}")
+  tab.store(:unsent, "notebook", json.encode(with_glaze(theirs)), is_heard: is_heard)
+  tab.click("Save")
+
+  // With three versions, two different edits add up to 3.
+  is_asked = mine.name + theirs.name == 3 or mine.rows + theirs.rows == 3
+  expect tab.is_visible(question) == is_asked
+  if is_asked {
+    expect stored_notebook(tab) == with_glaze(theirs)
+    tab.click(if accepts { "Replace" } else { "Keep editing" })
+  }
+
+  if is_asked and not accepts {
+    expect stored_notebook(tab) == with_glaze(theirs)
+    expect tab.value("Glaze name") == glaze(mine).name
+    expect tab.value("Amount 1") == "60.0{mine.rows}"
+  } else {
+    name = if mine.name > 0 { mine.name } else { theirs.name }
+    rows = if mine.rows > 0 { mine.rows } else { theirs.rows }
+    expect tab.count(css("dialog")) == 0
+    expect stored_notebook(tab) == with_glaze(Versions { name, rows })
+  }
+}
+
+test "a new notebook with these glazes has them as another tab last saved them" {
+  tab = open_with(usual_notebook())
+  theirs = with_glaze(Versions { name: 1, rows: 1 })
+  tab.store(:unsent, "notebook", json.encode(theirs), is_heard: false)
+  pick(tab, "New, with these glazes")
+  tab.click("Replace")
+  expect stored_notebook(tab).bases == theirs.bases
 }
