@@ -26,6 +26,11 @@ The page is written in Stet, whose pages are experimental, and it has only been 
 - **Until they're locked, such a name asks first,** and then joins the two, as retyping it in each glaze would. The other material's rows keep their spelling, and the sheets use whichever comes first.
 - **A rename is saved, and is one step of Undo,** which brings back each row's own spelling. One that leaves every row as it was adds no step.
 
+## Two tabs
+
+- **Saving a glaze saves only what was edited:** its name, its rows, or both. An empty row or a space at a name's end is no edit.
+- **It asks before it replaces another tab's change** to a part that was edited, unless that tab saved just what's typed. Renaming a material changes the rows. "Keep editing" returns to what was typed, and rows that are locked are refused without the question.
+
 ## Corner batches
 
 A round's cups are weighed "Each cup dry", or poured "From corner batches", with water from 0 to 200% of the dry weight and a spare from 0 to 100%.
@@ -58,7 +63,6 @@ A round's cups are weighed "Each cup dry", or poured "From corner batches", with
 - **A saved notebook that can't be read** is reported until the next change. Its text stays in the browser, where only a programmer can reach it.
 - **A palm that lands on a tile before the pen** paints it, and the pen is ignored until it lifts.
 - **A card of about 45 materials or more** runs on to the next page without its label. The Table layout does repeat its cups' labels, but corner batches are always cards, with Top, Left and Right side by side.
-- **An unlocked glaze is saved as its dialog shows it,** and nothing asks. If another tab has changed that glaze since the dialog opened, the change is lost, whether it was to an amount, a row or a material's name.
 - **A bucket's warning of a rough cup goes by its round's batch, scale and way of mixing as they're now saved,** and not as they were when the cup was weighed. Changing them can raise or clear it. If they give no sheets, there's no warning.
 - **An amount has at most two decimals.** For 0.125 of cobalt, enter the whole recipe ten times as large.
 
@@ -145,10 +149,14 @@ The rules and their proofs are in site/src/rules. Every proof below has these ga
 - Proved: splitting the table keeps each material's column once and in order. Going by the page's own estimates of width, no part is too wide, and a table that fits isn't split.
 - Only tested: that those estimates do fit the paper, and all the rest, for cards, corner batches and a bucket too. So are the title and the parts' numbers. The scripts in site/test print from Chromium with its usual margins, and read the PDF back.
 
+**No tab replaces another's saved glaze without asking.**
+- Proved: the glaze that's worked out for a save has each part that was edited, and the rest as it was last saved. A clash is found just when that would lose a name or rows that another tab has saved since the dialog opened.
+- Only tested: that the dialog then asks, and that it goes by the newest notebook, even in a tab that missed the change.
+
 **Work isn't lost without a question.** None of this is proved.
 - Tested: a change outlasts a reload, and a browser that's killed three seconds later. A title, a batch, or a water or spare setting that's still being typed outlasts a reload. Escape and a reload ask before they drop a glaze's edits or a material's new name, though a phone may not ask at a reload. Another tab's save doesn't close a glaze's dialog.
-- Tested: painting, Undo and Redo in one tab don't erase another's results, even in a tab that missed them. Delete, Replace, Untick and Join do nothing if another tab has changed the notebook since they asked.
-- Not covered: one glaze that's edited in two tabs (see Limits), two tabs that save within milliseconds, and a browser that clears the site's data. Only a saved file outlasts that.
+- Tested: painting, Undo and Redo in one tab don't erase another's results, even in a tab that missed them. Delete, either Replace, Untick and Join do nothing if another tab has changed the notebook since they asked.
+- Not covered: two tabs that save within milliseconds, and a browser that clears the site's data. Only a saved file outlasts that.
 
 **The second half of a double click or tap never acts on what the first half uncovered or moved there.** None of this is proved.
 - A second half is a press within half a second of the first, and within 8 pixels of it, or 40 for a finger or a pen. Quick presses on one control all count, and so do those on two tiles.

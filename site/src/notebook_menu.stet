@@ -24,7 +24,7 @@ pub view NotebookMenu() {
     <menus.MenuItem on.click={replace_with(Notebook(Bases {}, first_divisions), :setup)}>
       "New notebook"
     </menus.MenuItem>
-    <menus.MenuItem on.click={replace_with(without_results(store.notebook), :setup)}>
+    <menus.MenuItem on.click={start_with_same_glazes()}>
       "New, with these glazes"
     </menus.MenuItem>
     <menus.MenuItem on.click={replace_with(example_notebook(), :choose)}>
@@ -54,10 +54,11 @@ pub view NotebookMenu() {
   />
 }
 
-fn without_results(notebook: Notebook) -> Notebook {
-  var fresh = Notebook(notebook.bases, first_divisions)
-  fresh.target = notebook.target
-  fresh
+fn start_with_same_glazes() {
+  store.catch_up()
+  var fresh = Notebook(store.notebook.bases, first_divisions)
+  fresh.target = store.notebook.target
+  replace_with(fresh, :setup)
 }
 
 action replace_with(notebook: Notebook, step: Step) {

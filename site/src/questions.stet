@@ -4,11 +4,10 @@ import widgets/toasts
 import ./store
 
 // A yes covers only the notebook as it was when the question was asked.
-pub fn may_destroy(question: Str, answer: Str, detail: Str = "") -> Bool {
+pub fn may_destroy(question: Str, answer: Str, detail: Str = "", decline: Str? = none) -> Bool {
   asked_about = store.current()
-  if not await dialog.confirm(question, detail: detail, accept: answer, is_destructive: true) {
-    return false
-  }
+  is_accepted = await dialog.confirm(question, detail: detail, accept: answer, decline: decline, is_destructive: true)
+  if not is_accepted { return false }
 
   store.catch_up()
   if store.current() == asked_about { return true }

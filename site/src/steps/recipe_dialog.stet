@@ -4,8 +4,10 @@ import text_search
 import unicode
 import widgets/combobox
 import widgets/dialog
+import ../questions { may_destroy }
 import ../rules/bases { Amount, Base, Ingredient, max_ingredients }
 import ../rules/blend { Corner }
+import ../rules/draft { Draft }
 import ../rules/notebook { Notebook }
 import ../store
 import ./draft_dialog { DraftDialog }
@@ -18,12 +20,12 @@ data Row { key id: Int, entry: Entry = Entry {} }
 data BadRow { message: Text }
 
 pub view RecipeDialog(notebook: Notebook, corner: Corner, on.close) {
-  var name = notebook.bases.at(corner).name
-  var rows = rows_of(notebook.bases.at(corner))
+  var opened = notebook.bases.at(corner)
+  var name = @opened.name
+  var rows = rows_of(@opened)
   var next_id = @rows.size
-  var first_entries = entries_of(notebook.bases.at(corner))
   var problem: Text? = none
-  var about_to_lock: Base? = none
+  var about_to_lock: Draft? = none
 
   // Offering the names that are in use keeps one material from being spelled in two ways.
   live known = notebook.bases.material_names()
@@ -31,32 +33,33 @@ pub view RecipeDialog(notebook: Notebook, corner: Corner, on.close) {
   live saved = notebook.bases.at(corner)
   live entries = @rows.map(row => row.entry)
 
-  // Another tab may rename a material meanwhile, which is no edit of these rows.
-  live are_rows_edited = @entries != @first_entries and @entries != entries_of(@saved)
-  live is_edited = @name != @saved.name or @are_rows_edited
+  // Another tab may save this glaze meanwhile, which is no edit of these fields.
+  live is_name_edited = @name != @opened.name and @name != @saved.name
+  live are_rows_edited = @entries != entries_of(@opened) and @entries != entries_of(@saved)
 
   fn submit() {
-    // A locked recipe only has edited rows if another tab locked it while they were edited.
-    if notebook.is_locked(corner) and not @are_rows_edited {
-      rename(corner, unicode.trim(@name))
-      on.close()
-      return
-    }
-
-    base = base_of(@name, @entries) catch bad_row {
+    draft = draft_of(@opened, @name, @entries) catch bad_row {
       @problem = bad_row.message
       return
     }
 
-    @problem = none
-    store.catch_up()
-    if store.notebook.would_lock(corner, base) { @about_to_lock = base } else { finish(base) }
+    save(draft, may_lock: false)
   }
 
-  fn finish(base: Base) {
-    @problem = save(corner, base)
-    @about_to_lock = none
-    if @problem is none { on.close() }
+  action save(draft: Draft, may_lock: Bool) {
+    skip if running
+
+    store.catch_up()
+    latest = copy store.notebook.bases.at(corner)
+    base = draft.laid_over(latest)
+    (@problem, @about_to_lock) = (refusal_of(store.notebook, corner, base), none)
+    if @problem is not none { return }
+    if store.notebook.would_lock(corner, base) and not may_lock {
+      @about_to_lock = draft
+    } else if await may_replace(corner, draft, latest) {
+      save_base(corner, base)
+      await on.close()
+    }
   }
 
   fn add_entry() {
@@ -74,7 +77,7 @@ pub view RecipeDialog(notebook: Notebook, corner: Corner, on.close) {
   <DraftDialog
     label="Glaze {corner.letter}"
     subject="this glaze"
-    is_edited={@is_edited}
+    is_edited={@is_name_edited or @are_rows_edited}
     on.close={on.close()}
   >
     <form on.submit={submit()}>
@@ -106,11 +109,11 @@ pub view RecipeDialog(notebook: Notebook, corner: Corner, on.close) {
       </footer>
     </form>
   </DraftDialog>
-  if @about_to_lock is some(base) {
+  if @about_to_lock is some(draft) {
     <LockQuestion
       corner={corner}
-      recipe={base.ingredients}
-      on.accept={finish(base)}
+      recipe={draft.typed.ingredients}
+      on.accept={save(draft, may_lock: true)}
       on.decline={@about_to_lock = none}
     />
   }
@@ -189,13 +192,16 @@ fn rows_of(base: Base) -> List<Row> {
   List.filled_by(entries.size, id => Row { id, entry: entries[id] })
 }
 
-// This keeps the recipe exactly as it is, where saving its rows would tidy them.
-fn rename(corner: Corner, name: Str) {
-  store.change(it => _ = it.set_base(corner, Base { ..it.bases.at(corner), name }))
+// A part that's untouched isn't tidied, which would make it look edited.
+fn draft_of(opened: Base, name: Str, entries: [Entry]) -> Draft {
+  var typed = copy opened
+  if name != opened.name { typed.name = unicode.trim(name) }
+  if entries != entries_of(opened) { typed.ingredients = ingredients_of(entries) }
+  Draft { opened, typed }
 }
 
 // Empty rows are skipped.
-fn base_of(name: Str, entries: [Entry]) -> Base {
+fn ingredients_of(entries: [Entry]) -> List<Ingredient> {
   var ingredients = List<Ingredient>()
   for i, entry in entries {
     material = unicode.trim(entry.name)
@@ -205,16 +211,36 @@ fn base_of(name: Str, entries: [Entry]) -> Base {
     ingredients.push(Ingredient { name: material, amount })
   }
 
-  Base { name: unicode.trim(name), ingredients }
+  ingredients
 }
 
+fn save_base(corner: Corner, base: Base) { store.change(it => _ = it.set_base(corner, base)) }
+
 // Returns what's wrong, if the glaze can't be saved.
-fn save(corner: Corner, base: Base) -> Text? {
-  store.change(it => _ = it.set_base(corner, base))
-  if store.notebook.bases.at(corner) == base { return none }
-  if store.notebook.is_under_way() {
+fn refusal_of(take trial: Notebook, corner: Corner, base: Base) -> Text? {
+  if trial.set_base(corner, base) { return none }
+  if trial.is_under_way() {
     "Results now rest on this recipe, so it can't be changed."
   } else {
     "Cups have now been weighed from this recipe, so it can't be changed."
   }
+}
+
+// Asks, if the draft would take the place of something that another tab has saved.
+fn may_replace(corner: Corner, draft: Draft, saved: Base) -> Bool {
+  var at_stake = List<Text>()
+  if draft.clashes_in_name(saved) {
+    at_stake.push(
+      "Its name is now {if saved.name.is_empty() { "blank" } else { "“{saved.name}”" }}."
+    )
+  }
+
+  if draft.clashes_in_rows(saved) {
+    rows = saved.ingredients.map(it => "{it.name} {it.amount}")
+    at_stake.push("Its recipe is now {if rows.is_empty() { "empty" } else { rows.join(", ") }}.")
+  }
+
+  if at_stake.is_empty() { return true }
+  question = "Replace another tab's changes to glaze {corner.letter}?"
+  await may_destroy(question, "Replace", detail: at_stake.join(" "), decline: "Keep editing")
 }

@@ -72,37 +72,29 @@ fn with_glaze(versions: Versions) -> Notebook {
   Notebook(Bases { ..usual_notebook().bases, a: glaze(versions) }, 2)
 }
 
-test "whatever two tabs edit, neither's work is lost without a question" (
-  mine: Versions,
-  theirs: Versions,
-  is_heard: Bool,
-  accepts: Bool,
-) {
+test "whatever two tabs edit, neither's work is lost without a question" {
   set_time_limit(120s)
+  mine = Versions { name: each(0, 1), rows: each(0, 1) }
+  theirs = Versions { name: each(0, 1, 2), rows: each(0, 1, 2) }
   tab = edit_glaze(open_with(with_glaze(Versions { name: 0, rows: 0 })), "A")
   tab.type("Glaze name", glaze(mine).name)
   tab.type("Amount 1", "60.0{mine.rows}")
-  tab.store(:unsent, "notebook", json.encode(with_glaze(theirs)), is_heard: is_heard)
+  tab.store(:unsent, "notebook", json.encode(with_glaze(theirs)), is_heard: each(true, false))
   tab.click("Save")
 
-  // With three versions, two different edits add up to 3.
-  is_asked = mine.name + theirs.name == 3 or mine.rows + theirs.rows == 3
-  expect tab.is_visible(question) == is_asked
-  if is_asked {
-    expect stored_notebook(tab) == with_glaze(theirs)
-    tab.click(if accepts { "Replace" } else { "Keep editing" })
-  }
-
-  if is_asked and not accepts {
+  if (mine.name, theirs.name) == (1, 2) or (mine.rows, theirs.rows) == (1, 2) {
+    expect tab.is_visible(question)
+    tab.click("Keep editing")
     expect stored_notebook(tab) == with_glaze(theirs)
     expect tab.value("Glaze name") == glaze(mine).name
     expect tab.value("Amount 1") == "60.0{mine.rows}"
-  } else {
-    name = if mine.name > 0 { mine.name } else { theirs.name }
-    rows = if mine.rows > 0 { mine.rows } else { theirs.rows }
-    expect tab.count(css("dialog")) == 0
-    expect stored_notebook(tab) == with_glaze(Versions { name, rows })
+    for control in ["Save", "Replace"] { tab.click(control) }
   }
+
+  name = if mine.name > 0 { mine.name } else { theirs.name }
+  rows = if mine.rows > 0 { mine.rows } else { theirs.rows }
+  expect tab.count(css("dialog")) == 0
+  expect stored_notebook(tab) == with_glaze(Versions { name, rows })
 }
 
 test "a new notebook with these glazes has them as another tab last saved them" {
@@ -112,4 +104,63 @@ test "a new notebook with these glazes has them as another tab last saved them" 
   pick(tab, "New, with these glazes")
   tab.click("Replace")
   expect stored_notebook(tab).bases == theirs.bases
+}
+
+test "an empty row and a trailing space are no edits" {
+  tab = edit_glaze(open_with(usual_notebook()), "A")
+  tab.type("Glaze name", " ")
+  tab.click("Add a material")
+  save_with_tin("Liner")
+  tab.click("Save")
+  expect tab.count(css("dialog")) == 0 and stored_notebook(tab).bases.a == liner_with_tin
+}
+
+test "Escape asks nothing if only another tab has edited the glaze" {
+  tab = edit_glaze(open_with(usual_notebook()), "A")
+  save_with_tin("Liner")
+  tab.press("escape")
+  expect tab.count(css("dialog")) == 0
+}
+
+test "no number of Enters replaces, and nor does a yes once the other tab has saved again" {
+  tab = edit_glaze(open_with(usual_notebook()), "A")
+  tab.type("Glaze name", "Clear")
+  save_with_tin("Liner")
+  for presses in 1..=3 {
+    tab.press("enter")
+    expect tab.is_visible("Its name is now “Liner”.") == (presses % 2 == 1)
+  }
+
+  theirs = with_glaze(Versions { name: 1, rows: 1 })
+  tab.store(:unsent, "notebook", json.encode(theirs), is_heard: each(true, false))
+  tab.click("Replace")
+  expect stored_notebook(tab) == theirs and tab.value("Glaze name") == "Clear"
+}
+
+test "rows that another tab has changed and locked are refused, and nothing is asked" {
+  tab = edit_glaze(open_with(usual_notebook()), "A")
+  tab.type("Amount 1", "65")
+  var theirs = with_glaze(Versions { name: 1, rows: 1 })
+  theirs.set_weighed(true)
+  tab.store(:unsent, "notebook", json.encode(theirs), is_heard: each(true, false))
+  tab.click("Save")
+  expect tab.is_visible("Cups have now been weighed from this recipe, so it can't be changed.")
+  expect not tab.is_visible(question) and stored_notebook(tab) == theirs
+}
+
+test "a name that another tab saves during the question of locking is kept, or asked about" {
+  var notebook = Notebook(Bases {}, 2)
+  notebook.paint(notebook.tiles_of(0)[0], :surface(:satin))
+  tab = edit_glaze(open_with(notebook), "A")
+  name = each("", "Clear")
+  for (field, text) in [("Glaze name", name), ("Material 1", "Tin"), ("Amount 1", "5")] {
+    tab.type(field, text)
+  }
+
+  tab.click("Save")
+  _ = notebook.set_base(:a, Base { name: "Liner" })
+  tab.store(:unsent, "notebook", json.encode(notebook), is_heard: false)
+  tab.click("Save and lock")
+  if name != "" { tab.click("Replace") }
+  expect stored_notebook(tab).bases.a == base(if name == "" { "Liner" } else { name }, [("Tin", 5)])
 }
