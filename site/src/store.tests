@@ -1,7 +1,9 @@
 import json
-import test_tabs { BrowserTab, css, open_blank_tab }
+import test_tabs { BrowserTab, css, open_blank_tab, role }
 import ./rules/notebook { TileId }
-import ./testing { blank_notebook, fired_notebook, open_with, stored_notebook, tile_label }
+import ./testing {
+  blank_notebook, enter, fired_notebook, open_with, stored_notebook, tile_label, usual_notebook,
+}
 
 with test_tabs
 
@@ -105,4 +107,29 @@ test "what couldn't be saved for lack of room is kept, and goes with the next sa
   tab.press_in(css("#tile-4"), "enter")
   tab.reload()
   expect tab.texts(css(".tile text:not(.on-nothing)")) == ["1", "2", "4"]
+}
+
+fn with_second_round() -> Notebook {
+  var zoomed = usual_notebook()
+  _ = zoomed.add_round(zoomed.tiles_of(0)[7], 2, 6)
+  zoomed
+}
+
+test "work on a round that another tab has deleted unheard changes nothing, and shows round 1" {
+  step = each("Paint", "Weigh", "Choose")
+  tab = open_with(with_second_round())
+  tab.click(step)
+  if step == "Choose" { tab.press_in(css("#tile-13"), "enter") }
+  tab.store(:unsent, "notebook", json.encode(usual_notebook()), is_heard: false)
+  match step {
+    "Paint" => tab.click(css("#tile-5"))
+    "Weigh" => enter(tab, "Dry batch in grams", "200")
+    else => tab.click("Lay out round 3")
+  }
+
+  expect tab.texts(css(".rounds b")) == ["Round 1"] and tab.count(role(:alert)) == 0
+  expect tab.texts(css("[role=tab][aria-selected=true]")) == [step]
+  tab.click("Weigh")
+  expect tab.is_visible("Round 1: 21 cups of 100.0 g")
+  expect stored_notebook(tab) == usual_notebook()
 }
