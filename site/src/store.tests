@@ -1,5 +1,7 @@
 import json
 import test_tabs { BrowserTab, css, open_blank_tab, role }
+import ./rules/bases { Bases }
+import ./rules/mixing { Mixing }
 import ./rules/notebook { TileId }
 import ./testing {
   blank_notebook, enter, fired_notebook, open_with, stored_notebook, tile_label, usual_notebook,
@@ -132,4 +134,75 @@ test "work on a round that another tab has deleted unheard changes nothing, and 
   tab.click("Weigh")
   expect tab.is_visible("Round 1: 21 cups of 100.0 g")
   expect stored_notebook(tab) == usual_notebook()
+}
+
+// Each of these takes away the round that's showing. All but the first give its number to another.
+type Missed = deleted | laid_out_elsewhere | resized | replaced_by_alike | replaced_by_empty
+
+// These are all the ways to change one round.
+type Work = key | click | batch | scale | way | water | batch_and_reload | lay_out
+
+fn poured_rounds(count: Int) -> Notebook {
+  var made = Notebook(usual_notebook().bases, 3)
+  made.set_mixing(0, Mixing { way: :corner_batches })
+  if count > 1 { _ = made.add_round(made.tiles_of(0)[4], 2, 4) }
+  made
+}
+
+// Goes to the work's step, and does the work in ignorance of `theirs`.
+fn work_unaware(tab: BrowserTab, work: Work, theirs: Notebook, is_replaced: Bool = false) {
+  tab.click(match work {
+    :key | :click => "Paint"
+    :lay_out => "Choose"
+    else => "Weigh"
+  })
+
+  next_round = "Lay out round {stored_notebook(tab).rounds.size + 1}"
+  if work == :lay_out { tab.press_in(css("#tile-10"), "enter") }
+  tab.store(:unsent, "notebook", json.encode(theirs), is_heard: false)
+  if is_replaced {
+    tab.store(:local, "opening", json.encode("another"), is_heard: false)
+  }
+
+  match work {
+    :key => tab.press_in(css("#tile-10"), "enter")
+    :click => tab.click(css("#tile-2"))
+    :batch => enter(tab, "Dry batch in grams", "200")
+    :scale => tab.type("Scale reads to", "1 g")
+    :way => tab.click("Each cup dry")
+    :water => enter(tab, "Water, % of dry weight", "60")
+    :lay_out => tab.click(next_round)
+    :batch_and_reload => {
+      tab.type("Dry batch in grams", "200")
+      tab.reload()
+    }
+  }
+}
+
+test "however a round has gone unheard, no work on it fails or lands on another" {
+  set_time_limit(120s)
+  missed = each(Missed.all)
+  var theirs = poured_rounds(1)
+  tab = open_with(poured_rounds(if missed is :deleted | :laid_out_elsewhere { 2 } else { 1 }))
+  match missed {
+    :laid_out_elsewhere => _ = theirs.add_round(theirs.tiles_of(0)[0], 2, 2)
+    :resized => theirs.resize_first_round(2)
+    :replaced_by_empty => theirs = Notebook(Bases {}, 2)
+    else => {}
+  }
+
+  theirs.title = "Theirs"
+  is_replaced = missed is :replaced_by_alike | :replaced_by_empty
+  work_unaware(tab, each(Work.all), theirs, is_replaced: is_replaced)
+  expect stored_notebook(tab) == theirs and tab.is_visible("Theirs")
+  expect tab.count(role(:alert)) == 0
+}
+
+test "work on a round that's still there is saved, along with what the tab missed" {
+  set_time_limit(120s)
+  var theirs = poured_rounds(2)
+  theirs.title = "Theirs"
+  tab = open_with(poured_rounds(2))
+  work_unaware(tab, each(Work.all), theirs)
+  expect stored_notebook(tab).rounds != theirs.rounds and stored_notebook(tab).title == "Theirs"
 }
