@@ -30,6 +30,7 @@ The page is written in Stet, whose pages are experimental, and it has only been 
 
 - **Saving a glaze saves only what was edited:** its name, its rows, or both. An empty row or a space at a name's end is no edit.
 - **It asks before it replaces another tab's change** to a part that was edited, unless that tab saved just what's typed. Renaming a material changes the rows. "Keep editing" returns to what was typed, and rows that are locked are refused without the question.
+- **A tab that has missed a change catches up before it saves.** If the round that it showed is gone, then painting, changing the batch or the way of mixing, and laying out a round change nothing, and it shows the notebook as it now is. A round is also gone if its number now means other blends, or another notebook has been opened.
 
 ## Corner batches
 
@@ -153,6 +154,9 @@ The rules and their proofs are in site/src/rules. Every proof below has these ga
 - Proved: the glaze that's worked out for a save has each part that was edited, and the rest as it was last saved. A clash is found just when that would lose a name or rows that another tab has saved since the dialog opened.
 - Only tested: that the dialog then asks, and that it goes by the newest notebook, even in a tab that missed the change.
 
+**No tab stops with an error because it missed a change.** This isn't proved.
+- Tested: each way to change a round, after another tab has deleted it, laid it out elsewhere, changed its number of tiles or replaced the notebook.
+
 **Work isn't lost without a question.** None of this is proved.
 - Tested: a change outlasts a reload, and a browser that's killed three seconds later. A title, a batch, or a water or spare setting that's still being typed outlasts a reload. Escape and a reload ask before they drop a glaze's edits or a material's new name, though a phone may not ask at a reload. Another tab's save doesn't close a glaze's dialog.
 - Tested: painting, Undo and Redo in one tab don't erase another's results, even in a tab that missed them. Delete, either Replace, Untick and Join do nothing if another tab has changed the notebook since they asked.
@@ -170,7 +174,7 @@ The rules and their proofs are in site/src/rules. Every proof below has these ga
 - A batch size that the scale can't read is refused, and not rounded.
 - A name of more than 296 characters may not fit at the top of every printed page. It gets a number, as in "[7]", and is given in full before its table, whose heading has the number and up to 14 lines of it. On the screen, a heading of more than six lines scrolls.
 - One finger paints at a time, and any other is ignored until it lifts. A tap or a stroke paints only the tiles whose rings it touches.
-- Changing the round or the step puts the brush back to the plate's color. A shade of the plate that a screen can't tell from another isn't offered.
+- Changing the round, the step or the notebook puts the brush back to the plate's color. A shade of the plate that a screen can't tell from another isn't offered.
 - A notebook that takes another's place opens on its own safest blend, or on none, with the usual outlines and plan for the next firing. That goes for Undo, Redo and other tabs too.
 - Any fault is a failure. A tile with a color, a surface and no fault painted is taken to be sound.
 - The color gap is the distance in Oklab, times 100. It's only as good as the match made by eye on the screen.

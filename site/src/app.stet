@@ -73,8 +73,8 @@ view OpenStep(notebook: Notebook, round: Size) {
 
   match place.step {
     :setup => <SetupStep notebook={notebook}/>
-    :weigh => <WeighStep key={round} notebook={notebook} round={round}/>
-    :paint => <PaintStep key={round} notebook={notebook} round={round}/>
+    :weigh => <WeighStep key={identity} notebook={notebook} round={round}/>
+    :paint => <PaintStep key={identity} notebook={notebook} round={round}/>
     :choose => <ChooseStep key={identity} notebook={notebook} round={round}/>
   }
 }

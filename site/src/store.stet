@@ -45,6 +45,24 @@ task catch_up_when_shown {
 // before it.
 pub fn change(make_change: pure fn(edit Notebook), joins_last: Bool = false) -> ignorable Bool {
   catch_up()
+  apply(make_change, joins_last)
+}
+
+// Changes a round of `shown`, the notebook as it was drawn. If this tab has missed that the round
+// is gone, nothing changes, even if another round now has its number.
+pub fn change_round(
+  shown: Notebook,
+  round: Size,
+  make_change: pure fn(edit Notebook),
+  joins_last: Bool = false,
+) -> ignorable Bool {
+  (shown_opening, triangle) = (copy @opening, copy shown.rounds[round].triangle)
+  catch_up()
+  if @opening != shown_opening { return false }
+  apply(it => if it.rounds.get(round)?.triangle == triangle { make_change(edit it) }, joins_last)
+}
+
+fn apply(make_change: pure fn(edit Notebook), joins_last: Bool) -> Bool {
   before = current()
   @saved.change(make_change)
   if @notebook == before.notebook { return false }

@@ -1,25 +1,28 @@
 // Chooses how a round's cups are made, and saves that with the round.
 import ../rules/mixing { Mixing, SparePercent, WaterPercent, Way }
+import ../rules/notebook { Notebook }
 import ../store
 
 // `water` and `spare` are what's typed, or none if that isn't a setting.
 pub view MixingFields(
+  notebook: Notebook,
   round: Size,
-  saved: Mixing,
   edit water: WaterPercent?,
   edit spare: SparePercent?,
 ) {
+  live saved = notebook.rounds[round].mixing
+
   // Each field follows only its own setting, so saving one doesn't hide a mistake in the other.
   task follow_water {
-    restart on saved.way, saved.water
+    restart on @saved.way, @saved.water
 
-    @water = saved.water
+    @water = @saved.water
   }
 
   task follow_spare {
-    restart on saved.way, saved.spare
+    restart on @saved.way, @saved.spare
 
-    @spare = saved.spare
+    @spare = @saved.spare
   }
 
   // A setting isn't saved at each key, since "201" would leave 20 behind when it's refused.
@@ -31,12 +34,12 @@ pub view MixingFields(
   }
 
   fn save() {
-    if @water is some(percent) and percent != saved.water {
-      change_mixing(round, it => it.water = percent)
+    if @water is some(percent) and percent != @saved.water {
+      change_mixing(notebook, round, it => it.water = percent)
     }
 
-    if @spare is some(percent) and percent != saved.spare {
-      change_mixing(round, it => it.spare = percent)
+    if @spare is some(percent) and percent != @saved.spare {
+      change_mixing(notebook, round, it => it.spare = percent)
     }
   }
 
@@ -46,15 +49,15 @@ pub view MixingFields(
       <div class="segmented">
         for way in Way.all {
           <button
-            aria-pressed={way == saved.way}
-            on.click={change_mixing(round, it => it.way = way)}
+            aria-pressed={way == @saved.way}
+            on.click={change_mixing(notebook, round, it => it.way = way)}
           >
             {way.label}
           </button>
         }
       </div>
     </div>
-    if saved.way == :corner_batches {
+    if @saved.way == :corner_batches {
       <form class="field-pair" on.change={save()} on.submit={save()}>
         <label>"Water, % of dry weight" <input inputmode="numeric" value={edit @water}/></label>
         <label>"Spare, %" <input inputmode="numeric" value={edit @spare}/></label>
@@ -64,10 +67,8 @@ pub view MixingFields(
 }
 
 // This starts from the newest notebook, so it keeps any other setting that another tab has saved.
-fn change_mixing(round: Size, change: pure fn(edit Mixing)) {
-  store.change(notebook => {
-    // That tab may have deleted the round.
-    if round >= notebook.rounds.size { return }
+fn change_mixing(shown: Notebook, round: Size, change: pure fn(edit Mixing)) {
+  store.change_round(shown, round, notebook => {
     var changed = copy notebook.rounds[round].mixing
     change(edit changed)
     notebook.set_mixing(round, changed)

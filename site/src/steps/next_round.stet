@@ -52,7 +52,7 @@ pub view NextRound(notebook: Notebook, focus: TileId, edit grid: Grid) {
       <p class="warning">"This tile isn't a known success, so this is a guess."</p>
     }
     <BlendWarning notebook={notebook} selected={focus} doubts={failed_twins(notebook, focus)}/>
-    <button class="primary" disabled={plan is :refused(_)} on.click={lay_out(focus, @grid)}>
+    <button class="primary" disabled={plan is :refused(_)} on.click={lay_out(notebook, focus, @grid)}>
       <Icon name={icons.zoom_in}/>
       "Lay out round {notebook.rounds.size + 1}"
     </button>
@@ -85,13 +85,14 @@ view Ranges(triangle: Triangle, notebook: Notebook) {
   </ul>
 }
 
-fn lay_out(focus: TileId, grid: Grid) {
-  store.change(it => {
+fn lay_out(shown: Notebook, focus: TileId, grid: Grid) {
+  is_added = store.change_round(shown, focus.round, it => {
     _ = it.add_round(focus, grid.zoom, grid.divisions) catch _ {
       panic("only a plan that's ready is offered")
     }
   })
 
+  if not is_added { return }
   place.show_round(store.notebook.rounds.size - 1)
   place.show_step(:weigh)
 }

@@ -36,7 +36,7 @@ pub view PaintStep(notebook: Notebook, round: Size) {
 
     reached = point_of(event)
     cells = layout.cells_along(notebook.rounds[round].triangle, held.reached, reached)
-    has_painted = paint(round, cells, @brush, joins_last: held.has_painted) or held.has_painted
+    has_painted = paint(notebook, round, cells, @brush, joins_last: held.has_painted) or held.has_painted
     @stroke = Stroke { ..held, reached, has_painted }
   }
 
@@ -56,7 +56,7 @@ pub view PaintStep(notebook: Notebook, round: Size) {
         bases={notebook.bases}
         ignores_taps={true}
         style.touch-action="none"
-        on.choose={_ = paint(round, [value], @brush)}
+        on.choose={_ = paint(notebook, round, [value], @brush)}
         on.pointerdown={begin_stroke(event)}
         on.pointermove={continue_stroke(event)}
         on.pointerup={end_stroke(event)}
@@ -75,8 +75,8 @@ fn point_of(event: PointerEvent) -> Point {
   Point { x: event.x * scale, y: event.y * scale }
 }
 
-fn paint(round: Size, cells: [Cell], brush: Brush, joins_last: Bool = false) -> Bool {
-  store.change(it => {
+fn paint(shown: Notebook, round: Size, cells: [Cell], brush: Brush, joins_last: Bool = false) -> Bool {
+  store.change_round(shown, round, it => {
     for cell in cells { it.paint(TileId { round, cell }, brush) }
   }, joins_last: joins_last)
 }

@@ -88,7 +88,7 @@ view Weighing(notebook: Notebook, round: Size, shelf: Shelf) {
     batch = Batch.readable(@size, @scale) else return
     if batch == @saved { return }
     index = round
-    store.change(it => it.set_batch(index, batch))
+    store.change_round(notebook, index, it => it.set_batch(index, batch))
   }
 
   <div class="stack">
@@ -104,7 +104,7 @@ view Weighing(notebook: Notebook, round: Size, shelf: Shelf) {
         <Icon name={icons.printer}/>"Print sheets"
       </button>
     </div>
-    <MixingFields round={round} saved={@saved_mixing} water={edit @water} spare={edit @spare}/>
+    <MixingFields notebook={notebook} round={round} water={edit @water} spare={edit @spare}/>
     match @plan {
       :dry(batch) => {
         <DrySheets
