@@ -66,6 +66,15 @@ A round's cups are weighed "Each cup dry", or poured "From corner batches", with
 - **A card of about 45 materials or more** runs on to the next page without its label. The Table layout does repeat its cups' labels, but corner batches are always cards, with Top, Left and Right side by side.
 - **A bucket's warning of a rough cup goes by its round's batch, scale and way of mixing as they're now saved,** and not as they were when the cup was weighed. Changing them can raise or clear it. If they give no sheets, there's no warning.
 - **An amount has at most two decimals.** For 0.125 of cobalt, enter the whole recipe ten times as large.
+- **Undo asks nothing,** even when it drops a printed round, unticks the weighed cups or steps back into a notebook that was replaced.
+- **A comma groups thousands,** so "1,250" is 1250, and "1,5" is refused.
+- **An invisible character counts as a name,** or as part of one, so two materials can look alike, or one can look nameless.
+- **A tab follows the latest round until one is picked,** so a round that another tab lays out takes the place of its sheets, and closes its bucket.
+- **A pinch paints** the tiles under its first finger, in Paint, and doesn't zoom.
+- **A bucket opens on a 1 g scale,** whatever its round's is.
+- **Forced colors hide the swatches,** as in a high contrast mode, where they're empty circles.
+- **A very long title may save no file,** and nothing says so. That's from about 240 letters, or 80 Japanese characters.
+- **A removed bad amount may leave a notice** that your text wasn't saved, though the glaze is. No steps are known to raise it now, but nothing rules it out.
 
 ## The rules it keeps
 
