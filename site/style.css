@@ -17,6 +17,7 @@
 html, body { background: var(--paper); }
 dialog { text-align: start; }
 dialog h2 { font-family: var(--font-heading); }
+dialog p { overflow-wrap: anywhere; }
 
 /* A bench has the triangle in the middle, and panels on either side. */
 .bench { display: grid; grid-template-columns: 18rem minmax(0, 1fr) 21rem; gap: 1rem; align-items: start; }

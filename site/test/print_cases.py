@@ -108,6 +108,11 @@ def a_bucket_is_printed_with_its_warning(browser, paper):
                       "Rounding moved these by more than 10%: Cobalt.")
     expect_once(page, "Cobalt 10")
 
+    # A name that didn't wrap would shrink the whole page.
+    browser.open(notebook([*SIMPLE_RECIPES[:2], [("Clay", 199), ("W" * 300, 1)]], 5, 100, "one"))
+    show_bucket(browser, 13, 5000)
+    expect_once(bucket_page(browser, paper), f"by more than 10%: {'W' * 300}.")
+
     # This card is longer than a page.
     browser.open(NINETY)
     show_bucket(browser, 5, 4500)

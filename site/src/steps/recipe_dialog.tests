@@ -164,3 +164,14 @@ test "a name that another tab saves during the question of locking is kept, or a
   if name != "" { tab.click("Replace") }
   expect stored_notebook(tab).bases.a == base(if name == "" { "Liner" } else { name }, [("Tin", 5)])
 }
+
+test "the question fits a phone, even with a long name" {
+  tab = edit_glaze(open_with(usual_notebook()), "A")
+  tab.resize(360, 740)
+  tab.type("Amount 1", "65")
+  theirs = Notebook(Bases { a: base("", [("W".repeat(300), 1)]) }, 2)
+  tab.store(:unsent, "notebook", json.encode(theirs))
+  tab.click("Save")
+  expect tab.is_visible(question)
+  expect not tab.overflows_horizontally(css("dialog", showing: question))
+}
