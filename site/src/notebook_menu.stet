@@ -24,9 +24,7 @@ pub view NotebookMenu() {
     <menus.MenuItem on.click={replace_with(Notebook(Bases {}, first_divisions), :setup)}>
       "New notebook"
     </menus.MenuItem>
-    <menus.MenuItem on.click={start_with_same_glazes()}>
-      "New, with these glazes"
-    </menus.MenuItem>
+    <menus.MenuItem on.click={start_with_same_glazes()}>"New, with these glazes"</menus.MenuItem>
     <menus.MenuItem on.click={replace_with(example_notebook(), :choose)}>
       "Show the example"
     </menus.MenuItem>

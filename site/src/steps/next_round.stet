@@ -52,7 +52,11 @@ pub view NextRound(notebook: Notebook, focus: TileId, edit grid: Grid) {
       <p class="warning">"This tile isn't a known success, so this is a guess."</p>
     }
     <BlendWarning notebook={notebook} selected={focus} doubts={failed_twins(notebook, focus)}/>
-    <button class="primary" disabled={plan is :refused(_)} on.click={lay_out(notebook, focus, @grid)}>
+    <button
+      class="primary"
+      disabled={plan is :refused(_)}
+      on.click={lay_out(notebook, focus, @grid)}
+    >
       <Icon name={icons.zoom_in}/>
       "Lay out round {notebook.rounds.size + 1}"
     </button>

@@ -36,7 +36,8 @@ pub view PaintStep(notebook: Notebook, round: Size) {
 
     reached = point_of(event)
     cells = layout.cells_along(notebook.rounds[round].triangle, held.reached, reached)
-    has_painted = paint(notebook, round, cells, @brush, joins_last: held.has_painted) or held.has_painted
+    has_painted =
+      paint(notebook, round, cells, @brush, joins_last: held.has_painted) or held.has_painted
     @stroke = Stroke { ..held, reached, has_painted }
   }
 
@@ -75,7 +76,13 @@ fn point_of(event: PointerEvent) -> Point {
   Point { x: event.x * scale, y: event.y * scale }
 }
 
-fn paint(shown: Notebook, round: Size, cells: [Cell], brush: Brush, joins_last: Bool = false) -> Bool {
+fn paint(
+  shown: Notebook,
+  round: Size,
+  cells: [Cell],
+  brush: Brush,
+  joins_last: Bool = false,
+) -> Bool {
   store.change_round(shown, round, it => {
     for cell in cells { it.paint(TileId { round, cell }, brush) }
   }, joins_last: joins_last)
