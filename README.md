@@ -70,6 +70,7 @@ A round's cups are weighed "Each cup dry", or poured "From corner batches", with
 - **A comma groups thousands,** so "1,250" is 1250, and "1,5" is refused.
 - **An invisible character counts as a name,** or as part of one, so two materials can look alike, or one can look nameless.
 - **A tab follows the latest round until one is picked,** so a round that another tab lays out takes the place of its sheets, and closes its bucket.
+- **A tab that missed a change can put back its old settings.** Dragging the color or the tolerance saves all of the plate's settings as that tab showed them, and entering a batch saves the scale that it showed.
 - **A pinch paints** the tiles under its first finger, in Paint, and doesn't zoom.
 - **A bucket opens on a 1 g scale,** whatever its round's is.
 - **Forced colors hide the swatches,** as in a high contrast mode, where they're empty circles.
