@@ -1,5 +1,7 @@
 import test_tabs { BrowserTab, css, open_tab }
-import ./testing { blank_notebook, choose_file, fired_notebook, open_with, pick, stored_notebook }
+import ./testing {
+  blank_notebook, choose_file, fired_notebook, open_with, pick, stored_notebook, usual_notebook,
+}
 
 with test_tabs
 
@@ -32,6 +34,15 @@ test "a saved file opens in another browser, and any other file is refused" {
   expect other.count(css(".tile")) == 45
   choose_file(other, "right.json", tab.downloads()[0].body)
   expect other.stored(:unsent, "notebook") == json.encode(fired_notebook())
+}
+
+test "a file is named for the notebook's title, if it has one" {
+  tab = open_with(usual_notebook())
+  pick(tab, "Save to a file")
+  tab.click("Set up")
+  tab.type("Notebook title", "Harbor plates")
+  pick(tab, "Save to a file")
+  expect tab.downloads().map(it => it.name) == ["Glaze notebook.json", "Harbor plates.json"]
 }
 
 test "a file can replace real work, however its field was reached, and again after Cancel" {

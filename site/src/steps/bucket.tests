@@ -165,6 +165,33 @@ test "a bucket names what was rough in its tile's cup, by the round's scale as i
   expect lines(tab, "1-13")[3] == "Cobalt 0.2 100.0" and warnings_of(tab, 13).is_empty()
 }
 
+test "a bucket's own rounding is no rough cup, and its size is forgotten when it's closed" {
+  tab = open_with(usual_notebook())
+  open_bucket(tab, 13)
+  tab.type("Dry batch in grams", "100")
+  expect lines(tab, "1-13") == ["Silica 22 22", "Clay 48 70", "Whiting 30 100", "Cobalt ≈0 100"]
+  expect tab.texts(css("dialog .alert")) == [
+    "Rounding moves 1 weight, marked ≈, by more than 10%. Use a larger batch or a finer scale.",
+    "Tile 1-13 is untested.",
+  ]
+
+  for control in ["Close", "Mix a bucket of this"] { tab.click(control) }
+  expect (tab.value("Dry batch in grams"), tab.value("Scale reads to")) == ("5000.00", "one")
+  expect lines(tab, "1-13")[3] == "Cobalt 10 5000"
+  expect tab.texts(css("dialog .alert")) == ["Tile 1-13 is untested."]
+}
+
+test "an open bucket follows another tab's edit of a recipe that isn't locked" {
+  tab = open_with(usual_notebook())
+  open_bucket(tab, 1)
+  expect lines(tab, "1-1") == ["Silica 3000 3000", "Clay 2000 5000"]
+  other = open_tab("/")
+  for control in ["Set up", "Edit glaze A"] { other.click(control) }
+  other.type("Amount 1", "10")
+  other.click("Save")
+  expect lines(tab, "1-1") == ["Silica 1000 1000", "Clay 4000 5000"]
+}
+
 test "the example's safest blend has no warning" {
   expect warnings_of(open_tab("/"), 25).is_empty()
 }

@@ -1,6 +1,8 @@
 import json
 import test_tabs { BrowserTab, css, open_tab }
-import ../testing { choose_file, enter, lines, open_corner_batches, pick, stored_notebook }
+import ../testing {
+  choose_file, enter, lines, open_corner_batches, pick, stored_notebook, usual_notebook,
+}
 
 with test_tabs
 
@@ -48,6 +50,18 @@ test "a good setting is saved beside a bad one, which is still explained" {
   expect stored_mixing(tab) == Mixing { ..usual, spare: 100 }
   enter(tab, water_field, "200")
   expect lines(tab, "1-1") == ["Top 300.0 300.0"]
+}
+
+test "a bad batch is explained before a bad setting, and a good one is saved beside it" {
+  tab = open_corner_batches(usual_notebook().bases)
+  enter(tab, water_field, "201")
+  enter(tab, "Dry batch in grams", "50.25")
+  expect_refusal(tab, ["Steps of 0.1 g can't add up to 50.25 g. Change the batch or the scale."])
+  enter(tab, "Dry batch in grams", "50")
+  expect_refusal(tab, [bad_water])
+  tab.reload()
+  expect (tab.value(water_field), tab.value("Dry batch in grams")) == ("80", "50.00")
+  expect lines(tab, "1-5") == ["Top 54.0 54.0", "Left 18.0 72.0", "Right 18.0 90.0"]
 }
 
 test "a bad setting doesn't stop cups from being weighed dry, and is then dropped" {

@@ -108,6 +108,16 @@ test "paint lands on the round that's open, and not on the same blend in another
   expect painted(tab) == ["1"]
 }
 
+test "going to another round and back puts the brush back to the plate's color" {
+  tab = open_tab("/")
+  for control in ["Lay out round 2", "Paint", "Crazing", "Round 1", "Round 2"] {
+    tab.click(control)
+  }
+
+  tab.click(css("#tile-1"))
+  expect tile_label(tab, 1) == "Tile 1: #99ad9b, no surface yet"
+}
+
 test "two tabs keep each other's work, and Undo can't erase it" {
   first = open_blank()
   second = open_tab("/")

@@ -175,3 +175,45 @@ test "the question fits a phone, even with a long name" {
   expect tab.is_visible(question)
   expect not tab.overflows_horizontally(css("dialog", showing: question))
 }
+
+test "Escape asks about an empty row, though saving it changes nothing" {
+  tab = edit_glaze(open_with(usual_notebook()), "A")
+  tab.click("Add a material")
+  tab.press_in("Amount 3", "escape")
+  expect tab.is_visible("Discard the changes to this glaze?")
+  for control in ["Keep editing", "Save"] { tab.click(control) }
+  expect tab.count(css("dialog")) == 0 and tab.is_disabled("Undo")
+}
+
+test "one question covers a clash in both the name and the rows" {
+  tab = edit_glaze(open_with(usual_notebook()), "A")
+  tab.type("Glaze name", "Clear")
+  tab.type("Amount 1", "65")
+  other = edit_glaze(open_tab("/"), "A")
+  other.type("Glaze name", "Liner")
+  for control in ["Remove material 2", "Remove material 1", "Save"] { other.click(control) }
+  tab.click("Save")
+  expect tab.is_visible("Its name is now “Liner”. Its recipe is now empty.")
+  tab.click("Replace")
+  expect tab.count(css("dialog")) == 0
+  expect stored_notebook(tab).bases.a == base("Clear", [("Silica", 65), ("Clay", 40)])
+}
+
+test "a comma in an amount only groups thousands" {
+  tab = edit_glaze(open_with(usual_notebook()), "A")
+  tab.type("Amount 1", "1,5")
+  tab.click("Save")
+  expect tab.count(css("dialog")) == 1 and stored_notebook(tab) == usual_notebook()
+  tab.type("Amount 1", "1,250")
+  tab.click("Save")
+  expect stored_notebook(tab).bases.a == base("", [("Silica", 1250), ("Clay", 40)])
+}
+
+test "no row can be added to thirty, until one is removed" {
+  a = base("", List.filled(29, ("Silica", 1)))
+  tab = edit_glaze(open_with(Notebook(Bases { ..usual_notebook().bases, a }, 5)), "A")
+  tab.click("Add a material")
+  expect tab.count(css(".entry")) == 30 and tab.is_disabled("Add a material")
+  tab.click("Remove material 1")
+  expect not tab.is_disabled("Add a material")
+}

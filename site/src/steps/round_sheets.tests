@@ -1,6 +1,6 @@
 import test_tabs { BrowserTab, css }
 import ../rules/bases { Bases }
-import ../testing { blank_notebook, enter, lines, open_corner_batches }
+import ../testing { blank_notebook, enter, lines, open_corner_batches, usual_notebook }
 
 with test_tabs
 
@@ -49,6 +49,21 @@ test "powders get no water, and their batches go by the rounded portions" {
     "The cups take 1500 g, and leave 100 g.",
     "The cups take 1490 g, and leave 110 g.",
   ]
+}
+
+test "water that rounds to nothing gives the sheets for powders" {
+  tab = open_corner_batches(usual_notebook().bases)
+  tab.type("Scale reads to", "5 g")
+  enter(tab, "Water, % of dry weight", "2")
+  expect tab.texts(css(".method, .stir, .water"))
+    == ["Mix three corner batches, each of 800 g dry. Then pour 100 g into each cup."]
+  expect tab.count(css(".totals li")) == 4
+  expect lines(tab, "1-5") == ["Top 60 60", "Left 20 80", "Right 20 100"]
+
+  enter(tab, "Water, % of dry weight", "3")
+  expect tab.texts(css(".water")) == List.filled(3, "Then add 40 g of water.")
+  expect tab.texts(css(".totals li"))[4] == "Water 120 g" and tab.is_visible(stir)
+  expect lines(tab, "1-5") == ["Top 65 65", "Left 20 85", "Right 20 105"]
 }
 
 fn choose_tiles(tab: BrowserTab, count: Int) {
