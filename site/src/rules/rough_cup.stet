@@ -1,6 +1,7 @@
 // Finds the weights that rounding moved too far on the way to a tile's cup.
 import ./notebook { Notebook, TileId }
 import ./pouring { Pouring, corner_names }
+import ./round_sheets { RoundSheets }
 import ./sheets { Sheet }
 import ./weighing { Shelf }
 
@@ -20,41 +21,39 @@ pub fn rough_lines(shelf: Shelf, notebook: Notebook, id: TileId) -> RoughLines {
 
   claim if saved.mixing.way == :corner_batches {
     (water, spare) = (saved.mixing.water, saved.mixing.spare)
-    if Pouring.of(shelf, notebook, id.round, saved.batch, water, spare) returns plan {
-      any cup in plan.cups {
-        cup.label == id.label() and are_marks_behind(result, cup, plan)
+    if Pouring.of(shelf, notebook, id.round, saved.batch, water, spare) returns pouring {
+      any cup in pouring.cups {
+        cup.label == id.label() and are_marks_behind(result, cup, pouring)
       }
     }
   }
 
-  (batch, mixing) = (notebook.rounds[id.round].batch, notebook.rounds[id.round].mixing)
-  names = shelf.materials.map(material => material.name)
-  if mixing.way == :each_cup_dry {
-    sheet = Sheet.of(shelf, id.label(), notebook.blend_at(id), batch)
-    return RoughLines { materials: marked(names, [sheet]) }
-  }
-
-  plan = Pouring.of(shelf, notebook, id.round, batch, mixing.water, mixing.spare) catch _ {
+  round = notebook.rounds[id.round]
+  sheets = RoundSheets.of(shelf, notebook, id.round, round.batch, round.mixing) catch _ {
     return RoughLines {}
   }
 
-  cup = plan.cups.first_where(it => it.label == id.label()) else panic("every tile has a cup")
-  poured_roughly(names, cup, plan)
+  cup = sheets.sheet_for(shelf, notebook, id)
+  names = shelf.materials.map(material => material.name)
+  match sheets {
+    :dry(_) => RoughLines { materials: marked(names, [cup]) }
+    :poured(_, pouring) => poured_roughly(names, cup, pouring)
+  }
 }
 
-fn poured_roughly(names: [Text], cup: Sheet, plan: Pouring) -> RoughLines {
-  proved require cup.lines.size == 3 and plan.batches.size == 3
+fn poured_roughly(names: [Text], cup: Sheet, pouring: Pouring) -> RoughLines {
+  proved require cup.lines.size == 3 and pouring.batches.size == 3
   proved require every line in cup.lines { corner_names.has(line.name) }
-  proved require every batch in plan.batches {
+  proved require every batch in pouring.batches {
     every line in batch.sheet.lines { names.has(line.name) }
   }
 
-  claim are_marks_behind(result, cup, plan)
+  claim are_marks_behind(result, cup, pouring)
 
   sources = [0, 1, 2].filter(corner => cup.lines[corner].weight > 0)
   RoughLines {
     portions: marked(corner_names, [cup]),
-    materials: marked(names, sources.map(corner => plan.batches[corner].sheet)),
+    materials: marked(names, sources.map(corner => pouring.batches[corner].sheet)),
   }
 }
 
@@ -71,10 +70,10 @@ spec fn marks(sheet: Sheet, name: Text) -> Bool {
 }
 
 // These are just the marks on the cup's own sheet, and on the batches that it takes anything from.
-spec fn are_marks_behind(found: RoughLines, cup: Sheet, plan: Pouring) -> Bool {
-  cup.lines.size == 3 and plan.batches.size == 3 and every name: Text {
+spec fn are_marks_behind(found: RoughLines, cup: Sheet, pouring: Pouring) -> Bool {
+  cup.lines.size == 3 and pouring.batches.size == 3 and every name: Text {
     is_in_a_source = any corner in 0..3 {
-      cup.lines[corner].weight > 0 and marks(plan.batches[corner].sheet, name)
+      cup.lines[corner].weight > 0 and marks(pouring.batches[corner].sheet, name)
     }
 
     found.portions.has(name) == marks(cup, name) and found.materials.has(name) == is_in_a_source

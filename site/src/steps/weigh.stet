@@ -2,18 +2,19 @@
 import icons { Icon }
 import ../place
 import ../questions { may_destroy }
-import ../rules/mixing { SparePercent, WaterPercent }
+import ../rules/mixing { Mixing, SparePercent, WaterPercent }
 import ../rules/notebook { Notebook }
-import ../rules/pouring { Pouring, heaviest_batch }
+import ../rules/pouring { heaviest_batch }
+import ../rules/round_sheets { RoundSheets }
 import ../rules/weighing { Batch, BatchSize, Grams, Scale, Shelf }
 import ../store
+import ./all_sheets { AllSheets }
 import ./mixing_fields { MixingFields, SettingProblems }
 import ./paper_title { PaperTitle }
-import ./round_sheets { DrySheets, PouredSheets }
 import ./sheet_card { BatchFields, BatchProblem }
 
-// What the fields come to. Only the first two have sheets.
-type Plan = dry(Batch) | poured(Batch, Pouring) | bad_batch | bad_setting | too_heavy(Grams)
+// What the fields come to.
+type Outcome = sheets(RoundSheets) | bad_batch | bad_setting | too_heavy(Grams)
 
 pub view WeighStep(notebook: Notebook, round: Size) {
   live shelf = Shelf.of(notebook.bases)
@@ -38,18 +39,18 @@ view Weighing(notebook: Notebook, round: Size, shelf: Shelf) {
   var water: WaterPercent? = @saved_mixing.water
   var spare: SparePercent? = @saved_mixing.spare
 
-  live plan = make_plan()
-  live has_sheets = @plan is :dry(_) | :poured(_, _)
+  live outcome = work_out()
+  live has_sheets = @outcome is :sheets(_)
 
-  fn make_plan() -> Plan {
-    batch = Batch.readable(@size, @scale) else return :bad_batch
-    if @saved_mixing.way == :each_cup_dry { return :dry(batch) }
-    (some(water_percent), some(spare_percent)) = (@water, @spare) else return :bad_setting
-    poured = Pouring.of(shelf, notebook, round, batch, water_percent, spare_percent) catch refusal {
-      return :too_heavy(refusal.weight)
+  fn work_out() -> Outcome {
+    cup = Batch.readable(@size, @scale) else return :bad_batch
+    mixing = Mixing {
+      way: @saved_mixing.way,
+      water: @water else return :bad_setting,
+      spare: @spare else return :bad_setting,
     }
 
-    :poured(batch, poured)
+    :sheets(RoundSheets.of(shelf, notebook, round, cup, mixing)) catch it { :too_heavy(it.weight) }
   }
 
   // Undo, or another tab, can change the batch while these fields are showing.
@@ -105,23 +106,13 @@ view Weighing(notebook: Notebook, round: Size, shelf: Shelf) {
       </button>
     </div>
     <MixingFields notebook={notebook} round={round} water={edit @water} spare={edit @spare}/>
-    match @plan {
-      :dry(batch) => {
-        <DrySheets
+    match @outcome {
+      :sheets(sheets) => {
+        <AllSheets
+          sheets={sheets}
+          shelf={shelf}
           notebook={notebook}
           round={round}
-          shelf={shelf}
-          batch={batch}
-          is_table={@is_table}
-        />
-      }
-      :poured(batch, poured) => {
-        <PouredSheets
-          bases={notebook.bases}
-          round={round}
-          shelf={shelf}
-          cup={batch}
-          plan={poured}
           is_table={@is_table}
         />
       }

@@ -1,52 +1,88 @@
-// A round's sheets, for each way of mixing it.
+// Draws a round's sheets, with their warnings and totals.
 import ../rules/bases { Bases }
 import ../rules/blend { Corner }
 import ../rules/notebook { Notebook }
 import ../rules/pouring { Pouring, corner_names }
+import ../rules/round_sheets { RoundSheets }
 import ../rules/sheets { Sheet, alike_labels, totals }
 import ../rules/weighing { Batch, Grams, Scale, Shelf }
 import ./sheet_card { RoughWarning, SheetCard }
 import ./sheet_table { SheetTable }
 
-pub view DrySheets(notebook: Notebook, round: Size, shelf: Shelf, batch: Batch, is_table: Bool) {
-  live cups =
-    notebook.tiles_of(round).map(id => Sheet.of(shelf, id.label(), notebook.blend_at(id), batch))
-  live names = shelf.materials.map(material => material.name)
+pub view AllSheets(
+  sheets: RoundSheets,
+  shelf: Shelf,
+  notebook: Notebook,
+  round: Size,
+  is_table: Bool,
+) {
+  live cups = notebook.tiles_of(round).map(id => sheets.sheet_for(shelf, notebook, id))
 
-  <RoughWarning sheets={@cups}/>
-  <AlikeTiles cups={@cups}/>
-  <section class="panel summary">
-    <h2>"Round {round + 1}: {@cups.size} cups of {batch.scale.show(batch.size)} g"</h2>
-    <Needs bases={notebook.bases} amounts={totals(shelf, @cups)} scale={batch.scale}/>
-  </section>
-  <Cups cups={@cups} names={@names} heading="Material" scale={batch.scale} is_table={is_table}/>
+  match sheets {
+    :dry(cup) => {
+      <DrySheets
+        bases={notebook.bases}
+        round={round}
+        shelf={shelf}
+        cup={cup}
+        cups={@cups}
+        is_table={is_table}
+      />
+    }
+    :poured(cup, pouring) => {
+      <PouredSheets
+        bases={notebook.bases}
+        round={round}
+        shelf={shelf}
+        cup={cup}
+        pouring={pouring}
+        is_table={is_table}
+      />
+    }
+  }
 }
 
-pub view PouredSheets(
+view DrySheets(bases: Bases, round: Size, shelf: Shelf, cup: Batch, cups: [Sheet], is_table: Bool) {
+  live names = shelf.materials.map(material => material.name)
+
+  <RoughWarning sheets={cups}/>
+  <AlikeTiles cups={cups}/>
+  <section class="panel summary">
+    <h2>"Round {round + 1}: {cups.size} cups of {cup.scale.show(cup.size)} g"</h2>
+    <Needs bases={bases} amounts={totals(shelf, cups)} scale={cup.scale}/>
+  </section>
+  <Cups cups={cups} names={@names} heading="Material" scale={cup.scale} is_table={is_table}/>
+}
+
+view PouredSheets(
   bases: Bases,
   round: Size,
   shelf: Shelf,
   cup: Batch,
-  plan: Pouring,
+  pouring: Pouring,
   is_table: Bool,
 ) {
-  live corners = plan.batches.map(batch => batch.sheet)
-  live has_water = plan.batch_water > 0
-  live water: List<(Text, Grams)> = if @has_water { [("Water", plan.batch_water * 3)] } else { [] }
+  live corners = pouring.batches.map(batch => batch.sheet)
+  live has_water = pouring.batch_water > 0
+  live water: List<(Text, Grams)> = if @has_water {
+    [("Water", pouring.batch_water * 3)]
+  } else {
+    []
+  }
 
   fn grams(weight: Grams) -> Text { "{cup.scale.show(weight)} g" }
 
-  <RoughWarning sheets={@corners + copy plan.cups}/>
+  <RoughWarning sheets={@corners + copy pouring.cups}/>
   <AlikeBatches corners={@corners}/>
-  <AlikeTiles cups={plan.cups}/>
+  <AlikeTiles cups={pouring.cups}/>
   <section class="panel summary">
-    <h2>"Round {round + 1}: {plan.cups.size} cups of {grams(cup.size)}"</h2>
+    <h2>"Round {round + 1}: {pouring.cups.size} cups of {grams(cup.size)}"</h2>
     <p class="method">
-      "Mix three corner batches, each of {grams(plan.batch_dry)} dry"
-      if @has_water { " with {grams(plan.batch_water)} of water" }
-      ". Then pour {grams(cup.size + plan.cup_water)} into each cup"
+      "Mix three corner batches, each of {grams(pouring.batch_dry)} dry"
+      if @has_water { " with {grams(pouring.batch_water)} of water" }
+      ". Then pour {grams(cup.size + pouring.cup_water)} into each cup"
       if @has_water {
-        ", which is {grams(cup.size)} dry with {grams(plan.cup_water)} of water"
+        ", which is {grams(cup.size)} dry with {grams(pouring.cup_water)} of water"
       }
       "."
     </p>
@@ -58,11 +94,11 @@ pub view PouredSheets(
     <Needs bases={bases} amounts={totals(shelf, @corners) + @water} scale={cup.scale}/>
   </section>
   <div class="sheets batches">
-    for batch in plan.batches key batch.sheet.label {
+    for batch in pouring.batches key batch.sheet.label {
       <SheetCard sheet={batch.sheet} scale={cup.scale}>
         view footer() {
           if @has_water {
-            <p class="water">"Then add "<b>{grams(plan.batch_water)}</b>" of water."</p>
+            <p class="water">"Then add "<b>{grams(pouring.batch_water)}</b>" of water."</p>
           }
           <p class="hint use">
             "The cups take {grams(batch.poured)}, and leave {grams(batch.left_over)}."
@@ -72,7 +108,7 @@ pub view PouredSheets(
     }
   </div>
   <Cups
-    cups={plan.cups}
+    cups={pouring.cups}
     names={corner_names}
     heading="Batch"
     scale={cup.scale}
