@@ -94,3 +94,11 @@ pub fn enter(tab: BrowserTab, field: Str, text: Str) {
 pub fn lines(tab: BrowserTab, label: Str) -> List<Text> {
   tab.texts(css("[aria-label='Sheet {label}'] li"))
 }
+
+pub fn open_sheets(notebook: Notebook) -> BrowserTab {
+  tab = open_with(notebook)
+  tab.click("Weigh")
+  tab
+}
+
+pub fn enter_batch(tab: BrowserTab, grams: Str) { enter(tab, "Dry batch in grams", grams) }

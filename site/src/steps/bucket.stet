@@ -5,9 +5,10 @@ import ../rules/notebook { Notebook, TileId }
 import ../rules/rough_cup { rough_lines }
 import ../rules/sheets { Sheet }
 import ../rules/weighing { Batch, BatchSize, Scale, Shelf }
+import ./batch_fields { BatchFields, BatchProblem }
 import ./blend_warning { BlendWarning, RoughCupWarning }
 import ./paper_title { PaperTitle }
-import ./sheet_card { BatchFields, BatchProblem, RoughWarning, SheetCard }
+import ./sheet_card { RoughWarning, SheetCard }
 
 pub view BucketDialog(shelf: Shelf, notebook: Notebook, id: TileId, on.close) {
   var size: BatchSize? = 5000

@@ -1,0 +1,1 @@
+.weighed { width: auto; margin: 0; padding-block: 0.5rem; }
