@@ -6,7 +6,7 @@ import ../rules/pouring { Pouring, corner_names }
 import ../rules/round_sheets { RoundSheets }
 import ../rules/sheets { Sheet, alike_labels, totals }
 import ../rules/weighing { Batch, Grams, Scale, Shelf }
-import ./sheet_card { RoughWarning, SheetCard }
+import ./sheet_card { MarkedWeightsWarning, SheetCard }
 import ./sheet_table { SheetTable }
 
 pub view AllSheets(
@@ -45,7 +45,7 @@ pub view AllSheets(
 view DrySheets(bases: Bases, round: Size, shelf: Shelf, cup: Batch, cups: [Sheet], is_table: Bool) {
   live names = shelf.materials.map(material => material.name)
 
-  <RoughWarning sheets={cups}/>
+  <MarkedWeightsWarning sheets={cups}/>
   <AlikeTiles cups={cups}/>
   <section class="panel summary">
     <h2>"Round {round + 1}: {cups.size} cups of {cup.scale.show(cup.size)} g"</h2>
@@ -72,7 +72,7 @@ view PouredSheets(
 
   fn grams(weight: Grams) -> Text { "{cup.scale.show(weight)} g" }
 
-  <RoughWarning sheets={@corners + copy pouring.cups}/>
+  <MarkedWeightsWarning sheets={@corners + copy pouring.cups}/>
   <AlikeBatches corners={@corners}/>
   <AlikeTiles cups={pouring.cups}/>
   <section class="panel summary">

@@ -12,6 +12,7 @@ pub view BlendWarning(notebook: Notebook, selected: TileId, doubts: [TileId]) {
   }
 }
 
+// Names what was rough in the tile's own cup, which a bucket's sheet wouldn't show.
 pub view RoughCupWarning(id: TileId, rough: RoughLines) {
   names = rough.portions.map(corner => "the portion of {corner}") + rough.materials
 

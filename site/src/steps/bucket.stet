@@ -8,7 +8,7 @@ import ../rules/weighing { Batch, BatchSize, Scale, Shelf }
 import ./batch_fields { BatchFields, BatchProblem }
 import ./blend_warning { BlendWarning, RoughCupWarning }
 import ./paper_title { PaperTitle }
-import ./sheet_card { RoughWarning, SheetCard }
+import ./sheet_card { MarkedWeightsWarning, SheetCard }
 
 pub view BucketDialog(shelf: Shelf, notebook: Notebook, id: TileId, on.close) {
   var size: BatchSize? = 5000
@@ -23,15 +23,15 @@ pub view BucketDialog(shelf: Shelf, notebook: Notebook, id: TileId, on.close) {
       <BatchFields size={edit @size} scale={edit @scale}/>
       if @batch is some(batch) {
         sheet = Sheet.of(shelf, id.label(), notebook.blend_at(id), batch)
-        <RoughWarning sheets={[sheet]}/>
+        <MarkedWeightsWarning sheets={[sheet]}/>
 
         // On the card, the warning can't be left behind on another page.
         <SheetCard sheet={sheet} scale={batch.scale}>
-          <Warnings shelf={shelf} notebook={notebook} id={id}/>
+          <TileCaveats shelf={shelf} notebook={notebook} id={id}/>
         </SheetCard>
       } else {
         <BatchProblem size={@size} scale={@scale}/>
-        <Warnings shelf={shelf} notebook={notebook} id={id}/>
+        <TileCaveats shelf={shelf} notebook={notebook} id={id}/>
       }
       <footer class="row screen-only">
         <button class="end" on.click={on.close()}>"Close"</button>
@@ -41,7 +41,8 @@ pub view BucketDialog(shelf: Shelf, notebook: Notebook, id: TileId, on.close) {
   </dialog.Dialog>
 }
 
-view Warnings(shelf: Shelf, notebook: Notebook, id: TileId) {
+// These are about the tile that was fired, so they hold for a bucket of any size.
+view TileCaveats(shelf: Shelf, notebook: Notebook, id: TileId) {
   <BlendWarning notebook={notebook} selected={id} doubts={bucket_doubts(notebook, id)}/>
   <RoughCupWarning id={id} rough={rough_lines(shelf, notebook, id)}/>
 }

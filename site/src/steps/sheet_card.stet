@@ -30,7 +30,8 @@ pub view SheetCard(
   </article>
 }
 
-pub view RoughWarning(sheets: [Sheet]) {
+// Counts the weights that are marked ≈ on the sheets that are showing.
+pub view MarkedWeightsWarning(sheets: [Sheet]) {
   count = sheets.sum(sheet => sheet.lines.count(line => line.is_rough))
 
   if count > 0 {
