@@ -1,6 +1,6 @@
 import json
 import test_tabs { BrowserTab, css, open_tab }
-import ../rules/bases { Bases }
+import ../rules/bases { Amount, Bases }
 import ../testing { base, lines, open_with, pick, stored_notebook, usual_notebook }
 
 with test_tabs

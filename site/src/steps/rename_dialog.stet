@@ -3,7 +3,7 @@ import unicode
 import ../questions { may_destroy }
 import ../rules/notebook { Notebook, RenameRefusal }
 import ../store
-import ./draft_dialog { DraftDialog }
+import ./guarded_dialog { GuardedDialog }
 
 table explain(refusal: RenameRefusal) -> Str {
   :blank   => "Enter a name for the material."
@@ -37,10 +37,10 @@ pub view RenameDialog(on.close) {
     await on.close()
   }
 
-  <DraftDialog
+  <GuardedDialog
     label="Rename a material"
     subject="this material's name"
-    is_edited={not @name.is_blank()}
+    has_typing={not @name.is_blank()}
     on.close={on.close()}
   >
     <form on.submit={submit()}>
@@ -61,7 +61,7 @@ pub view RenameDialog(on.close) {
         <button class="primary">"Save"</button>
       </footer>
     </form>
-  </DraftDialog>
+  </GuardedDialog>
 }
 
 fn refusal_of(take trial: Notebook, material: Str, name: Str) -> RenameRefusal? {

@@ -1,11 +1,11 @@
-// A dialog whose edits aren't dropped by Escape or a reload without a question.
+// A dialog whose typing isn't dropped by Escape or a reload without a question.
 import router
 import widgets/dialog
 
 // `subject` says what's being edited, as in "this glaze".
-pub view DraftDialog(label: Str, subject: Str, is_edited: Bool, children: view(), on.close) {
-  task guard_edits {
-    run while is_edited
+pub view GuardedDialog(label: Str, subject: Str, has_typing: Bool, children: view(), on.close) {
+  task guard_typing {
+    run while has_typing
 
     await router.ask_before_leaving("Leave without saving {subject}?")
   }
@@ -14,7 +14,7 @@ pub view DraftDialog(label: Str, subject: Str, is_edited: Bool, children: view()
   action escape() {
     skip if running
 
-    if not is_edited
+    if not has_typing
         or await dialog.confirm(
           "Discard the changes to {subject}?",
           accept: "Discard",

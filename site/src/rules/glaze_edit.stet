@@ -2,10 +2,10 @@
 import ./bases { Base }
 
 // A part of the glaze, its name or its rows, was edited if `typed` and `opened` differ in it.
-pub data Draft { opened: Base, typed: Base }
+pub data GlazeEdit { opened: Base, typed: Base }
 
 // Returns the saved glaze with just the edited parts put in.
-pub fn Draft.laid_over(self, saved: Base) -> Base {
+pub fn GlazeEdit.laid_over(self, saved: Base) -> Base {
   // What was edited here is never lost.
   claim if @typed.name != @opened.name { result.name == @typed.name }
   claim if @typed.ingredients != @opened.ingredients { result.ingredients == @typed.ingredients }
@@ -25,11 +25,11 @@ pub fn Draft.laid_over(self, saved: Base) -> Base {
   merged
 }
 
-pub fn Draft.clashes_in_name(self, saved: Base) -> Bool {
+pub fn GlazeEdit.clashes_in_name(self, saved: Base) -> Bool {
   all_differ(@opened.name, @typed.name, saved.name)
 }
 
-pub fn Draft.clashes_in_rows(self, saved: Base) -> Bool {
+pub fn GlazeEdit.clashes_in_rows(self, saved: Base) -> Bool {
   all_differ(@opened.ingredients, @typed.ingredients, saved.ingredients)
 }
 
