@@ -71,7 +71,7 @@ test "whatever is typed outlasts a reload, or else the browser asks first" {
 test "the corners' labels stay apart, even with the longest names" {
   name = each("Weathered Bronze Green 2", "W".repeat(24), "長石".repeat(100))
   var notebook = blank_notebook()
-  for corner in Corner.all { _ = notebook.set_base(corner, Base { name }) }
+  for corner in Corner.all { notebook.set_base(corner, Base { name }) }
 
   tab = open_with(notebook)
   for width in [360, 1280] {

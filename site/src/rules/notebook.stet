@@ -209,12 +209,18 @@ pub fn Notebook.would_lock(self, corner: Corner, base: Base) -> Bool {
   @is_settled() and not @is_locked(corner) and not base.ingredients.is_empty()
 }
 
-// Returns false if that would change a locked recipe. Its glaze can still be renamed.
-pub fn Notebook.set_base(edit self, corner: Corner, base: Base) -> Bool {
+// What a locked recipe is locked by. Unticking the cups wouldn't lift the first, so that's the one
+// that's given if both hold.
+pub type RecipeLock = results_or_later_rounds | weighed_cups
+
+// Fails if that would change a locked recipe. Its glaze can still be renamed.
+pub fn Notebook.set_base(edit self, corner: Corner, base: Base) {
   spec recipe = (old @bases).at(corner).ingredients
   spec is_free = not old @is_weighed and not (old self).is_under_way()
-  claim result == (is_free or recipe.is_empty() or recipe == base.ingredients)
-  claim if result { @bases.at(corner) == base } else { identical(self, old self) }
+  claim succeeds == (is_free or recipe.is_empty() or recipe == base.ingredients)
+  claim if succeeds { @bases.at(corner) == base } else { identical(self, old self) }
+  claim if fails :results_or_later_rounds { @is_under_way() }
+  claim if fails :weighed_cups { @is_weighed and not @is_under_way() }
   claim every other: Corner {
     other == corner or @bases.at(other) == (old @bases).at(other)
   }
@@ -226,9 +232,11 @@ pub fn Notebook.set_base(edit self, corner: Corner, base: Base) -> Bool {
   claim (old self).would_lock(corner, base) == (@is_locked(corner) and not was_locked)
   claim if was_locked { @is_locked(corner) }
 
-  if @is_locked(corner) and base.ingredients != @bases.at(corner).ingredients { return false }
+  if @is_locked(corner) and base.ingredients != @bases.at(corner).ingredients {
+    fail if @is_under_way() { RecipeLock.results_or_later_rounds } else { RecipeLock.weighed_cups }
+  }
+
   @bases.at(corner) = base
-  true
 }
 
 pub type RenameRefusal = blank | missing | taken

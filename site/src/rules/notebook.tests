@@ -19,14 +19,14 @@ test "a blend is found again at each level of zoom" {
 test "a result locks the recipes and the grid, until it's erased" {
   var notebook = Notebook(Bases { a: frit }, 6)
   notebook.paint(middle, :surface(:matte))
-  expect not notebook.set_base(:a, ash)
-  expect notebook.set_base(:a, Base { ..frit, name: "Clear" })
-  expect notebook.set_base(:b, ash)
+  expect notebook.set_base(:a, ash) fails RecipeLock.results_or_later_rounds
+  expect notebook.set_base(:a, Base { ..frit, name: "Clear" }) succeeds
+  expect notebook.set_base(:b, ash) succeeds
   notebook.resize_first_round(4)
   expect notebook.tiles_of(0).size == 28
 
   notebook.paint(middle, :eraser)
-  expect notebook.set_base(:a, ash)
+  expect notebook.set_base(:a, ash) succeeds
   notebook.resize_first_round(4)
   expect notebook.tiles_of(0).size == 15
 }
@@ -34,25 +34,31 @@ test "a result locks the recipes and the grid, until it's erased" {
 test "a second round locks the recipes too, and the first round can't be removed" {
   var notebook = Notebook(Bases { a: frit }, 6)
   _ = notebook.add_round(middle, 2, 6)
-  expect not notebook.set_base(:a, ash)
+  expect notebook.set_base(:a, ash) fails RecipeLock.results_or_later_rounds
   notebook.remove_last_round()
   notebook.remove_last_round()
-  expect notebook.rounds.size == 1 and notebook.set_base(:a, ash)
+  expect notebook.rounds.size == 1
+  expect notebook.set_base(:a, ash) succeeds
 }
 
 test "weighed cups lock the recipes and the grid, and unticking lifts no other lock" {
   var notebook = Notebook(Bases { a: frit, b: frit, c: frit }, 6)
   notebook.set_weighed(true)
-  expect not notebook.set_base(:a, ash) and not notebook.set_base(:a, Base {})
-  expect notebook.set_base(:a, Base { ..frit, name: "Clear" })
+  for base in [ash, Base {}] {
+    expect notebook.set_base(:a, base) fails RecipeLock.weighed_cups
+  }
+
+  expect notebook.set_base(:a, Base { ..frit, name: "Clear" }) succeeds
   notebook.resize_first_round(4)
   expect notebook.tiles_of(0).size == 28
 
   _ = notebook.add_round(middle, 2, 6)
+  expect notebook.set_base(:a, ash) fails RecipeLock.results_or_later_rounds
   notebook.set_weighed(false)
-  expect not notebook.is_weighed and not notebook.set_base(:a, ash)
+  expect not notebook.is_weighed
+  expect notebook.set_base(:a, ash) fails RecipeLock.results_or_later_rounds
   notebook.remove_last_round()
-  expect notebook.set_base(:a, ash)
+  expect notebook.set_base(:a, ash) succeeds
 }
 
 test "cups aren't weighed while a recipe is missing, and a file can't say that they are" {
@@ -297,7 +303,7 @@ test "whatever is done to a notebook, it reads back as it was saved" (changes: C
       :remove_round => notebook.remove_last_round()
       :set_weighed(is_weighed) => notebook.set_weighed(is_weighed)
       :set_recipe(corner, is_entered) => {
-        _ = notebook.set_base(corner, if is_entered { ash } else { Base {} })
+        notebook.set_base(corner, if is_entered { ash } else { Base {} }) catch _ {}
       }
       :rename_frit(name) => notebook.rename_material("Frit", name) catch _ { continue }
     }

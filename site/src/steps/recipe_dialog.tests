@@ -158,7 +158,7 @@ test "a name that another tab saves during the question of locking is kept, or a
   }
 
   tab.click("Save")
-  _ = notebook.set_base(:a, Base { name: "Liner" })
+  notebook.set_base(:a, Base { name: "Liner" })
   tab.store(:unsent, "notebook", json.encode(notebook), is_heard: false)
   tab.click("Save and lock")
   if name != "" { tab.click("Replace") }

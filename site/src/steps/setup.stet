@@ -5,7 +5,8 @@ import ../rules/notebook { Notebook }
 import ../store
 import ./next_round { TileCountField }
 import ./plate { PlatePanel }
-import ./recipe_dialog { RecipeDialog, RecipeList }
+import ./recipe_dialog { RecipeDialog }
+import ./recipe_list { RecipeList }
 import ./rename_dialog { RenameDialog }
 
 pub view SetupStep(notebook: Notebook) {

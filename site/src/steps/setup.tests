@@ -90,7 +90,7 @@ test "an edit is refused if another tab has painted a result meanwhile" {
 
 test "a recipe that's being typed outlasts whatever another tab saves" {
   var changed = blank_notebook()
-  _ = changed.set_base(:a, Base {})
+  changed.set_base(:a, Base {})
   _ = changed.add_round(changed.tiles_of(0)[0], 2, 2)
   tab = open_with(changed)
   for control in ["Set up", "Edit glaze A"] { tab.click(control) }
@@ -159,7 +159,7 @@ test "an amount with three decimals isn't rounded or saved, and the dialog gives
 test "a locked glaze can be renamed even if a material's name is padded or blank" {
   recipe: List<Ingredient> = [Ingredient { name: each(" Silica", "", " "), amount: 60 }]
   var notebook = blank_notebook()
-  _ = notebook.set_base(:a, Base { ingredients: recipe })
+  notebook.set_base(:a, Base { ingredients: recipe })
   notebook.paint(notebook.tiles_of(0)[0], :surface(:satin))
   tab = open_tab("/")
   choose_file(tab, "edited.json", json.encode(notebook))
@@ -175,12 +175,12 @@ type Recipe = List<Ingredient> where 1 <= it.size <= 5
 test "renaming a locked glaze changes its name and nothing else" (recipe: Recipe, corner: Corner) {
   set_time_limit(120s)
   var notebook = blank_notebook()
-  _ = notebook.set_base(corner, Base { ingredients: recipe })
+  notebook.set_base(corner, Base { ingredients: recipe })
   notebook.paint(notebook.tiles_of(0)[0], :surface(:satin))
   tab = open_with(notebook)
   rename(tab, corner, "Liner")
   expect tab.count(css("dialog")) == 0
-  expect notebook.set_base(corner, Base { name: "Liner", ingredients: recipe })
+  expect notebook.set_base(corner, Base { name: "Liner", ingredients: recipe }) succeeds
   expect stored_notebook(tab) == notebook
 }
 

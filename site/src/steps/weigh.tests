@@ -112,7 +112,7 @@ test "the table follows an Undo that takes a material away" {
 test "the screen has one table, in which a long name wraps and hides no weights" {
   name = each("Cobalt carbonate, the old tub from the top shelf", "W".repeat(4000))
   var notebook = blank_notebook()
-  _ = notebook.set_base(:a, Base { ingredients: [Ingredient { name, amount: 1 }] })
+  notebook.set_base(:a, Base { ingredients: [Ingredient { name, amount: 1 }] })
   tab = open_sheets(notebook)
   tab.resize(each(360, 1280), 800)
   tab.click("Table")
@@ -147,7 +147,7 @@ test "a printed table says which part is which, only if it's split" {
     each((2, ["Tile"]), (10, ["Part 1 of 2 Tile", "Part 2 of 2 Tile"]))
   var notebook = blank_notebook()
   ingredients = List.filled_by(count, i => Ingredient { name: "Frit {i}", amount: 1 })
-  _ = notebook.set_base(:a, Base { ingredients })
+  notebook.set_base(:a, Base { ingredients })
   tab = open_sheets(notebook)
   tab.click("Table")
   expect tab.texts(css("thead th:first-child")) == ["Tile"]
