@@ -14,6 +14,9 @@ import ./store
 // This gives 21 tiles in steps of 20%, which is the usual first triangle.
 const first_divisions = 5
 
+// What can take the notebook's place.
+type Replacement = blank | same_glazes | example | file(Notebook)
+
 var files_read = 0
 
 pub view NotebookMenu() {
@@ -21,13 +24,9 @@ pub view NotebookMenu() {
     view label() {
       <Icon name={icons.notebook}/><span class="wide-only">"Notebook"</span>
     }
-    <menus.MenuItem on.click={replace_with(Notebook(Bases {}, first_divisions), :setup)}>
-      "New notebook"
-    </menus.MenuItem>
-    <menus.MenuItem on.click={start_with_same_glazes()}>"New, with these glazes"</menus.MenuItem>
-    <menus.MenuItem on.click={replace_with(example_notebook(), :choose)}>
-      "Show the example"
-    </menus.MenuItem>
+    <menus.MenuItem on.click={replace_with(:blank)}>"New notebook"</menus.MenuItem>
+    <menus.MenuItem on.click={replace_with(:same_glazes)}>"New, with these glazes"</menus.MenuItem>
+    <menus.MenuItem on.click={replace_with(:example)}>"Show the example"</menus.MenuItem>
     <menus.MenuItem on.click={download()}>"Save to a file"</menus.MenuItem>
     <menus.MenuItem on.click={Window.click_match("#notebook-file", 0)}>
       "Open a file…"
@@ -52,22 +51,22 @@ pub view NotebookMenu() {
   />
 }
 
-fn start_with_same_glazes() {
-  store.catch_up()
-  var fresh = Notebook(store.notebook.bases, first_divisions)
-  fresh.target = store.notebook.target
-  replace_with(fresh, :setup)
-}
-
-action replace_with(notebook: Notebook, step: Step) {
+action replace_with(replacement: Replacement) {
   skip if running
 
-  await ask_and_replace(notebook, step)
+  await ask_and_replace(replacement)
 }
 
-fn ask_and_replace(notebook: Notebook, step: Step) {
-  store.catch_up()
-  if store.notebook != example_notebook() {
+fn ask_and_replace(take replacement: Replacement) {
+  leaving = store.newest()
+  (notebook, step): (Notebook, Step) = match take replacement {
+    :blank => (Notebook(Bases {}, first_divisions), :setup)
+    :same_glazes => (with_same_glazes(leaving), :setup)
+    :example => (example_notebook(), :choose)
+    :file(opened) => (opened, :choose)
+  }
+
+  if leaving != example_notebook() {
     detail = "This browser keeps one notebook. To keep this one too, save it to a file first."
     if not await may_destroy("Replace this notebook?", "Replace", detail: detail) { return }
   }
@@ -77,12 +76,18 @@ fn ask_and_replace(notebook: Notebook, step: Step) {
   place.show_step(step)
 }
 
+fn with_same_glazes(notebook: Notebook) -> Notebook {
+  var fresh = Notebook(notebook.bases, first_divisions)
+  fresh.target = notebook.target
+  fresh
+}
+
 action open_file(file: File) {
   queue if running
 
   text = await Files.read_text(file)
   if text is some(contents) and json.try_decode<Notebook>(contents) is some(notebook) {
-    await ask_and_replace(notebook, :choose)
+    await ask_and_replace(:file(notebook))
   } else {
     toasts.show("That file isn't a glaze notebook.", kind: :error)
   }

@@ -1,11 +1,17 @@
 // The notebook as it's saved in this browser, with Undo and Redo.
+//
+// A tab that the browser has frozen misses the others' saves. So `notebook` is only what this tab
+// shows, and a handler that has something to check before it saves asks for `newest()`. Whatever
+// saves here catches up first.
 import page
 import storage
 import extra/undo
 import ./rules/example { example_notebook }
 import ./rules/notebook { Notebook }
 
-pub data Version { notebook: Notebook, opening: Text }
+// All that Undo puts back. With its `opening`, a step back into a notebook that was replaced counts
+// as another notebook, and not as an edit of this one.
+pub type Version { notebook: Notebook, opening: Text }
 
 var history = undo.History<Version>.new(max_steps: 200)
 
@@ -28,8 +34,7 @@ pub live has_older_copy = @earlier.found is not none
 pub live can_undo = @history.can_undo()
 pub live can_redo = @history.can_redo()
 
-// A frozen tab misses the others' saves, so call this before acting on what the notebook holds.
-pub fn catch_up() {
+fn catch_up() {
   @saved.read_again()
   @saved_opening.read_again()
 }
@@ -39,6 +44,21 @@ task catch_up_when_shown {
     await Window.wait_for(["visibilitychange"])
     catch_up()
   }
+}
+
+// Returns the notebook as any tab last saved it, which this one then shows.
+pub fn newest() -> Notebook {
+  catch_up()
+  @notebook
+}
+
+// Returns what this tab shows, without catching up.
+pub fn shown_version() -> Version { Version { notebook: @notebook, opening: @opening } }
+
+// Whether any tab has changed or replaced the notebook, heard of or not.
+pub fn has_changed_since(version: Version) -> Bool {
+  catch_up()
+  shown_version() != version
 }
 
 // Returns whether anything changed. With `joins_last`, Undo takes this back along with the change
@@ -63,7 +83,7 @@ pub fn change_round(
 }
 
 fn apply(make_change: pure fn(edit Notebook), joins_last: Bool) -> Bool {
-  before = current()
+  before = shown_version()
   @saved.change(make_change)
   if @notebook == before.notebook { return false }
 
@@ -79,17 +99,15 @@ pub fn open(next: Notebook) {
 
 pub fn step_back() {
   catch_up()
-  var version = current()
+  var version = shown_version()
   if @history.undo(edit version) { restore(version) }
 }
 
 pub fn step_forward() {
   catch_up()
-  var version = current()
+  var version = shown_version()
   if @history.redo(edit version) { restore(version) }
 }
-
-pub fn current() -> Version { Version { notebook: @notebook, opening: @opening } }
 
 fn restore(version: Version) {
   @saved.set(version.notebook)

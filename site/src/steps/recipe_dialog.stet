@@ -29,15 +29,15 @@ pub view RecipeDialog(notebook: Notebook, corner: Corner, on.close) {
   action save(change: GlazeEdit, may_lock: Bool) {
     skip if running
 
-    store.catch_up()
-    latest = copy store.notebook.bases.at(corner)
-    base = change.laid_over(latest)
+    newest = store.newest()
+    saved = newest.bases.at(corner)
+    base = change.laid_over(saved)
     (@problem, @about_to_lock) = (none, none)
-    if lock_against(store.notebook, corner, base) is some(lock) {
+    if lock_against(newest, corner, base) is some(lock) {
       @problem = explain_lock(lock)
-    } else if store.notebook.would_lock(corner, base) and not may_lock {
+    } else if newest.would_lock(corner, base) and not may_lock {
       @about_to_lock = change
-    } else if await may_replace(corner, change, latest) {
+    } else if await may_replace(corner, change, saved) {
       save_base(corner, base)
       await on.close()
     }

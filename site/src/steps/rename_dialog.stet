@@ -22,10 +22,10 @@ pub view RenameDialog(on.close) {
     skip if running
 
     (material, typed) = (copy @materials[@picked], unicode.trim(@name))
-    store.catch_up()
-    @problem = refusal_of(store.notebook, material, typed)
+    newest = store.newest()
+    @problem = refusal_of(newest, material, typed)
     if @problem is not none { return }
-    if store.notebook.bases.would_join(material, typed) {
+    if newest.bases.would_join(material, typed) {
       detail = "“{typed}” is already a material, so the sheets would weigh the two as one."
       if not await may_destroy("Join {material} with {typed}?", "Join", detail: detail) { return }
     }
