@@ -1,5 +1,4 @@
 import icons { Icon }
-import json
 import widgets/dialog
 import widgets/shortcuts
 import widgets/tabs
@@ -68,8 +67,7 @@ view Page() {
 
 // A step starts afresh with each round, apart from Set up, where a recipe may be half typed.
 view OpenStep(notebook: Notebook, round: Size) {
-  // A round's number can pass to other blends, or to another notebook.
-  identity = "{store.opening} {round} {json.encode(notebook.rounds[round].triangle)}"
+  identity = store.identity_of(notebook, round)
 
   match place.step {
     :setup => <SetupStep notebook={notebook}/>

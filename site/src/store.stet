@@ -8,10 +8,15 @@ import storage
 import extra/undo
 import ./rules/example { example_notebook }
 import ./rules/notebook { Notebook }
+import ./rules/triangle { Triangle }
 
 // All that Undo puts back. With its `opening`, a step back into a notebook that was replaced counts
 // as another notebook, and not as an edit of this one.
 pub type Version { notebook: Notebook, opening: Text }
+
+// Tells a round from any other that has had its number, which can pass to other blends or to
+// another notebook. There's no triangle if the round has been deleted.
+pub type RoundIdentity { opening: Text, round: Size, triangle: Triangle? }
 
 var history = undo.History<Version>.new(max_steps: 200)
 
@@ -27,7 +32,7 @@ live saved_opening = storage.slot("opening", "", shows_notice: false)
 pub live notebook = @saved.value
 
 // This changes when one notebook takes another's place, in any tab, and not when one is edited.
-pub live opening = @saved_opening.value
+live opening = @saved_opening.value
 
 pub live is_unreadable = @saved.is_unreadable or (@saved.found is none and @earlier.is_unreadable)
 pub live has_older_copy = @earlier.found is not none
@@ -68,18 +73,30 @@ pub fn change(make_change: pure fn(edit Notebook), joins_last: Bool = false) -> 
   apply(make_change, joins_last)
 }
 
-// Changes a round of `shown`, the notebook as it was drawn. If this tab has missed that the round
-// is gone, nothing changes, even if another round now has its number.
+// Identifies a round of `shown`, the notebook as this tab drew it.
+pub fn identity_of(shown: Notebook, round: Size) -> RoundIdentity {
+  RoundIdentity(@opening, shown, round)
+}
+
+fn RoundIdentity.new(opening: Text, notebook: Notebook, round: Size) -> RoundIdentity {
+  RoundIdentity { opening, round, triangle: notebook.rounds.get(round)?.triangle }
+}
+
+// Changes a round of `shown`, but only if it's still the same round once this tab has caught up.
 pub fn change_round(
   shown: Notebook,
   round: Size,
   make_change: pure fn(edit Notebook),
   joins_last: Bool = false,
 ) -> ignorable Bool {
-  (shown_opening, triangle) = (copy @opening, copy shown.rounds[round].triangle)
+  drawn = identity_of(shown, round)
   catch_up()
-  if @opening != shown_opening { return false }
-  apply(it => if it.rounds.get(round)?.triangle == triangle { make_change(edit it) }, joins_last)
+
+  // A change is run again if another tab saves meanwhile, so it can't read a var.
+  newest_opening = copy @opening
+  apply(it => {
+    if RoundIdentity(newest_opening, it, round) == drawn { make_change(edit it) }
+  }, joins_last)
 }
 
 fn apply(make_change: pure fn(edit Notebook), joins_last: Bool) -> Bool {
