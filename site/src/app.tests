@@ -1,7 +1,8 @@
 import test_tabs { css, open_tab }
 import ./rules/bases { Base }
 import ./rules/blend { Corner }
-import ./testing { blank_notebook, open_with }
+import ./rules/samples { named_mixed_case_notebook }
+import ./testing { open_with }
 
 with test_tabs
 
@@ -52,7 +53,7 @@ test "whatever is typed outlasts a reload, or else the browser asks first" {
   ]
 
   (way_there, fields) = screens[each(0..7)]
-  tab = open_with(blank_notebook())
+  tab = open_with(named_mixed_case_notebook(tiles: 15))
   for control in way_there { tab.click(control) }
 
   // A field that's added to a screen has to be added here. A dialog covers the title's field.
@@ -70,7 +71,7 @@ test "whatever is typed outlasts a reload, or else the browser asks first" {
 
 test "the corners' labels stay apart, even with the longest names" {
   name = each("Weathered Bronze Green 2", "W".repeat(24), "長石".repeat(100))
-  var notebook = blank_notebook()
+  var notebook = named_mixed_case_notebook(tiles: 15)
   for corner in Corner.all { notebook.set_base(corner, Base { name }) }
 
   tab = open_with(notebook)

@@ -1,7 +1,6 @@
 import test_tabs { BrowserTab, css, open_tab }
-import ./testing {
-  blank_notebook, choose_file, fired_notebook, open_with, pick, stored_notebook, usual_notebook,
-}
+import ./rules/samples { fired_notebook, named_mixed_case_notebook, usual_notebook }
+import ./testing { choose_file, open_with, pick, stored_notebook }
 
 with test_tabs
 
@@ -48,9 +47,12 @@ test "a file is named for the notebook's title, if it has one" {
 test "a file can replace real work, however its field was reached, and again after Cancel" {
   tab = open_with(fired_notebook())
   is_by_menu = each(true, false)
-  for (answer, kept) in [("Cancel", fired_notebook()), ("Replace", blank_notebook())] {
+  for (answer, kept) in [
+    ("Cancel", fired_notebook()),
+    ("Replace", named_mixed_case_notebook(tiles: 15)),
+  ] {
     if is_by_menu { pick(tab, "Open a file…") }
-    choose_file(tab, "blank.json", json.encode(blank_notebook()))
+    choose_file(tab, "blank.json", json.encode(named_mixed_case_notebook(tiles: 15)))
     tab.click(answer)
     expect stored_notebook(tab) == kept
   }
@@ -175,7 +177,7 @@ test "however one notebook takes another's place, it opens on its own safest ble
   samples: List<(Notebook, List<Text>)> = [
     (fired_notebook(), ["15"]),
     (example_notebook(), ["25"]),
-    (blank_notebook(), []),
+    (named_mixed_case_notebook(tiles: 15), []),
   ]
   (leaving, arriving, arrival) = (samples[each(0..3)].0, samples[each(0..3)], each(Arrival.all))
 

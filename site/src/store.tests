@@ -3,9 +3,8 @@ import test_tabs { BrowserTab, css, open_blank_tab, role }
 import ./rules/bases { Bases }
 import ./rules/mixing { Mixing }
 import ./rules/notebook { TileId }
-import ./testing {
-  blank_notebook, enter, fired_notebook, open_with, stored_notebook, tile_label, usual_notebook,
-}
+import ./rules/samples { fired_notebook, named_mixed_case_notebook, usual_bases, usual_notebook }
+import ./testing { enter, open_with, stored_notebook, tile_label }
 
 with test_tabs
 
@@ -47,7 +46,7 @@ fn open_frozen(seen: Notebook, missed: Notebook) -> BrowserTab {
 }
 
 test "undoing one tile doesn't erase what another tab painted unheard" {
-  tab = open_frozen(blank_notebook(), fired_notebook())
+  tab = open_frozen(named_mixed_case_notebook(tiles: 15), fired_notebook())
   tab.press_in(css("#tile-2"), "enter")
   tab.click("Undo")
   expect tab.stored(:unsent, "notebook") == json.encode(fired_notebook())
@@ -61,7 +60,7 @@ test "a tab that still shows the example asks before it replaces real work" {
 }
 
 test "a tab that comes back into view shows what it missed" {
-  tab = open_with(blank_notebook())
+  tab = open_with(named_mixed_case_notebook(tiles: 15))
   tab.hide()
   tab.store(:unsent, "notebook", json.encode(fired_notebook()), is_heard: false)
   tab.show()
@@ -73,11 +72,11 @@ type Turns = List<Turn> where it.size <= 10
 
 test "whatever this tab does, another's results stay, heard of or not" (turns: Turns) {
   set_time_limit(120s)
-  tab = open_with(blank_notebook())
+  tab = open_with(named_mixed_case_notebook(tiles: 15))
   tab.click("Paint")
 
   // Each turn has a tile of its own.
-  tiles = blank_notebook().tiles_of(0)
+  tiles = named_mixed_case_notebook(tiles: 15).tiles_of(0)
   var theirs = List<TileId>()
   for i, turn in turns {
     match turn {
@@ -99,7 +98,7 @@ test "whatever this tab does, another's results stay, heard of or not" (turns: T
 }
 
 test "what couldn't be saved for lack of room is kept, and goes with the next save" {
-  tab = open_with(blank_notebook())
+  tab = open_with(named_mixed_case_notebook(tiles: 15))
   tab.click("Paint")
   tab.set_storage_full(true)
   for number in 1..=3 { tab.press_in(css("#tile-{number}"), "enter") }
@@ -143,7 +142,7 @@ type Missed = deleted | laid_out_elsewhere | resized | replaced_by_alike | repla
 type Work = key | click | batch | scale | way | water | batch_and_reload | lay_out
 
 fn poured_rounds(count: Int) -> Notebook {
-  var made = Notebook(usual_notebook().bases, 3)
+  var made = Notebook(usual_bases, 3)
   made.set_mixing(0, Mixing { way: :corner_batches })
   if count > 1 { _ = made.add_round(made.tiles_of(0)[4], 2, 4) }
   made

@@ -1,7 +1,7 @@
 import colors
 import ./bases { Amount }
+import ./samples { base, shelf_of }
 import ./sheets { Sheet }
-import ./weighing { Shelf }
 
 const frit = Base { ingredients: [Ingredient { name: "Frit", amount: 100 }] }
 const ash = Base { ingredients: [Ingredient { name: "Ash", amount: 100 }] }
@@ -75,14 +75,10 @@ test "a notebook from before the mark isn't weighed" {
   expect not older.contains("weighed") and json.try_decode<Notebook>(older) == notebook
 }
 
-fn recipe(rows: [(Str, Amount)]) -> Base {
-  Base { ingredients: rows.map(it => Ingredient { name: it.0, amount: it.1 }) }
-}
-
 const clays = Bases {
-  a: recipe([("Ball clay", 30), ("Silica", 60), ("ball clay", 10)]),
-  b: recipe([("silica", 1), ("Whiting", 3)]),
-  c: recipe([("BALLCLAY", 199), ("Cobalt", 1)]),
+  a: base([("Ball clay", 30), ("Silica", 60), ("ball clay", 10)]),
+  b: base([("silica", 1), ("Whiting", 3)]),
+  c: base([("BALLCLAY", 199), ("Cobalt", 1)]),
 }
 
 type Lock = weighed | painted | zoomed
@@ -102,8 +98,8 @@ test "a rename reaches every spelling of its material, under any lock" {
   lock = each(Lock.all)
   var notebook = locked(clays, lock)
   notebook.rename_material("Ball clay", "\u{a0} OM4\t")
-  a = recipe([("OM4", 30), ("Silica", 60), ("OM4", 10)])
-  expect notebook == locked(Bases { ..clays, a, c: recipe([("OM4", 199), ("Cobalt", 1)]) }, lock)
+  a = base([("OM4", 30), ("Silica", 60), ("OM4", 10)])
+  expect notebook == locked(Bases { ..clays, a, c: base([("OM4", 199), ("Cobalt", 1)]) }, lock)
   notebook.rename_material("OM4", "om 4")
   expect notebook.bases.material_names() == ["om 4", "Silica", "Whiting", "Cobalt"]
 }
@@ -122,7 +118,7 @@ test "two materials can be joined only until the recipes are locked" {
 
   notebook = Notebook(clays, 6)
   notebook.rename_material("Cobalt", name)
-  expect notebook.bases == Bases { ..clays, c: recipe([("BALLCLAY", 199), (name.trim(), 1)]) }
+  expect notebook.bases == Bases { ..clays, c: base([("BALLCLAY", 199), (name.trim(), 1)]) }
   expect notebook.bases.material_names() == ["Ball clay", "Silica", "Whiting"]
 }
 
@@ -133,7 +129,7 @@ type Rows = List<(Spelling, Amount)> where 1 <= it.size <= 4
 type Renames = List<(Spelling, Spelling)> where it.size <= 6
 
 fn weights(notebook: Notebook) -> List<List<Int>> {
-  shelf = Shelf.of(notebook.bases) else panic("all three have recipes")
+  shelf = shelf_of(notebook.bases)
   notebook.all_tiles().map(id => {
     sheet = Sheet.of(shelf, id.label(), notebook.blend_at(id), notebook.rounds[id.round].batch)
     sheet.lines.map(line => line.weight.units)
@@ -145,7 +141,7 @@ test "no rename moves a weight on a locked notebook's sheets" (
   lock: Lock,
   renames: Renames,
 ) {
-  glazes = [rows.0, rows.1, rows.2].map(it => recipe(it.map(row => (spellings[row.0], row.1))))
+  glazes = [rows.0, rows.1, rows.2].map(it => base(it.map(row => (spellings[row.0], row.1))))
   var notebook = locked(Bases { a: glazes[0], b: glazes[1], c: glazes[2] }, lock)
   before = weights(notebook)
   for (material, name) in renames {

@@ -1,5 +1,5 @@
+import ./samples { shelf_of, untidy_bases }
 import ./triangle { Divisions, Zoom }
-import ./weighing { shelf_of, simple_bases }
 
 test water_for {
   Batch { size: 100, scale: :tenth }, 80          => 80
@@ -36,7 +36,7 @@ fn first_round(
   water: WaterPercent,
   spare: SparePercent,
 ) -> Pouring {
-  Pouring.of(shelf_of(simple_bases()), Notebook(simple_bases(), divisions), 0, cup, water, spare)
+  Pouring.of(shelf_of(untidy_bases), Notebook(untidy_bases, divisions), 0, cup, water, spare)
 }
 
 test "the batches are the fewest whole cups that cover the rounded portions" {
@@ -101,7 +101,7 @@ test "a finer round agrees with a plain model" (
   zoom: Zoom,
   divisions: Divisions,
 ) {
-  var notebook = Notebook(simple_bases(), 6)
+  var notebook = Notebook(untidy_bases, 6)
   _ = notebook.add_round(notebook.tiles_of(0)[focus % 28], zoom, divisions)
   step = scale.step
   dry_steps = 100.ceil_div(step.units) + Int(extra_steps) % 10_000
@@ -115,7 +115,7 @@ test "a finer round agrees with a plain model" (
   while poured.any(steps => steps * (100 + spare) > count * wet_steps * 100) { count += 1 }
 
   batch_wet = step * (count * wet_steps)
-  pouring = Pouring.of(shelf_of(simple_bases()), notebook, 1, cup, water, spare) catch refusal {
+  pouring = Pouring.of(shelf_of(untidy_bases), notebook, 1, cup, water, spare) catch refusal {
     expect refusal.weight == batch_wet and batch_wet > 100_000
     return
   }

@@ -1,6 +1,6 @@
 import ./bases { Amount, Base, Ingredient, max_ingredients }
 import ./blend { whole }
-import ./weighing { Scale, base, shelf_of }
+import ./samples { base, shelf_of }
 
 const pure_a = Blend { a: whole, b: 0, c: 0 }
 

@@ -1,25 +1,11 @@
 import ./bases { Amount, Base, Ingredient }
 import ./blend { whole }
-
-pub fn base(ingredients: [(Str, Amount)]) -> Base {
-  Base { ingredients: ingredients.map(((name, amount)) => Ingredient { name, amount }) }
-}
-
-// These have different totals, and spell what they share in different ways.
-pub fn simple_bases() -> Bases {
-  Bases {
-    a: base([("Silica", 60), ("Ball clay", 40)]),
-    b: base([(" silica", 1), ("Whiting", 3)]),
-    c: base([("BALL  CLAY", 150), ("Cobalt", 1), ("ball clay", 49)]),
-  }
-}
-
-pub fn shelf_of(bases: Bases) -> Shelf { Shelf.of(bases) else panic("each base has a recipe") }
+import ./samples { base, shelf_of, untidy_bases }
 
 const thirds = Blend { a: whole / 3, b: whole / 3, c: whole / 3 }
 
 test "shared ingredients merge, whatever their case and spacing" {
-  expect shelf_of(simple_bases()).materials == [
+  expect shelf_of(untidy_bases).materials == [
     Material { name: "Silica", a: 6000, b: 100 },
     Material { name: "Ball clay", a: 4000, c: 19_900 },
     Material { name: "Whiting", b: 300 },
@@ -28,7 +14,7 @@ test "shared ingredients merge, whatever their case and spacing" {
 }
 
 test "bases are blended by dry weight, whatever their recipes add up to" {
-  shelf = shelf_of(simple_bases())
+  shelf = shelf_of(untidy_bases)
   blend = Blend { a: whole / 2, b: whole * 3 / 10, c: whole / 5 }
   expect shelf.weigh(blend, Batch { size: 100, scale: :tenth }) == [37.5, 39.9, 22.5, 0.1]
 
@@ -36,7 +22,7 @@ test "bases are blended by dry weight, whatever their recipes add up to" {
   expect shelf.weigh(thirds, Batch { size: 100, scale: :one }) == [28, 47, 25, 0]
 }
 
-expect Shelf.of(Bases { ..simple_bases(), b: Base {} }) is none
+expect Shelf.of(Bases { ..untidy_bases, b: Base {} }) is none
 
 expect Scale.all.map(scale => scale.show(scale.step * 3))
   == ["0.03", "0.06", "0.15", "0.3", "0.6", "1.5", "3", "6", "15"]

@@ -1,6 +1,7 @@
 import test_tabs { BrowserTab, css }
 import ../rules/bases { Bases }
-import ../testing { blank_notebook, enter, lines, open_corner_batches, usual_notebook }
+import ../rules/samples { named_mixed_case_bases, usual_bases }
+import ../testing { enter, lines, open_corner_batches }
 
 with test_tabs
 
@@ -52,7 +53,7 @@ test "powders get no water, and their batches go by the rounded portions" {
 }
 
 test "water that rounds to nothing gives the sheets for powders" {
-  tab = open_corner_batches(usual_notebook().bases)
+  tab = open_corner_batches(usual_bases)
   tab.type("Scale reads to", "5 g")
   enter(tab, "Water, % of dry weight", "2")
   expect tab.texts(css(".method, .stir, .water"))
@@ -130,7 +131,7 @@ test "the table has each cup's portions, after the batches" {
 }
 
 test "batches that weigh out the same are named, and still have their sheets" {
-  Bases { a, b, c } = blank_notebook().bases
+  Bases { a, b, c } = named_mixed_case_bases
   (bases, names) = each(
     (Bases { a, b: a, c }, "1-Top and 1-Left"),
     (Bases { a: c, b, c }, "1-Top and 1-Right"),

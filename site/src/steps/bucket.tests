@@ -3,9 +3,12 @@ import json
 import test_tabs { BrowserTab, css, open_tab }
 import ../rules/bases { Bases }
 import ../rules/mixing { Mixing }
+import ../rules/samples {
+  base, fired_notebook, named_mixed_case_bases, named_mixed_case_notebook, usual_notebook,
+}
 import ../rules/tile { Brush, Fault, Surface }
 import ../rules/weighing { Grams }
-import ../testing { base, blank_notebook, fired_notebook, lines, open_with, usual_notebook }
+import ../testing { lines, open_with }
 
 with test_tabs
 
@@ -53,7 +56,7 @@ test "a bucket of the safest blend stays that blend when another tab paints its 
 
 // Two rounds of six tiles. Only 1-1, 1-2 and 2-1 have succeeded, and 2-1 is the blend of 1-1.
 fn few_successes() -> Notebook {
-  var notebook = Notebook(blank_notebook().bases, 2)
+  var notebook = Notebook(named_mixed_case_bases, 2)
   refired = notebook.add_round(notebook.tiles_of(0)[0], 2, 2)
   for id in [notebook.tiles_of(0)[0], notebook.tiles_of(0)[1], refired] {
     notebook.paint(id, :color(notebook.target.color))
@@ -103,7 +106,7 @@ test "no painting changes an open bucket's tile or weights, or closes it" (
 }
 
 test "a bucket closes, and stays closed, once its label means another blend" {
-  var notebook = blank_notebook()
+  var notebook = named_mixed_case_notebook(tiles: 15)
   tab = open_with(notebook)
   tab.press_in(css("#tile-5"), "enter")
   tab.click("Mix a bucket of this")
@@ -225,9 +228,9 @@ test "a bucket names just what's marked on the sheets behind its tile, each once
   set_time_limit(120s)
   var notebook = Notebook(
     Bases {
-      a: base("", [("Silica", 90), ("Tin", 3)]),
-      b: base("", [("Clay", 80), ("Tin", 2), ("Rutile", 7)]),
-      c: base("", [("Clay", 199), ("Cobalt", 1)]),
+      a: base([("Silica", 90), ("Tin", 3)]),
+      b: base([("Clay", 80), ("Tin", 2), ("Rutile", 7)]),
+      c: base([("Clay", 199), ("Cobalt", 1)]),
     },
     3,
   )

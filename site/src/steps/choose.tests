@@ -1,6 +1,7 @@
 import test_tabs { BrowserTab, css, open_tab }
 import ../board/layout
-import ../testing { blank_notebook, fired_notebook, open_with }
+import ../rules/samples { fired_notebook, named_mixed_case_notebook }
+import ../testing { open_with }
 
 with test_tabs
 
@@ -75,7 +76,7 @@ test "the overlap follows what's wanted, and each change is one step of Undo" {
 }
 
 test "a round with no results picks nothing, and points to painting" {
-  tab = open_with(blank_notebook())
+  tab = open_with(named_mixed_case_notebook(tiles: 15))
   expect tab.texts(css(".legend b")) == ["0", "0", "0", "0 tiles"]
   tab.click("Paint the results")
   tab.press_in(css("#tile-1"), "enter")
@@ -117,7 +118,7 @@ test "each drag of the tolerance is one step of Undo" {
 }
 
 test "with no failure anywhere, a margin still ends past a finer triangle's edge" {
-  var notebook = blank_notebook()
+  var notebook = named_mixed_case_notebook(tiles: 15)
   _ = notebook.add_round(notebook.tiles_of(0)[0], 2, 2)
   for id in notebook.all_tiles() {
     notebook.paint(id, :color(notebook.target.color))

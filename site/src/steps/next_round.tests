@@ -1,5 +1,6 @@
 import test_tabs { BrowserTab, css, open_tab }
-import ../testing { fired_notebook, open_with }
+import ../rules/samples { fired_notebook }
+import ../testing { open_with }
 
 with test_tabs
 

@@ -1,11 +1,12 @@
 import json
 import test_tabs { BrowserTab, css, open_blank_tab, open_tab }
-import ../testing { blank_notebook, open_with, tile_label }
+import ../rules/samples { usual_notebook }
+import ../testing { open_with, tile_label }
 
 with test_tabs
 
 fn open_blank() -> BrowserTab {
-  tab = open_with(blank_notebook())
+  tab = open_with(usual_notebook(tiles: 15))
   tab.click("Paint")
   tab
 }
@@ -95,7 +96,7 @@ test "the keyboard can move left, and redo" {
 }
 
 test "paint lands on the round that's open, and not on the same blend in another" {
-  var notebook = blank_notebook()
+  var notebook = usual_notebook(tiles: 15)
   _ = notebook.add_round(notebook.tiles_of(0)[0], 2, 2)
   tab = open_with(notebook)
   tab.click("Paint")
@@ -132,7 +133,7 @@ fn open_on_phone() -> BrowserTab {
   tab.add_touch_screen()
   tab.resize(390, 740)
   tab.visit("/")
-  tab.store(:unsent, "notebook", json.encode(blank_notebook()))
+  tab.store(:unsent, "notebook", json.encode(usual_notebook(tiles: 15)))
   tab.click("Paint")
   tab
 }

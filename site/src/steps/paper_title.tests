@@ -1,9 +1,10 @@
 import test_tabs { css }
-import ../testing { blank_notebook, open_with }
+import ../rules/samples { usual_notebook }
+import ../testing { open_with }
 
 test "a printout has the title, unless it's blank, and the screen doesn't repeat it"
     with test_tabs {
-  var notebook = blank_notebook()
+  var notebook = usual_notebook(tiles: 15)
   notebook.title = each("Harbor plates", " ")
   tab = open_with(notebook)
   tab.click(css("#tile-1"))

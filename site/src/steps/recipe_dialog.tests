@@ -1,7 +1,8 @@
 import json
 import test_tabs { BrowserTab, css, open_tab }
 import ../rules/bases { Amount, Bases }
-import ../testing { base, lines, open_with, pick, stored_notebook, usual_notebook }
+import ../rules/samples { base, usual_bases, usual_notebook }
+import ../testing { lines, open_with, pick, stored_notebook }
 
 with test_tabs
 
@@ -20,7 +21,7 @@ fn save_with_tin(name: Str) {
   other.click("Save")
 }
 
-const liner_with_tin = base("Liner", [("Silica", 55), ("Clay", 40), ("Tin", 5)])
+const liner_with_tin = base([("Silica", 55), ("Clay", 40), ("Tin", 5)], name: "Liner")
 
 test "saving only a name keeps the recipe that another tab has saved" {
   tab = edit_glaze(open_with(usual_notebook()), "A")
@@ -39,7 +40,7 @@ test "saving only a name keeps another tab's rename of a material" {
   other.type("New name", "Grolleg")
   other.click("Save")
   tab.click("Save")
-  expect stored_notebook(tab).bases.c == base("Blue", [("Grolleg", 199), ("Cobalt", 1)])
+  expect stored_notebook(tab).bases.c == base([("Grolleg", 199), ("Cobalt", 1)], name: "Blue")
   tab.click("Weigh")
   expect lines(tab, "1-5")
     == ["Silica 41.0 41.0", "Grolleg 43.9 84.9", "Whiting 15.0 99.9", "Cobalt 0.1 100.0"]
@@ -57,7 +58,7 @@ test "rows replace another tab's only after a question, and leave its name for t
 
   for control in ["Save", "Replace"] { tab.click(control) }
   expect tab.count(css("dialog")) == 0
-  expect stored_notebook(tab).bases.a == base("Liner", [("Silica", 65), ("Clay", 40)])
+  expect stored_notebook(tab).bases.a == base([("Silica", 65), ("Clay", 40)], name: "Liner")
 }
 
 // Each part of the glaze opens as version 0.
@@ -65,11 +66,14 @@ type Version = Int where 0 <= it <= 2
 data Versions { name: Version, rows: Version }
 
 fn glaze(versions: Versions) -> Base {
-  base("Glaze {versions.name}", [("Silica", Amount.units(6000 + versions.rows)), ("Clay", 40)])
+  base(
+    [("Silica", Amount.units(6000 + versions.rows)), ("Clay", 40)],
+    name: "Glaze {versions.name}",
+  )
 }
 
 fn with_glaze(versions: Versions) -> Notebook {
-  Notebook(Bases { ..usual_notebook().bases, a: glaze(versions) }, 2)
+  Notebook(Bases { ..usual_bases, a: glaze(versions) }, 2)
 }
 
 test "whatever two tabs edit, neither's work is lost without a question" {
@@ -162,14 +166,15 @@ test "a name that another tab saves during the question of locking is kept, or a
   tab.store(:unsent, "notebook", json.encode(notebook), is_heard: false)
   tab.click("Save and lock")
   if name != "" { tab.click("Replace") }
-  expect stored_notebook(tab).bases.a == base(if name == "" { "Liner" } else { name }, [("Tin", 5)])
+  expect stored_notebook(tab).bases.a
+    == base([("Tin", 5)], name: if name == "" { "Liner" } else { name })
 }
 
 test "the question fits a phone, even with a long name" {
   tab = edit_glaze(open_with(usual_notebook()), "A")
   tab.resize(360, 740)
   tab.type("Amount 1", "65")
-  theirs = Notebook(Bases { a: base("", [("W".repeat(300), 1)]) }, 2)
+  theirs = Notebook(Bases { a: base([("W".repeat(300), 1)]) }, 2)
   tab.store(:unsent, "notebook", json.encode(theirs))
   tab.click("Save")
   expect tab.is_visible(question)
@@ -196,7 +201,7 @@ test "one question covers a clash in both the name and the rows" {
   expect tab.is_visible("Its name is now “Liner”. Its recipe is now empty.")
   tab.click("Replace")
   expect tab.count(css("dialog")) == 0
-  expect stored_notebook(tab).bases.a == base("Clear", [("Silica", 65), ("Clay", 40)])
+  expect stored_notebook(tab).bases.a == base([("Silica", 65), ("Clay", 40)], name: "Clear")
 }
 
 test "a comma in an amount only groups thousands" {
@@ -206,12 +211,12 @@ test "a comma in an amount only groups thousands" {
   expect tab.count(css("dialog")) == 1 and stored_notebook(tab) == usual_notebook()
   tab.type("Amount 1", "1,250")
   tab.click("Save")
-  expect stored_notebook(tab).bases.a == base("", [("Silica", 1250), ("Clay", 40)])
+  expect stored_notebook(tab).bases.a == base([("Silica", 1250), ("Clay", 40)])
 }
 
 test "no row can be added to thirty, until one is removed" {
-  a = base("", List.filled(29, ("Silica", 1)))
-  tab = edit_glaze(open_with(Notebook(Bases { ..usual_notebook().bases, a }, 5)), "A")
+  a = base(List.filled(29, ("Silica", 1)))
+  tab = edit_glaze(open_with(Notebook(Bases { ..usual_bases, a }, 5)), "A")
   tab.click("Add a material")
   expect tab.count(css(".entry")) == 30 and tab.is_disabled("Add a material")
   tab.click("Remove material 1")

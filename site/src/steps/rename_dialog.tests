@@ -1,21 +1,14 @@
 import json
-import test_tabs { BrowserTab, css, open_tab }
+import test_tabs { BrowserTab, css, open_tab, role }
 import ../rules/bases { Bases }
 import ../rules/notebook { Notebook }
-import ../testing { base, blank_notebook, choose_file, lines, open_with, pick, stored_notebook }
+import ../rules/samples { base, named_mixed_case_notebook, usual_bases, usual_notebook }
+import ../testing { choose_file, lines, open_with, pick, stored_notebook }
 
 with test_tabs
 
-const simple = Bases {
-  a: base("Clear", [("Silica", 60), ("Clay", 40)]),
-  b: base("White", [("Silica", 1), ("Whiting", 3)]),
-  c: base("Blue", [("Clay", 199), ("Cobalt", 1)]),
-}
-
 const offered = css("dialog option")
 const problem = css("dialog [role=alert]")
-
-fn open_simple() -> BrowserTab { open_with(Notebook(simple, 5)) }
 
 fn begin_rename(tab: BrowserTab, material: Str, name: Str) {
   for control in ["Set up", "Rename a material"] { tab.click(control) }
@@ -47,7 +40,7 @@ test "a painted notebook's material is renamed in its glazes and on a bucket" {
 }
 
 test "weighed cups keep their weights and their tick, on every kind of sheet" {
-  tab = open_simple()
+  tab = open_with(usual_notebook())
   for control in ["Weigh", "These cups are weighed"] { tab.click(control) }
   begin_rename(tab, "Cobalt", "Cobalt carbonate")
   expect tab.texts(offered) == ["Silica", "Clay", "Whiting", "Cobalt"]
@@ -68,8 +61,8 @@ test "weighed cups keep their weights and their tick, on every kind of sheet" {
 }
 
 test "every spelling is offered as one and renamed, and one Undo brings each back" {
-  a = base("", [("Ball clay", 30), ("Silica", 60), ("ball clay", 10)])
-  before = Notebook(Bases { ..simple, a, c: base("", [("BALLCLAY", 199), ("Cobalt", 1)]) }, 5)
+  a = base([("Ball clay", 30), ("Silica", 60), ("ball clay", 10)])
+  before = Notebook(Bases { ..usual_bases, a, c: base([("BALLCLAY", 199), ("Cobalt", 1)]) }, 5)
   tab = open_with(before)
   begin_rename(tab, "Ball clay", "OM4")
   expect tab.texts(offered) == ["Ball clay", "Silica", "Whiting", "Cobalt"]
@@ -94,7 +87,7 @@ fn expect_renamed(tab: BrowserTab) {
 }
 
 test "a trimmed name reaches every round, and outlasts a reload and a file" {
-  var notebook = Notebook(simple, 5)
+  var notebook = usual_notebook()
   _ = notebook.add_round(notebook.tiles_of(0)[7], 2, 6)
   tab = open_with(notebook)
   rename(tab, "Whiting", "  Calcium carbonate ")
@@ -110,7 +103,7 @@ test "a trimmed name reaches every round, and outlasts a reload and a file" {
 }
 
 test "a change of case is a rename, and one that changes nothing is no step of Undo" {
-  tab = open_simple()
+  tab = open_with(usual_notebook())
   for material in ["Silica", "SILICA"] {
     rename(tab, material, "SILICA")
     expect tab.count(css("dialog")) == 0
@@ -124,13 +117,13 @@ test "a change of case is a rename, and one that changes nothing is no step of U
 }
 
 test "the name that the sheets already use still tidies the other spellings" {
-  tab = open_with(blank_notebook())
+  tab = open_with(named_mixed_case_notebook(tiles: 15))
   rename(tab, "Clay", "Clay")
   expect recipe(tab, "c")[0] == "Clay 199.00" and not tab.is_disabled("Undo")
 }
 
 test "a blank name is explained, and neither it nor Cancel changes anything" {
-  tab = open_simple()
+  tab = open_with(usual_notebook())
   for blank in ["", "   "] {
     rename(tab, "Silica", blank)
     expect tab.texts(problem) == ["Enter a name for the material."]
@@ -140,7 +133,7 @@ test "a blank name is explained, and neither it nor Cancel changes anything" {
   begin_rename(tab, "Silica", "Flint")
   tab.click("Cancel")
   expect tab.count(css("dialog")) == 0
-  expect stored_notebook(tab) == Notebook(simple, 5) and tab.is_disabled("Undo")
+  expect stored_notebook(tab) == usual_notebook() and tab.is_disabled("Undo")
 }
 
 test "there's nothing to rename until a glaze has a recipe, which a rename doesn't lock" {
@@ -161,7 +154,7 @@ test "there's nothing to rename until a glaze has a recipe, which a rename doesn
 }
 
 fn weighed() -> Notebook {
-  var notebook = Notebook(simple, 5)
+  var notebook = usual_notebook()
   notebook.set_weighed(true)
   notebook
 }
@@ -177,12 +170,12 @@ test "another material's name is explained and refused once the recipes are lock
 }
 
 test "before that, it asks whether to join the two, and no number of Enters agrees" {
-  tab = open_simple()
+  tab = open_with(usual_notebook())
   begin_rename(tab, "Whiting", "silica")
   for presses in 1..=4 {
     tab.press("enter")
     expect tab.is_visible("Join Whiting with silica?") == (presses % 2 == 1)
-    expect stored_notebook(tab) == Notebook(simple, 5)
+    expect stored_notebook(tab) == usual_notebook()
   }
 
   for control in ["Save", "Join"] { tab.click(control) }
@@ -190,12 +183,12 @@ test "before that, it asks whether to join the two, and no number of Enters agre
   tab.click("Weigh")
   expect lines(tab, "1-16") == ["Silica 100.0 100.0"]
   tab.click("Undo")
-  expect stored_notebook(tab) == Notebook(simple, 5)
+  expect stored_notebook(tab) == usual_notebook()
 }
 
 test "nothing is joined if another tab locks the recipes, before the question or during it" {
   is_heard = each(true, false)
-  tab = open_simple()
+  tab = open_with(usual_notebook())
   begin_rename(tab, "Cobalt", "Clay")
   if each(true, false) {
     tab.store(:unsent, "notebook", json.encode(weighed()), is_heard: is_heard)
@@ -211,9 +204,9 @@ test "nothing is joined if another tab locks the recipes, before the question or
 }
 
 test "a rename follows its own material when another tab changes the list" {
-  tab = open_simple()
+  tab = open_with(usual_notebook())
   begin_rename(tab, "Clay", "Grolleg")
-  var changed = Notebook(Bases { ..simple, a: base("", [("Talc", 1), ("Silica", 1)]) }, 5)
+  var changed = Notebook(Bases { ..usual_bases, a: base([("Talc", 1), ("Silica", 1)]) }, 5)
   changed.paint(changed.tiles_of(0)[0], :surface(:dry))
   tab.store(:unsent, "notebook", json.encode(changed), is_heard: each(true, false))
   tab.click("Save")
@@ -223,7 +216,7 @@ test "a rename follows its own material when another tab changes the list" {
 }
 
 test "of two tabs that rename one material at once, the second is told that it's gone" {
-  (tab, other) = (open_simple(), open_tab("/"))
+  (tab, other) = (open_with(usual_notebook()), open_tab("/"))
   begin_rename(tab, "Clay", "Grolleg")
   rename(other, "Clay", "OM4")
   tab.click("Save")
@@ -232,19 +225,19 @@ test "of two tabs that rename one material at once, the second is told that it's
 }
 
 test "Escape asks before it drops a typed name, and changes nothing" {
-  tab = open_simple()
+  tab = open_with(usual_notebook())
   begin_rename(tab, "Silica", "Flint")
   tab.press("escape")
   tab.click("Keep editing")
   expect tab.value("New name") == "Flint"
   tab.press("escape")
   tab.click("Discard")
-  expect tab.count(css("dialog")) == 0 and stored_notebook(tab) == Notebook(simple, 5)
+  expect tab.count(css("dialog")) == 0 and stored_notebook(tab) == usual_notebook()
 }
 
 // Only a file that was edited by hand has such a name.
 test "a material with no name can be given one" {
-  tab = open_with(Notebook(Bases { ..simple, a: base("", [(" ", 60), ("Clay", 40)]) }, 5))
+  tab = open_with(Notebook(Bases { ..usual_bases, a: base([(" ", 60), ("Clay", 40)]) }, 5))
   for control in ["Set up", "Rename a material"] { tab.click(control) }
   tab.type("New name", "Talc")
   tab.click("Save")
@@ -258,7 +251,7 @@ type Rows = List<Spelling> where it.size <= 4
 // The first four spellings are one material.
 fn spelled(rows: (Rows, Rows, Rows), clay: Str? = none) -> Notebook {
   glazes = [copy rows.0 + [0], copy rows.1, copy rows.2].map(glaze => {
-    base("", glaze.map(it => (if it < 4 { clay else spellings[it] } else { spellings[it] }, 1)))
+    base(glaze.map(it => (if it < 4 { clay else spellings[it] } else { spellings[it] }, 1)))
   })
 
   Notebook(Bases { a: glazes[0], b: glazes[1], c: glazes[2] }, 2)
@@ -277,7 +270,7 @@ test "whatever the rows, only the material's change, and one Undo restores them"
 }
 
 test "the dialog is in the middle of the screen, even on a phone with a long name" {
-  tab = open_with(Notebook(Bases { a: base("", [("W".repeat(300), 1)]) }, 5))
+  tab = open_with(Notebook(Bases { a: base([("W".repeat(300), 1)]) }, 5))
   for control in ["Set up", "Rename a material"] { tab.click(control) }
   for width in [360, 1280] {
     tab.resize(width, 800)

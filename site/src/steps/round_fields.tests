@@ -1,8 +1,7 @@
 import json
 import test_tabs { BrowserTab, css, open_tab }
-import ../testing {
-  choose_file, enter, lines, open_corner_batches, pick, stored_notebook, usual_notebook,
-}
+import ../rules/samples { usual_bases }
+import ../testing { choose_file, enter, lines, open_corner_batches, pick, stored_notebook }
 
 with test_tabs
 
@@ -53,7 +52,7 @@ test "a good setting is saved beside a bad one, which is still explained" {
 }
 
 test "a bad batch is explained before a bad setting, and a good one is saved beside it" {
-  tab = open_corner_batches(usual_notebook().bases)
+  tab = open_corner_batches(usual_bases)
   enter(tab, water_field, "201")
   enter(tab, "Dry batch in grams", "50.25")
   expect_refusal(tab, ["Steps of 0.1 g can't add up to 50.25 g. Change the batch or the scale."])

@@ -1,14 +1,15 @@
 import json
 import test_tabs { BrowserTab, css, open_tab }
 import ../rules/bases { Base, Bases, Ingredient }
-import ../testing { blank_notebook, choose_file, fired_notebook, open_with, pick, stored_notebook }
+import ../rules/samples { fired_notebook, named_mixed_case_bases, named_mixed_case_notebook }
+import ../testing { choose_file, open_with, pick, stored_notebook }
 
 with test_tabs
 
 fn recipe_a(tab: BrowserTab) -> List<Text> { tab.texts(css(".base[data-corner=a] li")) }
 
 fn edit_glaze_a() -> BrowserTab {
-  tab = open_with(blank_notebook())
+  tab = open_with(named_mixed_case_notebook(tiles: 15))
   tab.click("Set up")
   tab.click("Edit glaze A")
   tab
@@ -22,7 +23,7 @@ fn rename(tab: BrowserTab, corner: Corner, name: Str) {
 }
 
 test "a missing recipe is asked for, and then reaches the sheets" {
-  tab = open_with(Notebook(Bases { ..blank_notebook().bases, a: Base {} }, 4))
+  tab = open_with(Notebook(Bases { ..named_mixed_case_bases, a: Base {} }, 4))
   tab.click("Weigh")
   tab.click("Enter the recipes")
   tab.click("Edit glaze A")
@@ -89,7 +90,7 @@ test "an edit is refused if another tab has painted a result meanwhile" {
 }
 
 test "a recipe that's being typed outlasts whatever another tab saves" {
-  var changed = blank_notebook()
+  var changed = named_mixed_case_notebook(tiles: 15)
   changed.set_base(:a, Base {})
   _ = changed.add_round(changed.tiles_of(0)[0], 2, 2)
   tab = open_with(changed)
@@ -99,7 +100,7 @@ test "a recipe that's being typed outlasts whatever another tab saves" {
     "add" => _ = changed.add_round(changed.tiles_of(0)[0], 2, 2)
     "delete" => changed.remove_last_round()
     "paint" => changed.paint(changed.tiles_of(0)[0], :surface(:dry))
-    else => changed = blank_notebook()
+    else => changed = named_mixed_case_notebook(tiles: 15)
   }
 
   tab.store(:unsent, "notebook", json.encode(changed))
@@ -107,7 +108,7 @@ test "a recipe that's being typed outlasts whatever another tab saves" {
 }
 
 test "a title that's still being typed outlasts a reload" {
-  tab = open_with(blank_notebook())
+  tab = open_with(named_mixed_case_notebook(tiles: 15))
   tab.click("Set up")
   tab.type("Notebook title", "Bistro plates")
   tab.reload()
@@ -134,7 +135,7 @@ test "Escape closes a glaze at once if nothing was changed" {
 }
 
 test "each visit to the title is one step of Undo" {
-  tab = open_with(blank_notebook())
+  tab = open_with(named_mixed_case_notebook(tiles: 15))
   tab.click("Set up")
   for title in ["Bistro", "Harbor"] {
     tab.type("Notebook title", title)
@@ -158,7 +159,7 @@ test "an amount with three decimals isn't rounded or saved, and the dialog gives
 // Only a file that was edited by hand has such names, since the dialog tidies what's typed.
 test "a locked glaze can be renamed even if a material's name is padded or blank" {
   recipe: List<Ingredient> = [Ingredient { name: each(" Silica", "", " "), amount: 60 }]
-  var notebook = blank_notebook()
+  var notebook = named_mixed_case_notebook(tiles: 15)
   notebook.set_base(:a, Base { ingredients: recipe })
   notebook.paint(notebook.tiles_of(0)[0], :surface(:satin))
   tab = open_tab("/")
@@ -174,7 +175,7 @@ type Recipe = List<Ingredient> where 1 <= it.size <= 5
 
 test "renaming a locked glaze changes its name and nothing else" (recipe: Recipe, corner: Corner) {
   set_time_limit(120s)
-  var notebook = blank_notebook()
+  var notebook = named_mixed_case_notebook(tiles: 15)
   notebook.set_base(corner, Base { ingredients: recipe })
   notebook.paint(notebook.tiles_of(0)[0], :surface(:satin))
   tab = open_with(notebook)

@@ -1,11 +1,12 @@
 import test_tabs { css }
 import ../rules/bases { Base, Ingredient }
-import ../testing { blank_notebook, enter_batch, lines, open_sheets, open_with }
+import ../rules/samples { named_mixed_case_notebook }
+import ../testing { enter_batch, lines, open_sheets, open_with }
 
 with test_tabs
 
 test "a sheet merges shared materials, leaves out absent ones, and ends on the batch size" {
-  tab = open_sheets(blank_notebook())
+  tab = open_sheets(named_mixed_case_notebook(tiles: 15))
   expect tab.count(css(".sheet")) == 15
   expect lines(tab, "1-1") == ["Silica 60.0 60.0", "Clay 40.0 100.0"]
   expect lines(tab, "1-2") == ["Silica 51.3 51.3", "Clay 30.0 81.3", "Whiting 18.7 100.0"]
@@ -22,7 +23,7 @@ test "a sheet merges shared materials, leaves out absent ones, and ends on the b
 }
 
 test "a blend has the same sheet in a finer round" {
-  tab = open_sheets(blank_notebook())
+  tab = open_sheets(named_mixed_case_notebook(tiles: 15))
   enter_batch(tab, "70")
   before = lines(tab, "1-8")
   tab.click("Choose")
@@ -33,7 +34,7 @@ test "a blend has the same sheet in a finer round" {
 }
 
 test "each round has its own batch, which begins as that of the round it came from" {
-  tab = open_sheets(blank_notebook())
+  tab = open_sheets(named_mixed_case_notebook(tiles: 15))
   enter_batch(tab, "70")
   tab.click("Choose")
   tab.click(css("#tile-1"))
@@ -47,7 +48,7 @@ test "each round has its own batch, which begins as that of the round it came fr
 }
 
 test "a coarse scale is warned of, and a trace that rounds to nothing is still listed" {
-  tab = open_sheets(blank_notebook())
+  tab = open_sheets(named_mixed_case_notebook(tiles: 15))
   tab.type("Scale reads to", "5 g")
   expect lines(tab, "1-15") == ["Clay 100 100", "Cobalt ≈0 100"]
   expect tab.texts(css(".alert"))[0].starts_with("Rounding moves 12 weights,")
@@ -58,7 +59,7 @@ test "a coarse scale is warned of, and a trace that rounds to nothing is still l
 }
 
 test "a batch that the scale can't read gets no sheets" {
-  tab = open_sheets(blank_notebook())
+  tab = open_sheets(named_mixed_case_notebook(tiles: 15))
   enter_batch(tab, "50.25")
   expect tab.texts(css(".alert"))
     == ["Steps of 0.1 g can't add up to 50.25 g. Change the batch or the scale."]
@@ -76,7 +77,7 @@ test "a batch that the scale can't read gets no sheets" {
 }
 
 test "Undo puts back the batch, in the field and on the sheets" {
-  tab = open_sheets(blank_notebook())
+  tab = open_sheets(named_mixed_case_notebook(tiles: 15))
   enter_batch(tab, "200")
   tab.click("Undo")
   expect tab.value("Dry batch in grams") == "100.00"
@@ -84,7 +85,7 @@ test "Undo puts back the batch, in the field and on the sheets" {
 }
 
 test "the batch on the sheets outlasts a reload, even without Enter" {
-  tab = open_sheets(blank_notebook())
+  tab = open_sheets(named_mixed_case_notebook(tiles: 15))
   tab.type("Dry batch in grams", "400")
   expect tab.is_visible("Round 1: 15 cups of 400.0 g")
   tab.reload()
@@ -92,14 +93,14 @@ test "the batch on the sheets outlasts a reload, even without Enter" {
 }
 
 test "the table has the cards' weights, each under its material" {
-  tab = open_sheets(blank_notebook())
+  tab = open_sheets(named_mixed_case_notebook(tiles: 15))
   tab.click("Table")
   expect tab.texts(css("thead th")) == ["Tile", "Silica", "Clay", "Whiting", "Cobalt"]
   expect tab.texts(css("tr[aria-rowindex='3'] > *")) == ["1-2", "51.3", "30.0", "18.7", "–"]
 }
 
 test "the table follows an Undo that takes a material away" {
-  tab = open_with(blank_notebook())
+  tab = open_with(named_mixed_case_notebook(tiles: 15))
   for control in ["Set up", "Edit glaze A", "Add a material"] { tab.click(control) }
   tab.type("Material 3", "Talc")
   tab.type("Amount 3", "5")
@@ -111,7 +112,7 @@ test "the table follows an Undo that takes a material away" {
 
 test "the screen has one table, in which a long name wraps and hides no weights" {
   name = each("Cobalt carbonate, the old tub from the top shelf", "W".repeat(4000))
-  var notebook = blank_notebook()
+  var notebook = named_mixed_case_notebook(tiles: 15)
   notebook.set_base(:a, Base { ingredients: [Ingredient { name, amount: 1 }] })
   tab = open_sheets(notebook)
   tab.resize(each(360, 1280), 800)
@@ -126,7 +127,7 @@ test "the screen has one table, in which a long name wraps and hides no weights"
 }
 
 test "no weight shows to the left of a tile's label when the table is scrolled" {
-  tab = open_sheets(blank_notebook())
+  tab = open_sheets(named_mixed_case_notebook(tiles: 15))
   tab.resize(360, 800)
   tab.click("Table")
   tab.scroll_by(css(".panel > .cups"), 100.0, 0.0)
@@ -135,7 +136,7 @@ test "no weight shows to the left of a tile's label when the table is scrolled" 
 }
 
 test "the printed table follows the batch, and takes the place of the screen's" {
-  tab = open_sheets(blank_notebook())
+  tab = open_sheets(named_mixed_case_notebook(tiles: 15))
   tab.click("Table")
   enter_batch(tab, "400")
   tab.set_printing(true)
@@ -145,7 +146,7 @@ test "the printed table follows the batch, and takes the place of the screen's" 
 test "a printed table says which part is which, only if it's split" {
   (count, headings): (Int, List<Text>) =
     each((2, ["Tile"]), (10, ["Part 1 of 2 Tile", "Part 2 of 2 Tile"]))
-  var notebook = blank_notebook()
+  var notebook = named_mixed_case_notebook(tiles: 15)
   ingredients = List.filled_by(count, i => Ingredient { name: "Frit {i}", amount: 1 })
   notebook.set_base(:a, Base { ingredients })
   tab = open_sheets(notebook)

@@ -1,19 +1,11 @@
 import json
 import test_tabs { BrowserTab, css, open_tab }
-import ../testing {
-  blank_notebook, choose_file, enter_batch, fired_notebook, lines, open_sheets, open_with, pick,
-  stored_notebook,
-}
+import ../rules/samples { fired_notebook, named_mixed_case_notebook }
+import ../testing { choose_file, enter_batch, lines, open_sheets, open_with, pick, stored_notebook }
 
 with test_tabs
 
 const weighed_box = "These cups are weighed"
-
-fn open_21_sheets() -> BrowserTab {
-  var notebook = blank_notebook()
-  notebook.resize_first_round(5)
-  open_sheets(notebook)
-}
 
 // Goes by what Set up offers, and then comes back.
 fn is_locked(tab: BrowserTab) -> Bool {
@@ -32,7 +24,7 @@ fn print_from_browser(tab: BrowserTab) {
 }
 
 test "printing the sheets locks their blends, through a reload and in a file" {
-  tab = open_21_sheets()
+  tab = open_sheets(named_mixed_case_notebook())
   expect not tab.is_checked(weighed_box) and not is_locked(tab)
   tab.click("Print sheets")
   expect tab.is_checked(weighed_box) and is_locked(tab)
@@ -63,7 +55,7 @@ test "printing the sheets locks their blends, through a reload and in a file" {
 }
 
 test "the browser's own Print ticks the box, each time, in either layout" {
-  tab = open_21_sheets()
+  tab = open_sheets(named_mixed_case_notebook())
   for layout in ["Cards", "Table"] {
     tab.click(layout)
     print_from_browser(tab)
@@ -87,7 +79,7 @@ test "printing anything but round 1's sheets doesn't tick the box" {
 }
 
 test "unticking asks first, and then frees the number of tiles" {
-  tab = open_21_sheets()
+  tab = open_sheets(named_mixed_case_notebook())
   tab.click(weighed_box)
   tab.click(weighed_box)
   expect tab.has_text(css("dialog"), "already weighed may no longer match their labels")
@@ -104,7 +96,7 @@ test "unticking asks first, and then frees the number of tiles" {
 }
 
 test "unticking doesn't lift a result's lock" {
-  tab = open_21_sheets()
+  tab = open_sheets(named_mixed_case_notebook())
   for control in [weighed_box, "Paint", "Satin"] { tab.click(control) }
   tab.press_in(css("#tile-1"), "enter")
   tab.click("Set up")
@@ -118,7 +110,7 @@ test "unticking doesn't lift a result's lock" {
 }
 
 test "a tick or an untick is one step of Undo, and printing again is none" {
-  tab = open_21_sheets()
+  tab = open_sheets(named_mixed_case_notebook())
   for control in ["Print sheets", "Print sheets", weighed_box, "Untick"] { tab.click(control) }
   for (control, is_weighed) in [("Undo", true), ("Undo", false), ("Redo", true), ("Redo", false)] {
     tab.click(control)
@@ -127,7 +119,7 @@ test "a tick or an untick is one step of Undo, and printing again is none" {
 }
 
 test "the batch and the plate can still change once the cups are weighed" {
-  tab = open_21_sheets()
+  tab = open_sheets(named_mixed_case_notebook())
   tab.click(weighed_box)
   enter_batch(tab, "200")
   for control in ["Set up", "Gloss"] { tab.click(control) }
@@ -136,10 +128,10 @@ test "the batch and the plate can still change once the cups are weighed" {
 }
 
 test "a tab that's in Set up can't change cups that another has weighed, heard of or not" {
-  tab = open_with(blank_notebook())
+  tab = open_with(named_mixed_case_notebook(tiles: 15))
   for control in ["Set up", "Edit glaze A"] { tab.click(control) }
   tab.type("Amount 1", "10")
-  var weighed = blank_notebook()
+  var weighed = named_mixed_case_notebook(tiles: 15)
   weighed.set_weighed(true)
   tab.store(:unsent, "notebook", json.encode(weighed), is_heard: each(true, false))
   tab.click("Save")
@@ -148,7 +140,7 @@ test "a tab that's in Set up can't change cups that another has weighed, heard o
 }
 
 test "Untick spares other cups that another tab has weighed since it asked" {
-  tab = open_21_sheets()
+  tab = open_sheets(named_mixed_case_notebook())
   for _ in 0..2 { tab.click(weighed_box) }
   other = open_tab("/")
   pick(other, "New, with these glazes")
