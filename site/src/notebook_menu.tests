@@ -1,6 +1,9 @@
 import test_tabs { BrowserTab, css, open_tab }
 import ./rules/samples { fired_notebook, named_mixed_case_notebook, usual_notebook }
-import ./testing { choose_file, open_with, pick, stored_notebook }
+import ./testing {
+  choose_file, open_with, pick, save_elsewhere, selected_tiles, store_text, stored_notebook,
+  stored_text,
+}
 
 with test_tabs
 
@@ -32,7 +35,7 @@ test "a saved file opens in another browser, and any other file is refused" {
   expect other.is_visible("That file isn't a glaze notebook.")
   expect other.count(css(".tile")) == 45
   choose_file(other, "right.json", tab.downloads()[0].body)
-  expect other.stored(:unsent, "notebook") == json.encode(fired_notebook())
+  expect stored_text(other) == json.encode(fired_notebook())
 }
 
 test "a file is named for the notebook's title, if it has one" {
@@ -115,9 +118,9 @@ test "no answer destroys what another tab saved while the question was open" {
   tab = open_with(notebook)
   pick(tab, item)
   notebook.paint(tile, :surface(:dry))
-  tab.store(:unsent, "notebook", json.encode(notebook), is_heard: each(true, false))
+  save_elsewhere(tab, notebook, is_heard: each(true, false))
   tab.click(answer)
-  expect tab.stored(:unsent, "notebook") == json.encode(notebook)
+  expect stored_text(tab) == json.encode(notebook)
   expect tab.is_visible("Another tab has just changed the notebook, so it was left as it is.")
 }
 
@@ -130,7 +133,7 @@ test "a new notebook with the same glazes keeps the plate too" {
 
 test "a damaged notebook is reported" {
   tab = open_tab("/")
-  tab.store(:unsent, "notebook", "[")
+  store_text(tab, "[")
   expect tab.is_visible(
     "The notebook that was saved here couldn't be read, so this is the example."
   )
@@ -142,9 +145,9 @@ test "a result outside its triangle is refused, in a file and in the browser" {
   tab = open_with(fired_notebook())
   choose_file(tab, "stray.json", stray)
   expect tab.is_visible("That file isn't a glaze notebook.")
-  expect tab.stored(:unsent, "notebook") == sound
+  expect stored_text(tab) == sound
 
-  tab.store(:unsent, "notebook", stray)
+  store_text(tab, stray)
   expect tab.is_visible(
     "The notebook that was saved here couldn't be read, so this is the example."
   )
@@ -153,8 +156,6 @@ test "a result outside its triangle is refused, in a file and in the browser" {
   tab.click("Gloss")
   expect tab.stored(:unsent, "notebook.unread") == stray
 }
-
-fn selected_tiles(tab: BrowserTab) -> List<Text> { tab.texts(css(".tile[aria-current=true]")) }
 
 test "the example opens on its safest blend, whatever was clicked before" {
   tab = open_tab("/")

@@ -4,7 +4,10 @@ import ./rules/bases { Bases }
 import ./rules/mixing { Mixing }
 import ./rules/notebook { TileId }
 import ./rules/samples { fired_notebook, named_mixed_case_notebook, usual_bases, usual_notebook }
-import ./testing { enter, open_with, stored_notebook, tile_label }
+import ./testing {
+  enter, enter_batch, open_with, painted_tiles, save_elsewhere, store_text, stored_notebook,
+  stored_text, tile_label,
+}
 
 with test_tabs
 
@@ -32,16 +35,15 @@ test "an earlier version's notebook stands in for a damaged one, and is said to 
   tab = open_blank_tab()
   tab.store(:local, "notebook", json.encode(fired_notebook()))
   tab.visit("/")
-  tab.store(:unsent, "notebook", "[")
+  store_text(tab, "[")
   expect tab.texts(css(".alert, .all-three b"))
     == ["The notebook that was saved here couldn't be read, so this is an older copy.", "6 tiles"]
 }
 
-// A tab that the browser has frozen isn't told of the others' saves.
 fn open_frozen(seen: Notebook, missed: Notebook) -> BrowserTab {
   tab = open_with(seen)
   tab.click("Paint")
-  tab.store(:unsent, "notebook", json.encode(missed), is_heard: false)
+  save_elsewhere(tab, missed, is_heard: false)
   tab
 }
 
@@ -49,7 +51,7 @@ test "undoing one tile doesn't erase what another tab painted unheard" {
   tab = open_frozen(named_mixed_case_notebook(tiles: 15), fired_notebook())
   tab.press_in(css("#tile-2"), "enter")
   tab.click("Undo")
-  expect tab.stored(:unsent, "notebook") == json.encode(fired_notebook())
+  expect stored_text(tab) == json.encode(fired_notebook())
 }
 
 test "a tab that still shows the example asks before it replaces real work" {
@@ -62,7 +64,7 @@ test "a tab that still shows the example asks before it replaces real work" {
 test "a tab that comes back into view shows what it missed" {
   tab = open_with(named_mixed_case_notebook(tiles: 15))
   tab.hide()
-  tab.store(:unsent, "notebook", json.encode(fired_notebook()), is_heard: false)
+  save_elsewhere(tab, fired_notebook(), is_heard: false)
   tab.show()
   expect tab.texts(css(".all-three b")) == ["6 tiles"]
 }
@@ -86,7 +88,7 @@ test "whatever this tab does, another's results stay, heard of or not" (turns: T
       :paint_elsewhere(is_heard) => {
         var changed = stored_notebook(tab)
         changed.paint(tiles[i], :surface(:dry))
-        tab.store(:unsent, "notebook", json.encode(changed), is_heard: is_heard)
+        save_elsewhere(tab, changed, is_heard: is_heard)
         theirs.push(tiles[i])
       }
     }
@@ -107,7 +109,7 @@ test "what couldn't be saved for lack of room is kept, and goes with the next sa
   tab.set_storage_full(false)
   tab.press_in(css("#tile-4"), "enter")
   tab.reload()
-  expect tab.texts(css(".tile text:not(.on-nothing)")) == ["1", "2", "4"]
+  expect painted_tiles(tab) == ["1", "2", "4"]
 }
 
 fn with_second_round() -> Notebook {
@@ -121,10 +123,10 @@ test "work on a round that another tab has deleted unheard changes nothing, and 
   tab = open_with(with_second_round())
   tab.click(step)
   if step == "Choose" { tab.press_in(css("#tile-13"), "enter") }
-  tab.store(:unsent, "notebook", json.encode(usual_notebook()), is_heard: false)
+  save_elsewhere(tab, usual_notebook(), is_heard: false)
   match step {
     "Paint" => tab.click(css("#tile-5"))
-    "Weigh" => enter(tab, "Dry batch in grams", "200")
+    "Weigh" => enter_batch(tab, "200")
     else => tab.click("Lay out round 3")
   }
 
@@ -158,7 +160,7 @@ fn work_unaware(tab: BrowserTab, work: Work, theirs: Notebook, is_replaced: Bool
 
   next_round = "Lay out round {stored_notebook(tab).rounds.size + 1}"
   if work == :lay_out { tab.press_in(css("#tile-10"), "enter") }
-  tab.store(:unsent, "notebook", json.encode(theirs), is_heard: false)
+  save_elsewhere(tab, theirs, is_heard: false)
   if is_replaced {
     tab.store(:local, "opening", json.encode("another"), is_heard: false)
   }
@@ -166,7 +168,7 @@ fn work_unaware(tab: BrowserTab, work: Work, theirs: Notebook, is_replaced: Bool
   match work {
     :key => tab.press_in(css("#tile-10"), "enter")
     :click => tab.click(css("#tile-2"))
-    :batch => enter(tab, "Dry batch in grams", "200")
+    :batch => enter_batch(tab, "200")
     :scale => tab.type("Scale reads to", "1 g")
     :way => tab.click("Each cup dry")
     :water => enter(tab, "Water, % of dry weight", "60")

@@ -1,7 +1,7 @@
 import test_tabs { BrowserTab, css }
 import ../rules/bases { Bases }
 import ../rules/samples { named_mixed_case_bases, usual_bases }
-import ../testing { enter, lines, open_corner_batches }
+import ../testing { enter, enter_batch, lines, open_corner_batches, select_tile }
 
 with test_tabs
 
@@ -40,7 +40,7 @@ test "powders get no water, and their batches go by the rounded portions" {
   expect tab.texts(css(".use")) == List.filled(3, "The cups take 700.0 g, and leave 0.0 g.")
   expect tab.count(css(".totals li")) == 4
 
-  choose_tiles(tab, 45)
+  set_tile_count(tab, 45)
   tab.type("Scale reads to", "1 g")
   expect lines(tab, "1-2") == ["Top 88 88", "Left 12 100"]
   expect lines(tab, "1-5") == ["Top 75 75", "Left 13 88", "Right 12 100"]
@@ -67,7 +67,7 @@ test "water that rounds to nothing gives the sheets for powders" {
   expect lines(tab, "1-5") == ["Top 65 65", "Left 20 85", "Right 20 105"]
 }
 
-fn choose_tiles(tab: BrowserTab, count: Int) {
+fn set_tile_count(tab: BrowserTab, count: Int) {
   tab.click("Set up")
   tab.type("Tiles in round 1", "{count} tiles")
   tab.click("Weigh")
@@ -75,8 +75,8 @@ fn choose_tiles(tab: BrowserTab, count: Int) {
 
 test "half a step of water is rounded up, and rough weights and portions are marked" {
   tab = open_corner_batches()
-  choose_tiles(tab, 28)
-  enter(tab, "Dry batch in grams", "25")
+  set_tile_count(tab, 28)
+  enter_batch(tab, "25")
   tab.type("Scale reads to", "1 g")
   enter(tab, "Water, % of dry weight", "50")
   expect tab.texts(css(".method")) == [
@@ -97,8 +97,7 @@ test "half a step of water is rounded up, and rough weights and portions are mar
 
 test "a later round is poured from its own corners, and its bucket is still weighed dry" {
   tab = open_corner_batches()
-  tab.click("Choose")
-  tab.click(css("#tile-8"))
+  select_tile(tab, 8)
   tab.click("Lay out round 2")
   expect tab.is_visible("Round 2: 28 cups of 100.0 g")
   expect tab.texts(css(".batches header .hint"))
@@ -115,8 +114,7 @@ test "a later round is poured from its own corners, and its bucket is still weig
   tab.click("Round 2")
   expect tab.value("Water, % of dry weight") == "100"
 
-  tab.click("Choose")
-  tab.click(css("#tile-13"))
+  select_tile(tab, 13)
   tab.click("Mix a bucket of this")
   expect lines(tab, "2-13")
     == ["Silica 1700 1700", "Clay 1795 3495", "Whiting 1500 4995", "Cobalt 5 5000"]
@@ -147,7 +145,7 @@ test "batches that weigh out the same are named, and still have their sheets" {
 test "tiles weigh out the same if their portions do" {
   tab = open_corner_batches()
   tab.type("Scale reads to", "5 g")
-  enter(tab, "Dry batch in grams", "10")
+  enter_batch(tab, "10")
 
   // A cup is four steps. Three tiles get 2-1-1, and two each get 2-2-0, 2-0-2, 1-2-1 and 0-2-2.
   expect tab.is_visible("On this scale, 11 tiles weigh out the same as another tile.")

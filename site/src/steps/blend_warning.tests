@@ -1,6 +1,6 @@
 import test_tabs { BrowserTab, css, open_tab }
 import ../rules/example { example_notebook }
-import ../testing { open_with }
+import ../testing { open_with, select_tile }
 
 with test_tabs
 
@@ -13,13 +13,8 @@ fn paint_2_13(tab: BrowserTab, brush: Str) {
   tab.press_in(css("#tile-13"), "enter")
 }
 
-fn select(tab: BrowserTab, round: Int, number: Int) {
-  for control in ["Round {round}", "Choose"] { tab.click(control) }
-  tab.click(css("#tile-{number}"))
-}
-
 // Returns the warnings under the triangle, in the next firing's panel and on the bucket's sheet.
-fn warnings(tab: BrowserTab) -> List<List<Text>> {
+fn warnings_everywhere(tab: BrowserTab) -> List<List<Text>> {
   var found = [warnings_in(tab, "figcaption"), warnings_in(tab, ".next-round")].list()
   tab.click("Mix a bucket of this")
   found.push(warnings_in(tab, "dialog .sheet"))
@@ -31,11 +26,11 @@ test "a blend that crazed when it was refired says so everywhere, until that's e
   tab = open_tab("/")
   tab.click("Lay out round 2")
   paint_2_13(tab, "Crazing")
-  select(tab, 1, 25)
+  select_tile(tab, 25, round: 1)
   expect tab.texts(css(".all-three b")) == ["8 tiles"]
   expect tab.has_text(css("figcaption"), "Has every wanted quality.")
   crazed: List<Text> = ["The same blend failed as 2-13: crazing."]
-  expect warnings(tab) == [crazed, crazed, crazed]
+  expect warnings_everywhere(tab) == [crazed, crazed, crazed]
   expect not tab.is_disabled("Lay out round 3")
 
   tab.click("Mix a bucket of this")
@@ -46,16 +41,17 @@ test "a blend that crazed when it was refired says so everywhere, until that's e
   tab.click("Close")
 
   paint_2_13(tab, "Erase tile")
-  select(tab, 1, 25)
-  expect warnings(tab) == [[], [], []]
-  select(tab, 2, 13)
-  expect warnings(tab) == [[], [], ["Tile 2-13 is untested."]]
+  select_tile(tab, 25, round: 1)
+  expect warnings_everywhere(tab) == [[], [], []]
+  select_tile(tab, 13, round: 2)
+  expect warnings_everywhere(tab) == [[], [], ["Tile 2-13 is untested."]]
 }
 
 test "a failed tile's bucket says why" {
   tab = open_tab("/")
-  select(tab, 1, 37)
-  expect warnings(tab) == [[], [], ["Tile 1-37 failed: wrong color, wrong surface, crawling."]]
+  select_tile(tab, 37, round: 1)
+  expect warnings_everywhere(tab)
+    == [[], [], ["Tile 1-37 failed: wrong color, wrong surface, crawling."]]
 }
 
 test "every failure of the blend is named, earlier or later, by what's wanted now" {
@@ -68,18 +64,18 @@ test "every failure of the blend is named, earlier or later, by what's wanted no
   notebook.paint(third, :surface(:matte))
   notebook.paint(third, :fault(:running))
   tab = open_with(notebook)
-  select(tab, 2, 13)
+  select_tile(tab, 13, round: 2)
   both = "The same blend failed as 1-25: pinholes. The same blend failed as 3-13: wrong surface, running."
-  expect warnings(tab) == [[both], [both], ["Tile 2-13 is untested. {both}"]]
+  expect warnings_everywhere(tab) == [[both], [both], ["Tile 2-13 is untested. {both}"]]
 
   tab.click("Matte")
-  expect warnings(tab)[0] == [both.replace("wrong surface, ", "")]
+  expect warnings_everywhere(tab)[0] == [both.replace("wrong surface, ", "")]
 }
 
 test "an open bucket warns as soon as another tab paints a failure of its blend" {
   tab = open_tab("/")
   tab.click("Lay out round 2")
-  select(tab, 1, 25)
+  select_tile(tab, 25, round: 1)
   tab.click("Mix a bucket of this")
   expect warnings_in(tab, "dialog").is_empty()
   paint_2_13(open_tab("/"), "Blisters")

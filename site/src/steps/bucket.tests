@@ -1,5 +1,4 @@
 import colors
-import json
 import test_tabs { BrowserTab, css, open_tab }
 import ../rules/bases { Bases }
 import ../rules/mixing { Mixing }
@@ -8,14 +7,13 @@ import ../rules/samples {
 }
 import ../rules/tile { Brush, Fault, Surface }
 import ../rules/weighing { Grams }
-import ../testing { lines, open_with }
+import ../testing { edit_glaze, lines, open_with, save_elsewhere, select_tile, selected_tiles }
 
 with test_tabs
 
 test "the selected blend can be weighed in any amount, apart from its round" {
   tab = open_with(fired_notebook())
-  tab.click(css("#tile-10"))
-  tab.click("Mix a bucket of this")
+  open_bucket(tab, 10)
   expect tab.texts(css(".sheet li")) == ["Silica 750 750", "Clay 4231 4981", "Cobalt 19 5000"]
   tab.type("Dry batch in grams", "800.5")
   expect tab.count(css(".sheet")) == 0 and tab.is_disabled("Print")
@@ -28,7 +26,7 @@ test "the selected blend can be weighed in any amount, apart from its round" {
 
 fn bucket_label(tab: BrowserTab) -> List<Text> { tab.texts(css("dialog .sheet h2")) }
 
-fn warnings(tab: BrowserTab) -> List<Text> { tab.texts(css("dialog .blend-warning")) }
+fn tile_caveats(tab: BrowserTab) -> List<Text> { tab.texts(css("dialog .blend-warning")) }
 
 test "a bucket of the safest blend stays that blend when another tab paints its failure" {
   (round, tile, warning) = each(
@@ -44,14 +42,14 @@ test "a bucket of the safest blend stays that blend when another tab paints its 
   other = open_tab("/")
   for control in [round, "Paint", "Blisters"] { other.click(control) }
   other.press_in(css("#tile-{tile}"), "enter")
-  expect bucket_label(tab) == ["1-25"] and warnings(tab) == [warning]
+  expect bucket_label(tab) == ["1-25"] and tile_caveats(tab) == [warning]
   for line in ["Potash feldspar 1659 ", "Red iron oxide 48 ", "Copper carbonate 72 "] {
     expect lines(tab, "1-25").any(it => it.starts_with(line))
   }
 
   // The selection itself still follows the safest blend.
   tab.click("Close")
-  expect tab.texts(css(".tile[aria-current=true]")) == ["18"]
+  expect selected_tiles(tab) == ["18"]
 }
 
 // Two rounds of six tiles. Only 1-1, 1-2 and 2-1 have succeeded, and 2-1 is the blend of 1-1.
@@ -99,21 +97,20 @@ test "no painting changes an open bucket's tile or weights, or closes it" (
     }
 
     notebook.paint(notebook.all_tiles()[index], brush)
-    tab.store(:unsent, "notebook", json.encode(notebook))
+    save_elsewhere(tab, notebook)
     expect bucket_label(tab) == [id.label()] and lines(tab, id.label()) == weights
-    expect warnings(tab).is_empty() == bucket_doubts(notebook, id).is_empty()
+    expect tile_caveats(tab).is_empty() == bucket_doubts(notebook, id).is_empty()
   }
 }
 
 test "a bucket closes, and stays closed, once its label means another blend" {
   var notebook = named_mixed_case_notebook(tiles: 15)
   tab = open_with(notebook)
-  tab.press_in(css("#tile-5"), "enter")
-  tab.click("Mix a bucket of this")
+  open_bucket(tab, 5)
   expect bucket_label(tab) == ["1-5"]
   for divisions in [5, 4] {
     notebook.resize_first_round(divisions)
-    tab.store(:unsent, "notebook", json.encode(notebook))
+    save_elsewhere(tab, notebook)
     expect bucket_label(tab).is_empty()
   }
 }
@@ -129,12 +126,12 @@ fn two_successes() -> Notebook {
 }
 
 fn open_bucket(tab: BrowserTab, number: Int) {
-  tab.click("Choose")
-  tab.press_in(css("#tile-{number}"), "enter")
+  select_tile(tab, number)
   tab.click("Mix a bucket of this")
 }
 
-fn warnings_of(tab: BrowserTab, number: Int) -> List<Text> {
+// Opens a tile's bucket just to read every warning on it.
+fn bucket_alerts(tab: BrowserTab, number: Int) -> List<Text> {
   open_bucket(tab, number)
   found = tab.texts(css("dialog .alert"))
   tab.click("Close")
@@ -154,18 +151,18 @@ test "a bucket names what was rough in its tile's cup, by the round's scale as i
   tab = open_with(two_successes())
   set_scale(tab, "1 g")
   expect lines(tab, "1-13")[3] == "Cobalt ≈0 100"
-  expect warnings_of(tab, 13) == [rough("1-13", "Cobalt")] and warnings_of(tab, 11).is_empty()
+  expect bucket_alerts(tab, 13) == [rough("1-13", "Cobalt")] and bucket_alerts(tab, 11).is_empty()
 
   open_bucket(tab, 13)
   expect lines(tab, "1-13")
     == ["Silica 1100 1100", "Clay 2390 3490", "Whiting 1500 4990", "Cobalt 10 5000"]
   expect not tab.is_disabled("Print")
   tab.type("Dry batch in grams", "")
-  expect warnings(tab) == [rough("1-13", "Cobalt")]
+  expect tile_caveats(tab) == [rough("1-13", "Cobalt")]
   tab.click("Close")
 
   set_scale(tab, "0.1 g")
-  expect lines(tab, "1-13")[3] == "Cobalt 0.2 100.0" and warnings_of(tab, 13).is_empty()
+  expect lines(tab, "1-13")[3] == "Cobalt 0.2 100.0" and bucket_alerts(tab, 13).is_empty()
 }
 
 test "a bucket's own rounding is no rough cup, and its size is forgotten when it's closed" {
@@ -189,14 +186,14 @@ test "an open bucket follows another tab's edit of a recipe that isn't locked" {
   open_bucket(tab, 1)
   expect lines(tab, "1-1") == ["Silica 3000 3000", "Clay 2000 5000"]
   other = open_tab("/")
-  for control in ["Set up", "Edit glaze A"] { other.click(control) }
+  edit_glaze(other, "A")
   other.type("Amount 1", "10")
   other.click("Save")
   expect lines(tab, "1-1") == ["Silica 1000 1000", "Clay 4000 5000"]
 }
 
 test "the example's safest blend has no warning" {
-  expect warnings_of(open_tab("/"), 25).is_empty()
+  expect bucket_alerts(open_tab("/"), 25).is_empty()
 }
 
 test "a poured cup is as rough as the batches that it takes from" {
@@ -204,12 +201,12 @@ test "a poured cup is as rough as the batches that it takes from" {
   set_scale(tab, "1 g")
   tab.click("From corner batches")
   expect lines(tab, "1-Right") == ["Clay 796 796", "Cobalt 4 800"]
-  expect warnings_of(tab, 13).is_empty() and warnings_of(tab, 11).is_empty()
+  expect bucket_alerts(tab, 13).is_empty() and bucket_alerts(tab, 11).is_empty()
 
   set_scale(tab, "5 g")
   expect lines(tab, "1-Right") == ["Clay 795 795", "Cobalt ≈5 800"]
   expect lines(tab, "1-13")[2] == "Right 70 180"
-  expect warnings_of(tab, 13) == [rough("1-13", "Cobalt")] and warnings_of(tab, 11).is_empty()
+  expect bucket_alerts(tab, 13) == [rough("1-13", "Cobalt")] and bucket_alerts(tab, 11).is_empty()
 }
 
 // Returns the names that the Weigh step marks with ≈ on a sheet.
@@ -250,8 +247,8 @@ test "a bucket names just what's marked on the sheets behind its tile, each once
   }
 
   open_bucket(tab, id.cell.number())
-  expect warnings(tab)[0] == "Tile {id.label()} is untested."
-  expect warnings(tab)[1..]
+  expect tile_caveats(tab)[0] == "Tile {id.label()} is untested."
+  expect tile_caveats(tab)[1..]
     == (if wanted.is_empty() { [] } else { [rough(id.label(), wanted.join(", "))] })
 }
 
@@ -263,7 +260,7 @@ test "a batch that a cup takes nothing from is named only as a portion" {
   tab.click("Weigh")
   expect lines(tab, "1-3") == ["Top ≈5 5", "Right ≈0 5"] and marked(tab, "1-Right") == ["Cobalt"]
   expect lines(tab, "1-Top") == ["Silica 25 25", "Clay ≈20 45"]
-  expect warnings_of(tab, 3)[1] == rough("1-3", "the portion of Top, the portion of Right, Clay")
+  expect bucket_alerts(tab, 3)[1] == rough("1-3", "the portion of Top, the portion of Right, Clay")
 }
 
 test "a round whose batches are too heavy for sheets has nothing marked" {
@@ -271,5 +268,5 @@ test "a round whose batches are too heavy for sheets has nothing marked" {
   notebook.set_batch(0, Batch { size: 100_000, scale: :five })
   notebook.set_mixing(0, Mixing { way: :corner_batches })
   tab = open_with(notebook)
-  expect warnings_of(tab, 13).is_empty()
+  expect bucket_alerts(tab, 13).is_empty()
 }

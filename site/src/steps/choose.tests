@@ -1,7 +1,7 @@
 import test_tabs { BrowserTab, css, open_tab }
 import ../board/layout
 import ../rules/samples { fired_notebook, named_mixed_case_notebook }
-import ../testing { open_with }
+import ../testing { open_with, selected_tiles }
 
 with test_tabs
 
@@ -44,9 +44,9 @@ test "the safest blends are listed, and the first is selected" {
   expect tab.texts(css(".margin"))
     == ["1-15 75% from any failure", "1-10 50% from any failure", "1-14 50% from any failure"]
   expect tab.texts(css(".picks .hint"))[1] == "A 25% · B 0% · C 75%"
-  expect tab.texts(css(".tile[aria-current=true]")) == ["15"]
+  expect selected_tiles(tab) == ["15"]
   tab.click(css(".picks li:nth-child(3) button"))
-  expect tab.texts(css(".tile[aria-current=true]")) == ["14"]
+  expect selected_tiles(tab) == ["14"]
 }
 
 test "a tile says why it isn't a success" {

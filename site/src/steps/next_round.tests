@@ -1,13 +1,8 @@
-import test_tabs { BrowserTab, css, open_tab }
+import test_tabs { css, open_tab }
 import ../rules/samples { fired_notebook }
-import ../testing { open_with }
+import ../testing { open_with, select_tile }
 
 with test_tabs
-
-fn choose_tile(tab: BrowserTab, number: Int) {
-  tab.click("Choose")
-  tab.click(css("#tile-{number}"))
-}
 
 test "the plan shows the ranges and the triangle that the next round gets" {
   tab = open_with(fired_notebook())
@@ -31,11 +26,11 @@ test "the plan shows the ranges and the triangle that the next round gets" {
 test "a blend is the same three rounds deep, and is untested in each new one" {
   tab = open_tab("/")
   tab.click("Lay out round 2")
-  choose_tile(tab, 13)
+  select_tile(tab, 13)
   expect tab.is_visible("This tile isn't a known success, so this is a guess.")
   tab.type("Spacing", "3× finer")
   tab.click("Lay out round 3")
-  choose_tile(tab, 13)
+  select_tile(tab, 13)
   expect tab.texts(css("figcaption p"))
     == ["Tile 3-13 A 25% · B 37.5% · C 37.5%", "Untested. Same blend as 1-25 and 2-13."]
   tab.click("Round 1")
@@ -50,7 +45,7 @@ test "a triangle that's no smaller, or too fine, is refused" {
   for round in 2..=4 {
     tab.type("Spacing", "4× finer")
     tab.click("Lay out round {round}")
-    choose_tile(tab, 1)
+    select_tile(tab, 1)
   }
 
   tab.type("Spacing", "4× finer")
@@ -60,7 +55,7 @@ test "a triangle that's no smaller, or too fine, is refused" {
 test "undoing a round goes back to the one before" {
   tab = open_tab("/")
   tab.click("Lay out round 2")
-  choose_tile(tab, 28)
+  select_tile(tab, 28)
   tab.click("Undo")
   expect tab.count(css(".tile")) == 45 and tab.is_visible("Next firing, around 1-25")
 }

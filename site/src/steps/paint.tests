@@ -1,7 +1,6 @@
-import json
 import test_tabs { BrowserTab, css, open_blank_tab, open_tab }
 import ../rules/samples { usual_notebook }
-import ../testing { open_with, tile_label }
+import ../testing { open_with, painted_tiles, save_elsewhere, selected_tiles, tile_label }
 
 with test_tabs
 
@@ -12,8 +11,6 @@ fn open_blank() -> BrowserTab {
 }
 
 fn point_at_tile(tab: BrowserTab, number: Int) { tab.point_at(css("#tile-{number}"), 40, 40) }
-
-fn painted(tab: BrowserTab) -> List<Text> { tab.texts(css(".tile text:not(.on-nothing)")) }
 
 test "a tile takes a color, a surface and faults, and keeps them after a reload" {
   tab = open_blank()
@@ -28,7 +25,7 @@ test "a tile takes a color, a surface and faults, and keeps them after a reload"
   tab.reload()
   expect tile_label(tab, 5) == "Tile 5: #247b7e, matte, pinholes, crazing"
   expect tile_label(tab, 6) == "Tile 6: #102030, no surface yet"
-  expect painted(tab) == ["5", "6"]
+  expect painted_tiles(tab) == ["5", "6"]
 }
 
 test "faults can be cleared, and a tile erased" {
@@ -49,11 +46,11 @@ test "a quick stroke paints all that it crosses, ends on release, and is one ste
   point_at_tile(tab, 15)
   tab.pointer_up()
   point_at_tile(tab, 1)
-  expect painted(tab) == ["11", "12", "13", "14", "15"]
+  expect painted_tiles(tab) == ["11", "12", "13", "14", "15"]
   tab.click("Undo")
-  expect painted(tab).is_empty() and tab.is_disabled("Undo")
+  expect painted_tiles(tab).is_empty() and tab.is_disabled("Undo")
   tab.click("Redo")
-  expect painted(tab).size == 5
+  expect painted_tiles(tab).size == 5
 }
 
 test "a stroke doesn't paint the tiles that it passes between" {
@@ -64,7 +61,7 @@ test "a stroke doesn't paint the tiles that it passes between" {
   tab.pointer_down()
   tab.point_at(css(".board"), 353, 340)
   tab.pointer_up()
-  expect painted(tab) == ["1", "5"]
+  expect painted_tiles(tab) == ["1", "5"]
 }
 
 test "what's painted after an Undo in the middle of a stroke can be undone too" {
@@ -74,25 +71,25 @@ test "what's painted after an Undo in the middle of a stroke can be undone too" 
   tab.press("ctrl+z")
   point_at_tile(tab, 12)
   tab.pointer_up()
-  expect painted(tab) == ["11", "12"] and tab.is_disabled("Redo")
+  expect painted_tiles(tab) == ["11", "12"] and tab.is_disabled("Redo")
   tab.click("Undo")
-  expect painted(tab).is_empty()
+  expect painted_tiles(tab).is_empty()
 }
 
 test "the keyboard can paint" {
   tab = open_blank()
   tab.focus(css("#tile-1"))
   for key in ["up", "down", "down", "right", "enter", "right", "right", "space"] { tab.press(key) }
-  expect painted(tab) == ["5", "6"]
+  expect painted_tiles(tab) == ["5", "6"]
   tab.press("ctrl+z")
-  expect painted(tab) == ["5"]
+  expect painted_tiles(tab) == ["5"]
 }
 
 test "the keyboard can move left, and redo" {
   tab = open_blank()
   tab.focus(css("#tile-6"))
   for key in ["left", "enter", "ctrl+z", "ctrl+shift+z"] { tab.press(key) }
-  expect painted(tab) == ["5"]
+  expect painted_tiles(tab) == ["5"]
 }
 
 test "paint lands on the round that's open, and not on the same blend in another" {
@@ -102,11 +99,11 @@ test "paint lands on the round that's open, and not on the same blend in another
   tab.click("Paint")
   tab.click(css("#tile-1"))
   tab.click("Round 1")
-  expect painted(tab).is_empty()
+  expect painted_tiles(tab).is_empty()
   tab.click(css("#tile-15"))
-  expect painted(tab) == ["15"]
+  expect painted_tiles(tab) == ["15"]
   tab.click("Round 2")
-  expect painted(tab) == ["1"]
+  expect painted_tiles(tab) == ["1"]
 }
 
 test "going to another round and back puts the brush back to the plate's color" {
@@ -125,7 +122,7 @@ test "two tabs keep each other's work, and Undo can't erase it" {
   second.click("Paint")
   first.click(css("#tile-1"))
   second.click(css("#tile-2"))
-  expect painted(first) == ["1", "2"] and first.is_disabled("Undo")
+  expect painted_tiles(first) == ["1", "2"] and first.is_disabled("Undo")
 }
 
 fn open_on_phone() -> BrowserTab {
@@ -133,7 +130,7 @@ fn open_on_phone() -> BrowserTab {
   tab.add_touch_screen()
   tab.resize(390, 740)
   tab.visit("/")
-  tab.store(:unsent, "notebook", json.encode(usual_notebook(tiles: 15)))
+  save_elsewhere(tab, usual_notebook(tiles: 15))
   tab.click("Paint")
   tab
 }
@@ -152,9 +149,9 @@ test "a tap paints one tile, and is one step of Undo" {
   tab = open_on_phone()
   tab.tap("Matte")
   tab.tap(css("#tile-5"))
-  expect painted(tab) == ["5"] and tile_label(tab, 5) == "Tile 5: no color yet, matte"
+  expect painted_tiles(tab) == ["5"] and tile_label(tab, 5) == "Tile 5: no color yet, matte"
   tab.tap("Undo")
-  expect painted(tab).is_empty() and tab.is_disabled("Undo")
+  expect painted_tiles(tab).is_empty() and tab.is_disabled("Undo")
 }
 
 test "a finger paints all that it crosses without scrolling the page, in one step of Undo" {
@@ -163,10 +160,10 @@ test "a finger paints all that it crosses without scrolling the page, in one ste
   put_finger_on(tab, 11)
   slide_finger_to(tab, 1)
   tab.finger_up()
-  expect painted(tab) == ["1", "2", "4", "7", "11"]
+  expect painted_tiles(tab) == ["1", "2", "4", "7", "11"]
   expect tab.bounding_box(css(".board")) == board
   tab.tap("Undo")
-  expect painted(tab).is_empty() and tab.is_disabled("Undo")
+  expect painted_tiles(tab).is_empty() and tab.is_disabled("Undo")
 }
 
 test "an interrupted touch keeps what it painted, and isn't joined to the next" {
@@ -176,9 +173,9 @@ test "an interrupted touch keeps what it painted, and isn't joined to the next" 
   tab.cancel_touch()
   put_finger_on(tab, 15)
   tab.finger_up()
-  expect painted(tab) == ["11", "12", "15"]
+  expect painted_tiles(tab) == ["11", "12", "15"]
   tab.tap("Undo")
-  expect painted(tab) == ["11", "12"]
+  expect painted_tiles(tab) == ["11", "12"]
 }
 
 test "a second finger paints nothing, and doesn't end the first one's stroke" {
@@ -190,9 +187,9 @@ test "a second finger paints nothing, and doesn't end the first one's stroke" {
   tab.finger_up(finger: 2)
   slide_finger_to(tab, 15)
   tab.finger_up()
-  expect painted(tab) == ["11", "12", "13", "14", "15"]
+  expect painted_tiles(tab) == ["11", "12", "13", "14", "15"]
   tab.tap("Undo")
-  expect painted(tab).is_empty() and tab.is_disabled("Undo")
+  expect painted_tiles(tab).is_empty() and tab.is_disabled("Undo")
 }
 
 test "a tap isn't passed on to a tile that's merely near it" {
@@ -202,19 +199,19 @@ test "a tap isn't passed on to a tile that's merely near it" {
   for x in [413.0, 403.0] {
     tab.finger_down(css(".board"), x, 354)
     tab.finger_up()
-    expect painted(tab).is_empty()
+    expect painted_tiles(tab).is_empty()
   }
 
   tab.finger_down(css(".board"), 395, 354)
   tab.finger_up()
-  expect painted(tab) == ["5"]
+  expect painted_tiles(tab) == ["5"]
 }
 
 test "a tap still selects a tile when choosing" {
   tab = open_on_phone()
   tab.tap("Choose")
   tab.tap(css("#tile-5"))
-  expect tab.texts(css(".tile[aria-current=true]")) == ["5"]
+  expect selected_tiles(tab) == ["5"]
 }
 
 test "in a narrow window, the tiles don't cover the brush that has the focus" {

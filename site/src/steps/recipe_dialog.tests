@@ -1,17 +1,11 @@
-import json
-import test_tabs { BrowserTab, css, open_tab }
+import test_tabs { css, open_tab }
 import ../rules/bases { Amount, Bases }
 import ../rules/samples { base, usual_bases, usual_notebook }
-import ../testing { lines, open_with, pick, stored_notebook }
+import ../testing { edit_glaze, lines, open_with, pick, save_elsewhere, stored_notebook }
 
 with test_tabs
 
 const question = "Replace another tab's changes to glaze A?"
-
-fn edit_glaze(tab: BrowserTab, letter: Str) -> BrowserTab {
-  for control in ["Set up", "Edit glaze {letter}"] { tab.click(control) }
-  tab
-}
 
 fn save_with_tin(name: Str) {
   other = edit_glaze(open_tab("/"), "A")
@@ -83,7 +77,7 @@ test "whatever two tabs edit, neither's work is lost without a question" {
   tab = edit_glaze(open_with(with_glaze(Versions { name: 0, rows: 0 })), "A")
   tab.type("Glaze name", glaze(mine).name)
   tab.type("Amount 1", "60.0{mine.rows}")
-  tab.store(:unsent, "notebook", json.encode(with_glaze(theirs)), is_heard: each(true, false))
+  save_elsewhere(tab, with_glaze(theirs), is_heard: each(true, false))
   tab.click("Save")
 
   if (mine.name, theirs.name) == (1, 2) or (mine.rows, theirs.rows) == (1, 2) {
@@ -104,7 +98,7 @@ test "whatever two tabs edit, neither's work is lost without a question" {
 test "a new notebook with these glazes has them as another tab last saved them" {
   tab = open_with(usual_notebook())
   theirs = with_glaze(Versions { name: 1, rows: 1 })
-  tab.store(:unsent, "notebook", json.encode(theirs), is_heard: false)
+  save_elsewhere(tab, theirs, is_heard: false)
   pick(tab, "New, with these glazes")
   tab.click("Replace")
   expect stored_notebook(tab).bases == theirs.bases
@@ -136,7 +130,7 @@ test "no number of Enters replaces, and nor does a yes once the other tab has sa
   }
 
   theirs = with_glaze(Versions { name: 1, rows: 1 })
-  tab.store(:unsent, "notebook", json.encode(theirs), is_heard: each(true, false))
+  save_elsewhere(tab, theirs, is_heard: each(true, false))
   tab.click("Replace")
   expect stored_notebook(tab) == theirs and tab.value("Glaze name") == "Clear"
 }
@@ -146,7 +140,7 @@ test "rows that another tab has changed and locked are refused, and nothing is a
   tab.type("Amount 1", "65")
   var theirs = with_glaze(Versions { name: 1, rows: 1 })
   theirs.set_weighed(true)
-  tab.store(:unsent, "notebook", json.encode(theirs), is_heard: each(true, false))
+  save_elsewhere(tab, theirs, is_heard: each(true, false))
   tab.click("Save")
   expect tab.is_visible("Cups have now been weighed from this recipe, so it can't be changed.")
   expect not tab.is_visible(question) and stored_notebook(tab) == theirs
@@ -163,7 +157,7 @@ test "a name that another tab saves during the question of locking is kept, or a
 
   tab.click("Save")
   notebook.set_base(:a, Base { name: "Liner" })
-  tab.store(:unsent, "notebook", json.encode(notebook), is_heard: false)
+  save_elsewhere(tab, notebook, is_heard: false)
   tab.click("Save and lock")
   if name != "" { tab.click("Replace") }
   expect stored_notebook(tab).bases.a
@@ -175,7 +169,7 @@ test "the question fits a phone, even with a long name" {
   tab.resize(360, 740)
   tab.type("Amount 1", "65")
   theirs = Notebook(Bases { a: base([("W".repeat(300), 1)]) }, 2)
-  tab.store(:unsent, "notebook", json.encode(theirs))
+  save_elsewhere(tab, theirs)
   tab.click("Save")
   expect tab.is_visible(question)
   expect not tab.overflows_horizontally(css("dialog", showing: question))

@@ -1,9 +1,10 @@
-import json
 import test_tabs { BrowserTab, css, open_tab, role }
 import ../rules/bases { Bases }
 import ../rules/notebook { Notebook }
 import ../rules/samples { base, named_mixed_case_notebook, usual_bases, usual_notebook }
-import ../testing { choose_file, lines, open_with, pick, stored_notebook }
+import ../testing {
+  choose_file, lines, open_with, pick, recipe, save_elsewhere, stored_notebook, weighed_box,
+}
 
 with test_tabs
 
@@ -16,20 +17,16 @@ fn begin_rename(tab: BrowserTab, material: Str, name: Str) {
   tab.type("New name", name)
 }
 
-fn rename(tab: BrowserTab, material: Str, name: Str) {
+fn rename_material(tab: BrowserTab, material: Str, name: Str) {
   begin_rename(tab, material, name)
   tab.click("Save")
 }
 
-fn recipe(tab: BrowserTab, corner: Str) -> List<Text> {
-  tab.texts(css(".base[data-corner={corner}] li"))
-}
-
 test "a painted notebook's material is renamed in its glazes and on a bucket" {
   tab = open_tab("/")
-  rename(tab, "Kaolin", "EPK kaolin")
-  expect recipe(tab, "a")[3] == "EPK kaolin 20.00" and recipe(tab, "b")[2] == "EPK kaolin 20.00"
-  expect recipe(tab, "c")[4] == "EPK kaolin 10.00"
+  rename_material(tab, "Kaolin", "EPK kaolin")
+  expect recipe(tab, "A")[3] == "EPK kaolin 20.00" and recipe(tab, "B")[2] == "EPK kaolin 20.00"
+  expect recipe(tab, "C")[4] == "EPK kaolin 10.00"
   expect tab.texts(css(".base h2")) == ["A Honey gloss", "B Oatmeal matte", "C Copper teal"]
   tab.click("Paint")
   expect tab.is_visible("45 of 45 tiles recorded")
@@ -41,19 +38,19 @@ test "a painted notebook's material is renamed in its glazes and on a bucket" {
 
 test "weighed cups keep their weights and their tick, on every kind of sheet" {
   tab = open_with(usual_notebook())
-  for control in ["Weigh", "These cups are weighed"] { tab.click(control) }
+  for control in ["Weigh", weighed_box] { tab.click(control) }
   begin_rename(tab, "Cobalt", "Cobalt carbonate")
   expect tab.texts(offered) == ["Silica", "Clay", "Whiting", "Cobalt"]
   for control in ["Save", "Weigh"] { tab.click(control) }
   expect lines(tab, "1-5")
     == ["Silica 41.0 41.0", "Clay 43.9 84.9", "Whiting 15.0 99.9", "Cobalt carbonate 0.1 100.0"]
   expect tab.texts(css(".totals li"))[3] == "Cobalt carbonate 3.5 g"
-  expect tab.is_checked("These cups are weighed")
+  expect tab.is_checked(weighed_box)
 
   tab.click("Table")
   expect tab.texts(css("thead th")) == ["Tile", "Silica", "Clay", "Whiting", "Cobalt carbonate"]
   tab.click("Undo")
-  expect tab.texts(css("thead th"))[4] == "Cobalt" and tab.is_checked("These cups are weighed")
+  expect tab.texts(css("thead th"))[4] == "Cobalt" and tab.is_checked(weighed_box)
 
   for control in ["Redo", "From corner batches"] { tab.click(control) }
   expect lines(tab, "1-Right") == ["Clay 796.0 796.0", "Cobalt carbonate 4.0 800.0"]
@@ -67,13 +64,13 @@ test "every spelling is offered as one and renamed, and one Undo brings each bac
   begin_rename(tab, "Ball clay", "OM4")
   expect tab.texts(offered) == ["Ball clay", "Silica", "Whiting", "Cobalt"]
   tab.press("enter")
-  expect recipe(tab, "a") == ["OM4 30.00", "Silica 60.00", "OM4 10.00"]
-  expect recipe(tab, "c") == ["OM4 199.00", "Cobalt 1.00"]
+  expect recipe(tab, "A") == ["OM4 30.00", "Silica 60.00", "OM4 10.00"]
+  expect recipe(tab, "C") == ["OM4 199.00", "Cobalt 1.00"]
   tab.click("Weigh")
   expect lines(tab, "1-1") == ["OM4 40.0 40.0", "Silica 60.0 100.0"]
   for control in ["Undo", "Set up"] { tab.click(control) }
-  expect recipe(tab, "a") == ["Ball clay 30.00", "Silica 60.00", "ball clay 10.00"]
-  expect recipe(tab, "c") == ["BALLCLAY 199.00", "Cobalt 1.00"]
+  expect recipe(tab, "A") == ["Ball clay 30.00", "Silica 60.00", "ball clay 10.00"]
+  expect recipe(tab, "C") == ["BALLCLAY 199.00", "Cobalt 1.00"]
   expect stored_notebook(tab) == before and tab.is_disabled("Undo")
 }
 
@@ -90,7 +87,7 @@ test "a trimmed name reaches every round, and outlasts a reload and a file" {
   var notebook = usual_notebook()
   _ = notebook.add_round(notebook.tiles_of(0)[7], 2, 6)
   tab = open_with(notebook)
-  rename(tab, "Whiting", "  Calcium carbonate ")
+  rename_material(tab, "Whiting", "  Calcium carbonate ")
   expect stored_notebook(tab).bases.b.ingredients[1].name == "Calcium carbonate"
   expect_renamed(tab)
   tab.reload()
@@ -105,9 +102,9 @@ test "a trimmed name reaches every round, and outlasts a reload and a file" {
 test "a change of case is a rename, and one that changes nothing is no step of Undo" {
   tab = open_with(usual_notebook())
   for material in ["Silica", "SILICA"] {
-    rename(tab, material, "SILICA")
+    rename_material(tab, material, "SILICA")
     expect tab.count(css("dialog")) == 0
-    expect recipe(tab, "a")[0] == "SILICA 60.00" and recipe(tab, "b")[0] == "SILICA 1.00"
+    expect recipe(tab, "A")[0] == "SILICA 60.00" and recipe(tab, "B")[0] == "SILICA 1.00"
   }
 
   tab.click("Weigh")
@@ -118,14 +115,14 @@ test "a change of case is a rename, and one that changes nothing is no step of U
 
 test "the name that the sheets already use still tidies the other spellings" {
   tab = open_with(named_mixed_case_notebook(tiles: 15))
-  rename(tab, "Clay", "Clay")
-  expect recipe(tab, "c")[0] == "Clay 199.00" and not tab.is_disabled("Undo")
+  rename_material(tab, "Clay", "Clay")
+  expect recipe(tab, "C")[0] == "Clay 199.00" and not tab.is_disabled("Undo")
 }
 
 test "a blank name is explained, and neither it nor Cancel changes anything" {
   tab = open_with(usual_notebook())
   for blank in ["", "   "] {
-    rename(tab, "Silica", blank)
+    rename_material(tab, "Silica", blank)
     expect tab.texts(problem) == ["Enter a name for the material."]
     tab.click("Cancel")
   }
@@ -145,12 +142,12 @@ test "there's nothing to rename until a glaze has a recipe, which a rename doesn
   typed = [("Material 1", "Silica"), ("Amount 1", "60"), ("Material 2", "Clay"), ("Amount 2", "40")]
   for (field, text) in typed { tab.type(field, text) }
   tab.click("Save")
-  rename(tab, "Clay", "Grolleg")
-  expect recipe(tab, "a") == ["Silica 60.00", "Grolleg 40.00"]
+  rename_material(tab, "Clay", "Grolleg")
+  expect recipe(tab, "A") == ["Silica 60.00", "Grolleg 40.00"]
   tab.click("Edit glaze A")
   tab.type("Amount 2", "45")
   tab.click("Save")
-  expect recipe(tab, "a") == ["Silica 60.00", "Grolleg 45.00"]
+  expect recipe(tab, "A") == ["Silica 60.00", "Grolleg 45.00"]
 }
 
 fn weighed() -> Notebook {
@@ -161,12 +158,12 @@ fn weighed() -> Notebook {
 
 test "another material's name is explained and refused once the recipes are locked" {
   tab = open_with(weighed())
-  rename(tab, "Cobalt", each("Clay", " c LAY"))
+  rename_material(tab, "Cobalt", each("Clay", " c LAY"))
   expect tab.texts(problem) == [explain(:taken)]
   expect stored_notebook(tab) == weighed() and tab.is_disabled("Undo")
   tab.type("New name", "Cobalt oxide")
   tab.click("Save")
-  expect recipe(tab, "c") == ["Clay 199.00", "Cobalt oxide 1.00"]
+  expect recipe(tab, "C") == ["Clay 199.00", "Cobalt oxide 1.00"]
 }
 
 test "before that, it asks whether to join the two, and no number of Enters agrees" {
@@ -179,7 +176,7 @@ test "before that, it asks whether to join the two, and no number of Enters agre
   }
 
   for control in ["Save", "Join"] { tab.click(control) }
-  expect tab.count(css("dialog")) == 0 and recipe(tab, "b") == ["Silica 1.00", "silica 3.00"]
+  expect tab.count(css("dialog")) == 0 and recipe(tab, "B") == ["Silica 1.00", "silica 3.00"]
   tab.click("Weigh")
   expect lines(tab, "1-16") == ["Silica 100.0 100.0"]
   tab.click("Undo")
@@ -191,12 +188,12 @@ test "nothing is joined if another tab locks the recipes, before the question or
   tab = open_with(usual_notebook())
   begin_rename(tab, "Cobalt", "Clay")
   if each(true, false) {
-    tab.store(:unsent, "notebook", json.encode(weighed()), is_heard: is_heard)
+    save_elsewhere(tab, weighed(), is_heard: is_heard)
     tab.click("Save")
     expect tab.texts(problem) == [explain(:taken)]
   } else {
     tab.click("Save")
-    tab.store(:unsent, "notebook", json.encode(weighed()), is_heard: is_heard)
+    save_elsewhere(tab, weighed(), is_heard: is_heard)
     tab.click("Join")
   }
 
@@ -208,17 +205,17 @@ test "a rename follows its own material when another tab changes the list" {
   begin_rename(tab, "Clay", "Grolleg")
   var changed = Notebook(Bases { ..usual_bases, a: base([("Talc", 1), ("Silica", 1)]) }, 5)
   changed.paint(changed.tiles_of(0)[0], :surface(:dry))
-  tab.store(:unsent, "notebook", json.encode(changed), is_heard: each(true, false))
+  save_elsewhere(tab, changed, is_heard: each(true, false))
   tab.click("Save")
-  expect recipe(tab, "a") == ["Talc 1.00", "Silica 1.00"]
-  expect recipe(tab, "c") == ["Grolleg 199.00", "Cobalt 1.00"]
+  expect recipe(tab, "A") == ["Talc 1.00", "Silica 1.00"]
+  expect recipe(tab, "C") == ["Grolleg 199.00", "Cobalt 1.00"]
   expect stored_notebook(tab).rounds == changed.rounds
 }
 
 test "of two tabs that rename one material at once, the second is told that it's gone" {
   (tab, other) = (open_with(usual_notebook()), open_tab("/"))
   begin_rename(tab, "Clay", "Grolleg")
-  rename(other, "Clay", "OM4")
+  rename_material(other, "Clay", "OM4")
   tab.click("Save")
   expect tab.texts(problem) == [explain(:missing)]
   expect stored_notebook(tab).bases.material_names() == ["Silica", "OM4", "Whiting", "Cobalt"]
@@ -241,7 +238,7 @@ test "a material with no name can be given one" {
   for control in ["Set up", "Rename a material"] { tab.click(control) }
   tab.type("New name", "Talc")
   tab.click("Save")
-  expect recipe(tab, "a") == ["Talc 60.00", "Clay 40.00"]
+  expect recipe(tab, "A") == ["Talc 60.00", "Clay 40.00"]
 }
 
 const spellings = ["Ball clay", "ball clay", "BALLCLAY", " Ball  Clay", "Ball-clay", "Tin", "TIN"]
@@ -263,7 +260,7 @@ test "whatever the rows, only the material's change, and one Undo restores them"
   set_time_limit(120s)
   tab = open_with(spelled(rows))
   first = rows.0.first_where(it => it < 4) else 0
-  rename(tab, spellings[first].words().list().join(" "), "OM4")
+  rename_material(tab, spellings[first].words().list().join(" "), "OM4")
   expect stored_notebook(tab) == spelled(rows, clay: "OM4")
   tab.click("Undo")
   expect stored_notebook(tab) == spelled(rows) and tab.is_disabled("Undo")

@@ -1,7 +1,9 @@
-import json
 import test_tabs { BrowserTab, css, open_tab }
 import ../rules/samples { usual_bases }
-import ../testing { choose_file, enter, lines, open_corner_batches, pick, stored_notebook }
+import ../testing {
+  choose_file, enter, enter_batch, lines, open_corner_batches, pick, print_from_browser,
+  save_elsewhere, select_tile, stored_notebook, weighed_box,
+}
 
 with test_tabs
 
@@ -9,7 +11,6 @@ const water_field = "Water, % of dry weight"
 const spare_field = "Spare, %"
 const bad_water = "Enter the water as a whole number from 0 to 200%."
 const bad_spare = "Enter the spare as a whole number from 0 to 100%."
-const weighed_box = "These cups are weighed"
 
 const usual = Mixing { way: :corner_batches, water: 80, spare: 10 }
 
@@ -54,9 +55,9 @@ test "a good setting is saved beside a bad one, which is still explained" {
 test "a bad batch is explained before a bad setting, and a good one is saved beside it" {
   tab = open_corner_batches(usual_bases)
   enter(tab, water_field, "201")
-  enter(tab, "Dry batch in grams", "50.25")
+  enter_batch(tab, "50.25")
   expect_refusal(tab, ["Steps of 0.1 g can't add up to 50.25 g. Change the batch or the scale."])
-  enter(tab, "Dry batch in grams", "50")
+  enter_batch(tab, "50")
   expect_refusal(tab, [bad_water])
   tab.reload()
   expect (tab.value(water_field), tab.value("Dry batch in grams")) == ("80", "50.00")
@@ -74,14 +75,14 @@ test "a bad setting doesn't stop cups from being weighed dry, and is then droppe
 
 test "a batch of over 100000 g with its water is explained, and gives no sheets" {
   tab = open_corner_batches()
-  enter(tab, "Dry batch in grams", "7000")
+  enter_batch(tab, "7000")
   expect_refusal(tab, [
     "Each corner batch would weigh 100800.0 g with its water, and the most is 100000 g. Use smaller cups, or less water or spare.",
   ])
   tab.click("Each cup dry")
   expect lines(tab, "1-1") == ["Silica 4200.0 4200.0", "Clay 2800.0 7000.0"]
   tab.click("From corner batches")
-  enter(tab, "Dry batch in grams", "6900")
+  enter_batch(tab, "6900")
   expect lines(tab, "1-Top") == ["Silica 33120.0 33120.0", "Clay 22080.0 55200.0"]
 }
 
@@ -112,8 +113,7 @@ test "the browser's Print ticks the box only if there are sheets" {
   )
   tab = open_corner_batches()
   enter(tab, field, entry)
-  tab.set_printing(true)
-  tab.set_printing(false)
+  print_from_browser(tab)
   expect tab.is_checked(weighed_box) == has_sheets
 }
 
@@ -159,7 +159,7 @@ test "a setting doesn't erase one that another tab has saved, heard of or not" {
   tab = open_corner_batches()
   var theirs = stored_notebook(tab)
   theirs.set_mixing(0, Mixing { ..usual, spare: 50 })
-  tab.store(:unsent, "notebook", json.encode(theirs), is_heard: each(true, false))
+  save_elsewhere(tab, theirs, is_heard: each(true, false))
   enter(tab, water_field, "60")
   expect tab.value(spare_field) == "50"
   tab.reload()
@@ -169,10 +169,9 @@ test "a setting doesn't erase one that another tab has saved, heard of or not" {
 test "a setting for a round that another tab has deleted unheard changes nothing" {
   tab = open_corner_batches()
   theirs = stored_notebook(tab)
-  tab.click("Choose")
-  tab.click(css("#tile-8"))
+  select_tile(tab, 8)
   tab.click("Lay out round 2")
-  tab.store(:unsent, "notebook", json.encode(theirs), is_heard: false)
+  save_elsewhere(tab, theirs, is_heard: false)
   enter(tab, water_field, "60")
   expect tab.value(water_field) == "80"
   tab.reload()

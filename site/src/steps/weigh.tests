@@ -1,7 +1,7 @@
 import test_tabs { css }
 import ../rules/bases { Base, Ingredient }
 import ../rules/samples { named_mixed_case_notebook }
-import ../testing { enter_batch, lines, open_sheets, open_with }
+import ../testing { enter_batch, lines, open_sheets, open_with, select_tile }
 
 with test_tabs
 
@@ -26,8 +26,7 @@ test "a blend has the same sheet in a finer round" {
   tab = open_sheets(named_mixed_case_notebook(tiles: 15))
   enter_batch(tab, "70")
   before = lines(tab, "1-8")
-  tab.click("Choose")
-  tab.click(css("#tile-8"))
+  select_tile(tab, 8)
   tab.type("Spacing", "3× finer")
   tab.click("Lay out round 2")
   expect before.size == 4 and lines(tab, "2-5") == before
@@ -36,8 +35,7 @@ test "a blend has the same sheet in a finer round" {
 test "each round has its own batch, which begins as that of the round it came from" {
   tab = open_sheets(named_mixed_case_notebook(tiles: 15))
   enter_batch(tab, "70")
-  tab.click("Choose")
-  tab.click(css("#tile-1"))
+  select_tile(tab, 1)
   tab.click("Lay out round 2")
   expect tab.is_visible("Round 2: 10 cups of 70.0 g")
   enter_batch(tab, "200")

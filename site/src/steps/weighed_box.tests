@@ -1,11 +1,11 @@
-import json
 import test_tabs { BrowserTab, css, open_tab }
 import ../rules/samples { fired_notebook, named_mixed_case_notebook }
-import ../testing { choose_file, enter_batch, lines, open_sheets, open_with, pick, stored_notebook }
+import ../testing {
+  choose_file, edit_glaze, enter_batch, lines, open_sheets, open_with, pick, print_from_browser,
+  save_elsewhere, stored_notebook, weighed_box,
+}
 
 with test_tabs
-
-const weighed_box = "These cups are weighed"
 
 // Goes by what Set up offers, and then comes back.
 fn is_locked(tab: BrowserTab) -> Bool {
@@ -16,11 +16,6 @@ fn is_locked(tab: BrowserTab) -> Bool {
   expect (tab.count(css(".lock")) > 0) == is_disabled
   tab.click("Weigh")
   is_disabled
-}
-
-fn print_from_browser(tab: BrowserTab) {
-  tab.set_printing(true)
-  tab.set_printing(false)
 }
 
 test "printing the sheets locks their blends, through a reload and in a file" {
@@ -129,11 +124,11 @@ test "the batch and the plate can still change once the cups are weighed" {
 
 test "a tab that's in Set up can't change cups that another has weighed, heard of or not" {
   tab = open_with(named_mixed_case_notebook(tiles: 15))
-  for control in ["Set up", "Edit glaze A"] { tab.click(control) }
+  edit_glaze(tab, "A")
   tab.type("Amount 1", "10")
   var weighed = named_mixed_case_notebook(tiles: 15)
   weighed.set_weighed(true)
-  tab.store(:unsent, "notebook", json.encode(weighed), is_heard: each(true, false))
+  save_elsewhere(tab, weighed, is_heard: each(true, false))
   tab.click("Save")
   expect tab.is_visible("Cups have now been weighed from this recipe, so it can't be changed.")
   expect stored_notebook(tab) == weighed
