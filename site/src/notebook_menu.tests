@@ -1,5 +1,7 @@
 import test_tabs { BrowserTab, css, open_tab }
-import ./rules/samples { fired_notebook, named_mixed_case_notebook, usual_notebook }
+import ./rules/samples {
+  base, fired_notebook, named_mixed_case_notebook, usual_bases, usual_notebook,
+}
 import ./testing {
   choose_file, open_with, pick, save_elsewhere, selected_tiles, store_text, stored_notebook,
   stored_text,
@@ -129,6 +131,16 @@ test "a new notebook with the same glazes keeps the plate too" {
   pick(tab, "New, with these glazes")
   tab.click("Replace")
   expect tab.value("Plate color") == "#ffffff"
+}
+
+test "a new notebook with these glazes has them as another tab last saved them" {
+  tab = open_with(usual_notebook())
+  theirs =
+    Notebook(Bases { ..usual_bases, a: base([("Silica", 65), ("Clay", 40)], name: "Liner") }, 2)
+  save_elsewhere(tab, theirs, is_heard: false)
+  pick(tab, "New, with these glazes")
+  tab.click("Replace")
+  expect stored_notebook(tab).bases == theirs.bases
 }
 
 test "a damaged notebook is reported" {

@@ -1,8 +1,8 @@
 import test_tabs { BrowserTab, css, open_tab }
-import ../rules/samples { usual_bases }
+import ../rules/samples { named_mixed_case_notebook, usual_bases }
 import ../testing {
-  choose_file, enter, enter_batch, lines, open_corner_batches, pick, print_from_browser,
-  save_elsewhere, select_tile, stored_notebook, weighed_box,
+  choose_file, enter, enter_batch, lines, open_corner_batches, open_sheets, pick,
+  print_from_browser, save_elsewhere, select_tile, stored_notebook, weighed_box,
 }
 
 with test_tabs
@@ -21,6 +21,40 @@ fn chosen_way(tab: BrowserTab) -> List<Text> { tab.texts(css(".way [aria-pressed
 fn expect_refusal(tab: BrowserTab, reasons: List<Text>) {
   expect tab.texts(css(".alert")) == reasons
   expect tab.count(css(".sheet, .summary")) == 0 and tab.is_disabled("Print sheets")
+}
+
+test "a batch that the scale can't read gets no sheets" {
+  tab = open_sheets(named_mixed_case_notebook(tiles: 15))
+  enter_batch(tab, "50.25")
+  expect tab.texts(css(".alert"))
+    == ["Steps of 0.1 g can't add up to 50.25 g. Change the batch or the scale."]
+  expect tab.count(css(".sheet")) == 0 and tab.is_disabled("Print sheets")
+  tab.type("Scale reads to", "0.05 g")
+  tab.reload()
+  expect lines(tab, "1-1") == ["Silica 30.15 30.15", "Clay 20.10 50.25"]
+
+  for entry in ["", "0", "-5", "lots", "100001", "50.255"] {
+    enter_batch(tab, entry)
+    expect tab.texts(css(".alert"))
+      == ["Enter a batch from 1 to 100000 g, with at most two decimals."]
+    expect tab.count(css(".sheet")) == 0
+  }
+}
+
+test "Undo puts back the batch, in the field and on the sheets" {
+  tab = open_sheets(named_mixed_case_notebook(tiles: 15))
+  enter_batch(tab, "200")
+  tab.click("Undo")
+  expect tab.value("Dry batch in grams") == "100.00"
+  expect lines(tab, "1-1") == ["Silica 60.0 60.0", "Clay 40.0 100.0"]
+}
+
+test "the batch on the sheets outlasts a reload, even without Enter" {
+  tab = open_sheets(named_mixed_case_notebook(tiles: 15))
+  tab.type("Dry batch in grams", "400")
+  expect tab.is_visible("Round 1: 15 cups of 400.0 g")
+  tab.reload()
+  expect tab.is_visible("Round 1: 15 cups of 400.0 g")
 }
 
 test "a bad setting is explained, gives no sheets and isn't saved" {

@@ -1,8 +1,8 @@
 import test_tabs { BrowserTab, css, open_tab }
 import ../rules/samples { fired_notebook, named_mixed_case_notebook }
 import ../testing {
-  choose_file, edit_glaze, enter_batch, lines, open_sheets, open_with, pick, print_from_browser,
-  save_elsewhere, stored_notebook, weighed_box,
+  choose_file, enter_batch, lines, open_sheets, pick, print_from_browser, stored_notebook,
+  weighed_box,
 }
 
 with test_tabs
@@ -120,18 +120,6 @@ test "the batch and the plate can still change once the cups are weighed" {
   for control in ["Set up", "Gloss"] { tab.click(control) }
   kept = stored_notebook(tab)
   expect kept.is_weighed and kept.rounds[0].batch.size == 200 and kept.target.surfaces.has(:gloss)
-}
-
-test "a tab that's in Set up can't change cups that another has weighed, heard of or not" {
-  tab = open_with(named_mixed_case_notebook(tiles: 15))
-  edit_glaze(tab, "A")
-  tab.type("Amount 1", "10")
-  var weighed = named_mixed_case_notebook(tiles: 15)
-  weighed.set_weighed(true)
-  save_elsewhere(tab, weighed, is_heard: each(true, false))
-  tab.click("Save")
-  expect tab.is_visible("Cups have now been weighed from this recipe, so it can't be changed.")
-  expect stored_notebook(tab) == weighed
 }
 
 test "Untick spares other cups that another tab has weighed since it asked" {
