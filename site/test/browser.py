@@ -100,6 +100,10 @@ class Browser:
     def click(self, text):
         self.run(self.find("button", text) + ".click()")
 
+    def click_tile(self, number):
+        """A tile is drawn in SVG, whose elements have no click()."""
+        self.run(self.find(f"#tile-{number}") + ".dispatchEvent(new MouseEvent('click', {bubbles: true}))")
+
     def type(self, selector, text):
         self.run(f"{self.find(selector)}.select()")
         self.call("Input.insertText", text=text)

@@ -13,7 +13,7 @@ with Browser(os.environ["SITE"]) as browser:
     browser.click("Paint")
     for brush in ["Satin", "Crazing"]:
         browser.click(brush)
-        browser.run(browser.find("#tile-5") + ".dispatchEvent(new MouseEvent('click', {bubbles: true}))")
+        browser.click_tile(5)
 
     # Left to itself, Chromium waits at least five seconds before it writes.
     time.sleep(3)

@@ -6,7 +6,8 @@ import time
 
 sys.dont_write_bytecode = True
 from browser import Browser
-from printouts import SIMPLE_RECIPES, expect_equal, notebook
+from checks import expect_equal
+from notebooks import USUAL_RECIPES, notebook
 
 
 def tiles(browser):
@@ -16,11 +17,11 @@ def tiles(browser):
 
 def canceling_paints_nothing(browser, gap):
     browser.resize(1280, 720)
-    browser.open(notebook(SIMPLE_RECIPES, 5, 100, "tenth"))
+    browser.open(notebook(USUAL_RECIPES, 5, 100, "tenth"))
     browser.click("Paint")
     for brush in [browser.find("[aria-label=Oxblood]"), browser.find(".brush", "Satin")]:
         browser.run(brush + ".click()")
-        browser.run(browser.find("#tile-10") + ".dispatchEvent(new MouseEvent('click', {bubbles: true}))")
+        browser.click_tile(10)
     browser.click("Choose")
     browser.click("Paint")
     before = tiles(browser)
@@ -62,7 +63,7 @@ def deleting_paints_nothing(browser, gap, pointer, width, height, behind):
 def removing_takes_one_row(browser, gap, removed):
     names = [f"M{number}" for number in range(1, 11)]
     browser.resize(1280, 720)
-    browser.open(notebook([[(name, 1) for name in names], *SIMPLE_RECIPES[1:]], 5, 100, "tenth"))
+    browser.open(notebook([[(name, 1) for name in names], *USUAL_RECIPES[1:]], 5, 100, "tenth"))
     browser.click("Set up")
     browser.click("Edit glaze A")
     browser.press("mouse", [browser.middle("[aria-label='Remove material 2']")] * 2, gap)
@@ -74,7 +75,7 @@ def removing_takes_one_row(browser, gap, removed):
 
 def a_drifting_finger_takes_only_what_was_there(browser, gap):
     browser.resize(360, 740, "touch")
-    browser.open(notebook(SIMPLE_RECIPES, 10, 100, "tenth"))
+    browser.open(notebook(USUAL_RECIPES, 10, 100, "tenth"))
     browser.click("Paint")
 
     # These tiles are closer together than the halves of a double tap may be.

@@ -5,7 +5,7 @@ import sys
 
 sys.dont_write_bytecode = True
 from browser import Browser
-from printouts import expect_equal
+from checks import expect_equal
 
 EVENTS = {"hover": "mouseMoved", "press": "mousePressed", "drag": "mouseMoved", "release": "mouseReleased"}
 

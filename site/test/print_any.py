@@ -11,9 +11,11 @@ from decimal import Decimal
 
 sys.dont_write_bytecode = True
 from browser import Browser
+from checks import expect_equal
+from notebooks import from_corners, notebook
 from printer import PAPERS
-from printouts import (expect_equal, expect_numbered_parts, from_corners, notebook, print_pages,
-                       read_cards, read_corner_sheets, read_table, show_bucket, show_table, squeezed)
+from printouts import (expect_numbered_parts, print_pages, read_cards, read_corner_sheets, read_table,
+                       show_bucket, show_table, squeezed)
 
 WORDS = "Silica Wollastonite Nepheline syenite Frit 3134 EPK ball clay old tub, Шамот МЕЛ".split()
 BATCHES = [(1, "hundredth"), (5, "five"), (100, "tenth"), (900, "one"), (100_000, "hundredth")]

@@ -5,9 +5,10 @@ import sys
 
 sys.dont_write_bytecode = True
 from browser import Browser
+from checks import expect_equal
+from notebooks import USUAL_RECIPES, from_corners, notebook
 from printer import PAPERS
-from printouts import (SIMPLE_RECIPES, expect_equal, from_corners, notebook, print_pages, read_cards,
-                       read_corner_sheets, read_table, show_bucket, show_table, squeezed)
+from printouts import print_pages, read_cards, read_corner_sheets, read_table, show_bucket, show_table, squeezed
 
 NINETY_NAMES = [f"Material {corner}{number}" for corner in "ABC" for number in range(1, 31)]
 NINETY = notebook([[(name, 1) for name in NINETY_NAMES[at:at + 30]] for at in (0, 30, 60)], 3, 900, "tenth")
@@ -94,14 +95,14 @@ def a_bucket_is_printed_with_its_warning(browser, paper):
     browser.open(None)
     for control in ["Lay out round 2", "Paint", "Crazing"]:
         browser.click(control)
-    browser.run(browser.find("#tile-13") + ".dispatchEvent(new MouseEvent('click', {bubbles: true}))")
+    browser.click_tile(13)
     browser.click("Round 1")
     show_bucket(browser, 25, 5000)
     page = bucket_page(browser, paper)
     expect_once(page, "The same blend failed as 2-13: crazing.")
     expect_once(page, "Potash feldspar 1659")
 
-    browser.open(notebook(SIMPLE_RECIPES, 5, 100, "one"))
+    browser.open(notebook(USUAL_RECIPES, 5, 100, "one"))
     show_bucket(browser, 13, 5000)
     page = bucket_page(browser, paper)
     expect_once(page, "Tile 1-13 has a rough cup, so this bucket may not match it. "
@@ -109,7 +110,7 @@ def a_bucket_is_printed_with_its_warning(browser, paper):
     expect_once(page, "Cobalt 10")
 
     # A name that didn't wrap would shrink the whole page.
-    browser.open(notebook([*SIMPLE_RECIPES[:2], [("Clay", 199), ("W" * 300, 1)]], 5, 100, "one"))
+    browser.open(notebook([*USUAL_RECIPES[:2], [("Clay", 199), ("W" * 300, 1)]], 5, 100, "one"))
     show_bucket(browser, 13, 5000)
     expect_once(bucket_page(browser, paper), f"by more than 10%: {'W' * 300}.")
 
@@ -132,7 +133,7 @@ def expect_start(browser, paper, words):
 
 def every_printout_begins_with_the_title(browser, paper, title):
     # This scale is coarse enough to be warned of, and the title has to come before that too.
-    browser.open({**notebook(SIMPLE_RECIPES, 5, 100, "five"), "title": title})
+    browser.open({**notebook(USUAL_RECIPES, 5, 100, "five"), "title": title})
     show_table(browser)
     expect_start(browser, paper, f"{title} Rounding moves")
     browser.click("Cards")
@@ -143,7 +144,7 @@ def every_printout_begins_with_the_title(browser, paper, title):
 
 
 def corner_batches_are_printed_before_their_cups(browser, paper, is_table):
-    browser.open(from_corners({**notebook(SIMPLE_RECIPES, 5, 100, "tenth"), "title": "Harbor plates"}))
+    browser.open(from_corners({**notebook(USUAL_RECIPES, 5, 100, "tenth"), "title": "Harbor plates"}))
     browser.click("Weigh")
     browser.click("Table" if is_table else "Cards")
     browser.find("tbody b" if is_table else ".sheet")
@@ -181,7 +182,7 @@ def a_renamed_material_is_printed_under_its_new_name(browser, paper):
     bucket = read_cards(print_pages(browser, paper), paper, across=1)
     expect_equal(bucket["1-25"][3][:2], [squeezed("EPK kaolin"), "796"])
 
-    browser.open(notebook(SIMPLE_RECIPES, 5, 100, "tenth"))
+    browser.open(notebook(USUAL_RECIPES, 5, 100, "tenth"))
     rename_material(browser, "Cobalt", "Cobalt carbonate")
     wanted = row(["Silica", "Clay", "Whiting", "Cobalt carbonate"], "41.0 43.9 15.0 0.1")
     show_table(browser)

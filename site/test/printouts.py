@@ -1,37 +1,13 @@
 """Reads a printout as someone weighing from it would, by where its text is on the paper."""
 import re
 
+from checks import expect_equal
 from printer import MARGIN, PAPERS, print_to_pdf, read_pages
 
 LABEL = re.compile(r"\d+-\d+")
 BATCH_LABEL = re.compile(r"\d+-(Top|Left|Right)")
 PART = re.compile(r"Part \d+ of \d+")
 WEIGHT = re.compile(r"–|≈?\d+(\.\d+)?")
-SIMPLE_RECIPES = [[("Silica", 60), ("Clay", 40)], [("Silica", 1), ("Whiting", 3)], [("Clay", 199), ("Cobalt", 1)]]
-
-
-def notebook(recipes, divisions, grams, scale):
-    """Returns an unfired notebook, as it's saved."""
-    return {
-        "bases": {
-            corner: {"ingredients": [{"name": name, "amount": amount} for name, amount in recipe]}
-            for corner, recipe in zip("abc", recipes)
-        },
-        "rounds": [{
-            "triangle": {"least_a": 0, "least_b": 0, "least_c": 0,
-                         "spacing": 13_063_680 // divisions, "divisions": divisions},
-            "batch": {"size": grams, "scale": scale},
-        }],
-    }
-
-
-def from_corners(saved, water=80, spare=10):
-    mixing = {"way": "corner_batches", "water": water, "spare": spare}
-    return {**saved, "rounds": [{**it, "mixing": mixing} for it in saved["rounds"]]}
-
-
-def expect_equal(found, wanted):
-    assert found == wanted, f"found  {found!s:.600}\nwanted {wanted!s:.600}"
 
 
 def squeezed(text):
@@ -47,7 +23,7 @@ def show_table(browser):
 
 def show_bucket(browser, tile, grams):
     browser.click("Choose")
-    browser.run(browser.find(f"#tile-{tile}") + ".dispatchEvent(new MouseEvent('click', {bubbles: true}))")
+    browser.click_tile(tile)
     browser.click("Mix a bucket")
     browser.type("dialog input", str(grams))
 

@@ -9,7 +9,8 @@ import time
 
 sys.dont_write_bytecode = True
 from browser import Browser
-from printouts import SIMPLE_RECIPES, expect_equal, from_corners, notebook
+from checks import expect_equal
+from notebooks import USUAL_RECIPES, from_corners, notebook
 
 # Finds a control of each kind that no earlier step had. A tile is a new kind in each step.
 FIND_CONTROLS = """
@@ -71,7 +72,7 @@ def expect_untouched(browser, name, control, pointer, cover):
 with Browser(os.environ["SITE"]) as browser:
     browser.call("Browser.setDownloadBehavior", behavior="deny")
     browser.resize(1280, 800, "touch")
-    browser.open(from_corners(notebook(SIMPLE_RECIPES, 5, 100, "tenth")))
+    browser.open(from_corners(notebook(USUAL_RECIPES, 5, 100, "tenth")))
     browser.run("document.documentElement.style.overflow = 'hidden'")
     for step, shown in [("Paint", ".easel"), ("Choose", ".legend"), ("Weigh", ".sheet"), ("Set up", ".base")]:
         browser.click(step)
