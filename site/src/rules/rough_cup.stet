@@ -37,7 +37,10 @@ pub fn rough_lines(shelf: Shelf, notebook: Notebook, id: TileId) -> RoughLines {
   names = shelf.materials.map(material => material.name)
   match sheets {
     :dry(_) => RoughLines { materials: marked(names, [cup]) }
-    :poured(_, pouring) => poured_roughly(names, cup, pouring)
+    :poured(_, pouring) => {
+      prove every batch in pouring.batches { batch.sheet.lines.map(line => line.name) == names }
+      poured_roughly(names, cup, pouring)
+    }
   }
 }
 
