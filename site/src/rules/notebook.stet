@@ -43,25 +43,22 @@ pub type Notebook {
     every cell, _ in round.tiles { round.triangle.has(cell) }
   }
   claim if @is_weighed { @bases.are_entered() }
-  // These cover every method, including one that's added later.
+  // The rest are about edits. Each holds for any method that it doesn't name, even a later one.
+  // A result stays on the tile that it was painted on.
   claim every method except [paint, remove_last_round] { keeps_results(old @rounds, @rounds) }
-  claim every method { keeps_fired_blends(old @rounds, @rounds) }
-  // Tiles are weighed and fired before they're painted, so a round with no results counts too.
-  claim every method except [resize_first_round] { keeps_blends(old @rounds, @rounds) }
-  claim every method except [rename_material] {
-    if has_results(old @rounds) or old @rounds.size > 1 { keeps_entered(old @bases, @bases) }
-  }
-  // A weighed cup stays what its label says, and only ticking or unticking changes the mark.
-  claim every method {
-    if old @is_weighed { @rounds[0].triangle == old @rounds[0].triangle }
-  }
-  claim every method except [rename_material] {
-    if old @is_weighed { has_same_recipes(old @bases, @bases) }
-  }
+  // Only ticking or unticking changes the weighed mark.
   claim every method except [set_weighed] { @is_weighed == old @is_weighed }
-  // Even a rename changes no more of a locked recipe than what its materials are called.
+  // A tile keeps its blend, unless round 1 is resized, and a lock stops even that.
+  claim every method except [resize_first_round] { keeps_blends(old @rounds, @rounds) }
   claim every method {
-    if old @is_weighed or has_results(old @rounds) or old @rounds.size > 1 {
+    if is_locked(old @is_weighed, old @rounds) { keeps_blends(old @rounds, @rounds) }
+  }
+  // A lock keeps each recipe that's been entered, though its materials may be renamed.
+  claim every method except [rename_material] {
+    if is_locked(old @is_weighed, old @rounds) { keeps_entered(old @bases, @bases) }
+  }
+  claim every method {
+    if is_locked(old @is_weighed, old @rounds) {
       keeps_entered(old @bases, @bases) or differ_only_in_names(old @bases, @bases)
     }
   }
@@ -80,7 +77,7 @@ fn stems_from_earlier(rounds: [Round], index: Size) -> Bool {
 
 pub fn Notebook.new(take bases: Bases, divisions: Divisions) -> Notebook {
   claim identical(result.bases, old bases) and result.rounds[0].triangle.divisions == divisions
-  claim not result.is_under_way() and not result.is_weighed
+  claim not result.has_results_or_later_rounds() and not result.is_weighed
   claim result.rounds[0].mixing == Mixing { way: :each_cup_dry, water: 80, spare: 10 }
 
   batch = Batch { size: 100, scale: :tenth }
@@ -176,8 +173,8 @@ pub fn Notebook.twins_of(self, id: TileId) -> List<TileId> {
   twins
 }
 
-// Whether any result or later round rests on the first round's recipes.
-pub fn Notebook.is_under_way(self) -> Bool {
+// These are the locks that unticking the weighed cups doesn't lift.
+pub fn Notebook.has_results_or_later_rounds(self) -> Bool {
   // So whatever locks the recipes can be seen, and can be erased or deleted.
   claim result == (@rounds.size > 1 or any id: TileId { @has(id) and not @tile_at(id).is_blank() })
 
@@ -188,8 +185,12 @@ pub fn Notebook.is_under_way(self) -> Bool {
   @rounds.size > 1 or not @rounds[0].is_blank()
 }
 
-// Whether the first round's tiles, and the recipes that have been entered, are locked.
-pub fn Notebook.is_settled(self) -> Bool { @is_weighed or @is_under_way() }
+// Whether round 1's tiles, and whichever recipes have been entered, are locked.
+pub fn Notebook.has_any_lock(self) -> Bool {
+  claim result == is_locked(@is_weighed, @rounds)
+
+  @is_weighed or @has_results_or_later_rounds()
+}
 
 // Cups can't be marked as weighed while a recipe is missing, since there are no sheets yet.
 pub fn Notebook.set_weighed(edit self, is_weighed: Bool) {
@@ -200,13 +201,13 @@ pub fn Notebook.set_weighed(edit self, is_weighed: Bool) {
 }
 
 // A recipe that was never entered can still be filled in, for someone who paints first.
-pub fn Notebook.is_locked(self, corner: Corner) -> Bool {
-  @is_settled() and not @bases.at(corner).ingredients.is_empty()
+pub fn Notebook.is_recipe_locked(self, corner: Corner) -> Bool {
+  @has_any_lock() and not @bases.at(corner).ingredients.is_empty()
 }
 
 // Whether saving this glaze would lock its recipe at once.
 pub fn Notebook.would_lock(self, corner: Corner, base: Base) -> Bool {
-  @is_settled() and not @is_locked(corner) and not base.ingredients.is_empty()
+  @has_any_lock() and not @is_recipe_locked(corner) and not base.ingredients.is_empty()
 }
 
 // What a locked recipe is locked by. Unticking the cups wouldn't lift the first, so that's the one
@@ -216,11 +217,11 @@ pub type RecipeLock = results_or_later_rounds | weighed_cups
 // Fails if that would change a locked recipe. Its glaze can still be renamed.
 pub fn Notebook.set_base(edit self, corner: Corner, base: Base) {
   spec recipe = (old @bases).at(corner).ingredients
-  spec is_free = not old @is_weighed and not (old self).is_under_way()
-  claim succeeds == (is_free or recipe.is_empty() or recipe == base.ingredients)
+  spec changes_recipe = not recipe.is_empty() and recipe != base.ingredients
+  claim fails == (changes_recipe and is_locked(old @is_weighed, old @rounds))
   claim if succeeds { @bases.at(corner) == base } else { identical(self, old self) }
-  claim if fails :results_or_later_rounds { @is_under_way() }
-  claim if fails :weighed_cups { @is_weighed and not @is_under_way() }
+  claim if fails :results_or_later_rounds { @has_results_or_later_rounds() }
+  claim if fails :weighed_cups { @is_weighed and not @has_results_or_later_rounds() }
   claim every other: Corner {
     other == corner or @bases.at(other) == (old @bases).at(other)
   }
@@ -228,12 +229,16 @@ pub fn Notebook.set_base(edit self, corner: Corner, base: Base) {
   claim identical(self, Notebook { ..old self, bases: @bases })
 
   // A recipe locks just when that was foreseen, and then stays locked.
-  spec was_locked = (old self).is_locked(corner)
-  claim (old self).would_lock(corner, base) == (@is_locked(corner) and not was_locked)
-  claim if was_locked { @is_locked(corner) }
+  spec was_locked = (old self).is_recipe_locked(corner)
+  claim (old self).would_lock(corner, base) == (@is_recipe_locked(corner) and not was_locked)
+  claim if was_locked { @is_recipe_locked(corner) }
 
-  if @is_locked(corner) and base.ingredients != @bases.at(corner).ingredients {
-    fail if @is_under_way() { RecipeLock.results_or_later_rounds } else { RecipeLock.weighed_cups }
+  if @is_recipe_locked(corner) and base.ingredients != @bases.at(corner).ingredients {
+    fail if @has_results_or_later_rounds() {
+      RecipeLock.results_or_later_rounds
+    } else {
+      RecipeLock.weighed_cups
+    }
   }
 
   @bases.at(corner) = base
@@ -244,11 +249,10 @@ pub type RenameRefusal = blank | missing | taken
 // Joining two materials changes a recipe, so once those are locked, another's name is refused.
 pub fn Notebook.rename_material(edit self, material: Str, typed: Str) {
   spec new_name = unicode.trim(typed)
-  spec is_free = not old @is_weighed and not (old self).is_under_way()
   spec is_anothers =
     material_key(new_name) != material_key(material) and lists(old @bases, new_name)
-  claim succeeds
-    == (new_name != "" and lists(old @bases, material) and (is_free or not is_anothers))
+  spec is_taken = is_anothers and is_locked(old @is_weighed, old @rounds)
+  claim succeeds == (new_name != "" and lists(old @bases, material) and not is_taken)
   claim if fails { identical(self, old self) }
   claim identical(self, Notebook { ..old self, bases: @bases })
   claim if succeeds {
@@ -260,22 +264,22 @@ pub fn Notebook.rename_material(edit self, material: Str, typed: Str) {
   name = unicode.trim(typed)
   if not @bases.has_material(material) { fail RenameRefusal.missing }
   if name.is_empty() { fail RenameRefusal.blank }
-  if @is_settled() and @bases.would_join(material, name) { fail RenameRefusal.taken }
+  if @has_any_lock() and @bases.would_join(material, name) { fail RenameRefusal.taken }
   @bases = @bases.renamed(material, name)
 }
 
-// Does nothing once the notebook is settled, since results would then land on other blends.
+// Does nothing under any lock, since results would then land on other blends.
 pub fn Notebook.resize_first_round(edit self, divisions: Divisions) {
-  spec is_free = not old @is_weighed and not (old self).is_under_way()
-  claim if not is_free { identical(self, old self) }
-  claim if is_free {
-    @rounds[0].triangle.divisions == divisions and not @is_under_way()
+  claim if is_locked(old @is_weighed, old @rounds) {
+    identical(self, old self)
+  } else {
+    @rounds[0].triangle.divisions == divisions and not @has_results_or_later_rounds()
   }
 
   claim changes_only_round(old self, self, 0) and @rounds[0].batch == old @rounds[0].batch
   claim @rounds[0].mixing == old @rounds[0].mixing
 
-  if @is_settled() { return }
+  if @has_any_lock() { return }
   @rounds[0] = Round { ..@rounds[0], triangle: Triangle.full(divisions), tiles: Map() }
 }
 
@@ -382,6 +386,11 @@ spec fn result_at(rounds: [Round], id: TileId) -> Tile {
   if id.round < rounds.size { rounds[id.round].tile_at(id.cell) } else { Tile {} }
 }
 
+// Weighed cups, a result and a second round are the three locks.
+spec fn is_locked(is_weighed: Bool, rounds: [Round]) -> Bool {
+  is_weighed or has_results(rounds) or rounds.size > 1
+}
+
 spec fn has_results(rounds: [Round]) -> Bool {
   any id: TileId { not result_at(rounds, id).is_blank() }
 }
@@ -389,15 +398,6 @@ spec fn has_results(rounds: [Round]) -> Bool {
 // Every result that there was is still on its tile, and no other tile has gained one.
 spec fn keeps_results(before: [Round], after: [Round]) -> Bool {
   every id: TileId { result_at(after, id) == result_at(before, id) }
-}
-
-// A tile that has a result is the same blend for as long as its round is there.
-spec fn keeps_fired_blends(before: [Round], after: [Round]) -> Bool {
-  every id: TileId {
-    if not result_at(before, id).is_blank() and id.round < after.size {
-      after[id.round].triangle == before[id.round].triangle
-    }
-  }
 }
 
 // Each round that's still there has the same blends.
@@ -409,12 +409,6 @@ spec fn keeps_entered(before: Bases, after: Bases) -> Bool {
   every corner: Corner {
     recipe = before.at(corner).ingredients
     recipe.is_empty() or after.at(corner).ingredients == recipe
-  }
-}
-
-spec fn has_same_recipes(before: Bases, after: Bases) -> Bool {
-  every corner: Corner {
-    after.at(corner).ingredients == before.at(corner).ingredients
   }
 }
 

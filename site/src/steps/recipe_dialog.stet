@@ -52,7 +52,7 @@ pub view RecipeDialog(notebook: Notebook, corner: Corner, on.close) {
     <form on.submit={submit()}>
       <h2>"Glaze {corner.letter}"</h2>
       <label>"Glaze name" <input maxlength="24" value={edit @form.name}/></label>
-      if not notebook.is_locked(corner) { <RecipeRows form={edit @form} known={@known}/> }
+      if not notebook.is_recipe_locked(corner) { <RecipeRows form={edit @form} known={@known}/> }
       if @problem is some(message) { <p class="danger" role="alert">{message}</p> }
       <footer>
         <button type="button" on.click={on.close()}>"Cancel"</button>

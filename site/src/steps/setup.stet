@@ -22,7 +22,7 @@ pub view SetupStep(notebook: Notebook) {
           <TileCountField
             label="Tiles in round 1"
             divisions={notebook.rounds[0].triangle.divisions}
-            disabled={notebook.is_settled()}
+            disabled={notebook.has_any_lock()}
             on.pick={store.change(it => it.resize_first_round(value))}
           />
         </div>
@@ -30,14 +30,14 @@ pub view SetupStep(notebook: Notebook) {
           <p class="hint lock">
             <Icon name={icons.lock}/>
             " The recipes and the number of tiles are locked because round 1's cups are weighed. "
-            if notebook.is_under_way() {
+            if notebook.has_results_or_later_rounds() {
               "Unticking “These cups are weighed” in its Weigh step lifts only that lock."
             } else {
               "To unlock them, untick “These cups are weighed” in its Weigh step."
             }
           </p>
         }
-        if notebook.is_under_way() {
+        if notebook.has_results_or_later_rounds() {
           <p class="hint lock">
             <Icon name={icons.lock}/>
             " Recipes are locked once results or later rounds rest on them. To use others, start a new notebook from the Notebook menu."
@@ -91,7 +91,7 @@ view BaseCard(notebook: Notebook, corner: Corner) {
       <RecipeList recipe={@ingredients}/>
     }
     <button class.primary={@ingredients.is_empty()} on.click={@is_editing = true}>
-      if notebook.is_locked(corner) {
+      if notebook.is_recipe_locked(corner) {
         "Rename glaze {corner.letter}"
       } else {
         "Edit glaze {corner.letter}"
