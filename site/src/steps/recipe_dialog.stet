@@ -1,23 +1,19 @@
-// Edits one base glaze. Nothing is saved until the whole recipe can be read.
+// Saves a glaze once all that's typed can be read, no lock refuses it and any question is answered.
 import ../rules/bases { Base }
 import ../rules/blend { Corner }
 import ../rules/glaze_edit { GlazeEdit }
 import ../rules/glaze_form { BadRow, GlazeForm }
 import ../rules/notebook { Notebook, RecipeLock }
 import ../store
-import ./guarded_dialog { GuardedDialog }
+import ./glaze_editor { GlazeEditor }
 import ./recipe_questions { LockQuestion, may_replace }
-import ./recipe_rows { RecipeRows }
 
 pub view RecipeDialog(notebook: Notebook, corner: Corner, on.close) {
-  var form = GlazeForm(notebook.bases.at(corner))
   var problem: Text? = none
   var about_to_lock: GlazeEdit? = none
 
-  live known = notebook.bases.material_names()
-
-  fn submit() {
-    change = @form.read() catch bad_row {
+  fn submit(form: GlazeForm) {
+    change = form.read() catch bad_row {
       @problem = explain_row(bad_row)
       return
     }
@@ -43,23 +39,13 @@ pub view RecipeDialog(notebook: Notebook, corner: Corner, on.close) {
     }
   }
 
-  <GuardedDialog
-    label="Glaze {corner.letter}"
-    subject="this glaze"
-    has_typing={@form.has_typing(notebook.bases.at(corner))}
+  <GlazeEditor
+    notebook={notebook}
+    corner={corner}
+    problem={@problem}
+    on.submit={submit(value)}
     on.close={on.close()}
-  >
-    <form on.submit={submit()}>
-      <h2>"Glaze {corner.letter}"</h2>
-      <label>"Glaze name" <input maxlength="24" value={edit @form.name}/></label>
-      if not notebook.is_recipe_locked(corner) { <RecipeRows form={edit @form} known={@known}/> }
-      if @problem is some(message) { <p class="danger" role="alert">{message}</p> }
-      <footer>
-        <button type="button" on.click={on.close()}>"Cancel"</button>
-        <button class="primary">"Save"</button>
-      </footer>
-    </form>
-  </GuardedDialog>
+  />
   if @about_to_lock is some(change) {
     <LockQuestion
       corner={corner}
