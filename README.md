@@ -1,201 +1,236 @@
 # Glaze Triangle Notebook
 
-A web page for matching a plate with a blend of three base glazes. It opens on an example, whose recipes and results are made up. Start your own from the Notebook menu.
+This web page helps a ceramicist match a plate with a blend of three base glazes. It lays the blends out as a triangle of test tiles, and gives a weighing sheet for each. You fire the tiles and paint what came out. The page then picks the blends that are farthest from trouble, and lays out a finer triangle for the next firing.
 
-1. **Set up** the three recipes, and the plate's color and surface.
-2. **Weigh** each tile from its sheet, on the screen or on paper. What the bases share is weighed once. Or mix just the three corners, and pour the cups from those.
-3. **Paint** each fired tile with its color, surface and faults. Click, drag, or use the arrow keys and Enter.
-4. **Choose** a blend from where the wanted qualities overlap. Lay out a finer triangle around it and go round again, or mix a bucket of it.
+There's no server. The browser keeps one notebook, and the Notebook menu saves and opens files.
 
-The browser keeps one notebook, and the menu saves and opens files. There's no server.
+## Starting it
 
-The page is written in Stet, whose pages are experimental, and it has only been tried in Chromium.
+Run `stet run --watch`, and open the address that it prints. The page opens on an example, whose recipes and results are made up. It's written in Stet, whose pages are experimental, and it has only been tried in Chromium.
 
-    stet run --watch    # serves it
-    stet test           # with --scripts, it also prints to PDF and kills a browser, which needs Python 3.10
-    stet prove
-    stet release        # writes the site to site/dist
+## From three recipes to a bucket
 
-## Renaming a material
+1. **Set up.** Pick Notebook, and then New notebook. Press "Edit glaze A", enter Silica 60 and Clay 40, and save. Give B Silica 1 and Whiting 3, and give C Clay 199 and Cobalt 1. Leave the plate as it is, a satin blue-green.
 
-"Rename a material" is in Set up, and works at any stage once a glaze has a recipe. It offers each material once, as the sheets name and order them.
+2. **Weigh.** There are 21 cups of 100 g. Tile 1-8 is 40% A, 40% B and 20% C, and this is its sheet, on which what the glazes share is weighed once. Press "Print sheets", which locks the recipes, and then mix and fire the tiles.
 
-- **Every row of that material takes the new name,** in all three glazes, whatever its case or spacing was. The rows keep their places and amounts, and nothing else in the notebook changes.
-- **Spaces at the name's ends are dropped,** and a blank name is refused. Changing only case or spacing counts as a rename.
-- **Another material's name is refused while the recipes are locked,** in any case or spacing. The two would be weighed as one, which would change the recipes behind cups, results or later rounds.
-- **Until they're locked, such a name asks first,** and then joins the two, as retyping it in each glaze would. The other material's rows keep their spelling, and the sheets use whichever comes first.
-- **A rename is saved, and is one step of Undo,** which brings back each row's own spelling. One that leaves every row as it was adds no step.
+   | Material | Grams | So far |
+   |-|-:|-:|
+   | Silica | 34.0 | 34.0 |
+   | Clay | 35.9 | 69.9 |
+   | Whiting | 30.0 | 99.9 |
+   | Cobalt | 0.1 | 100.0 |
 
-## Two tabs
+3. **Paint.** Say that tiles 4, 5, 7, 8, 9, 12 and 13 match the plate. The brush starts with the plate's color, so click those tiles. Then pick Satin, and click them again. Pick Crazing, and click 1, 2 and 3. You can also drag, or use the arrow keys and Enter.
 
-- **Saving a glaze saves only what was edited:** its name, its rows, or both. An empty row or a space at a name's end is no edit.
-- **It asks before it replaces another tab's change** to a part that was edited, unless that tab saved just what's typed. Renaming a material changes the rows. "Keep editing" returns to what was typed, and rows that are locked are refused without the question.
-- **A tab that has missed a change catches up before it saves.** If the round that it showed is gone, then painting, changing the batch or the way of mixing, and laying out a round change nothing, and it shows the notebook as it now is. A round is also gone if its number now means other blends, or another notebook has been opened.
+4. **Choose.** Seven tiles have the right color, the right surface and no faults. The safest is 1-8, which is "40% from any failure".
 
-## Corner batches
+5. **Go round again.** Press "Lay out round 2". It has 28 cups, in steps of 10% where round 1 had 20%, and 2-13 has the same sheet as 1-8. Tile 2-3 has Cobalt ≈0.0, since the scale is too coarse for it. Set "Scale reads to" to 0.01 g, and that becomes 0.05.
 
-A round's cups are weighed "Each cup dry", or poured "From corner batches", with water from 0 to 200% of the dry weight and a spare from 0 to 100%.
+6. **Mix a bucket.** Paint tiles 8, 9, 12, 13, 14, 18 and 19 with the plate's color and Satin. In Choose, the safest is now 2-13. Press "Mix a bucket of this". Its 5000 g are Silica 1700, Clay 1795, Whiting 1500 and Cobalt 5.
 
-- **A cup** holds the round's dry batch, and water that's rounded to the nearest step of the scale, halves up. Its sheet divides that wet weight among the round's own corners, Top, Left and Right. Portions are rounded and marked as weights are, and ties go to Top and then Left.
-- **The three batches** are their corner tiles' blends, weighed dry, and then their water. Each is the same whole number of cups: the fewest that cover the most that's poured from any one, plus the spare. They're cards in both layouts, and come first.
-- **With water, the sheet says to stir,** and to thin only the cups. If a cup's water rounds to nothing, the sheets are those for powders, and list no water.
-- **Two batches that weigh out the same are named** in a warning, which stops nothing. Tiles count as the same by their portions.
-- **A bad setting gives no sheets, and isn't saved.** "Each cup dry" drops it. A batch of over 100000 g with its water gives no sheets either, but the settings that led to it are saved, since each is sound by itself.
-- **The way of mixing and its settings belong to the round,** and pass to a round that's laid out from it. They're never locked. A new or an older notebook starts with "Each cup dry", water 80 and spare 10.
+## What's proved, and what's only tested
 
-## On paper
+The arithmetic is proved: that a sheet adds up to its batch, that an untested tile is never a success, and that a blend keeps its recipe through every round. So are the locks. The page itself is only tested, which means how it reads what you type, and all that it draws, prints and saves.
 
-- **The sheets and a bucket begin with the notebook's title,** unless it's blank.
-- **Each part of a split table says which it is,** as in "Part 1 of 2", among the headings on each of its pages.
+Each topic below gives its rules and its limits. A rule is proved only if it's listed as proved, and every proof has these gaps:
 
-## Locks and warnings
+- Undo, Redo, opening a file and starting afresh replace the whole notebook, so no proof about edits covers them. An "edit" is any other change, including any kind that's added later.
+- Which names count as the same material is only tested.
+- A proof says that an answer is right, and not that there will be one. That nothing stops with an error, such as a number that's too large, is only tested.
 
-- **Weighed cups lock the recipes and the number of tiles,** as a result or a second round does. The names of glazes and materials, the plate, the batch and the way of mixing can still change. Tick "These cups are weighed" in round 1's Weigh step, or print that round's sheets, mixed either way, which ticks it even if you then cancel. Printing a bucket or a later round doesn't. The box is there once all three glazes have recipes, and is saved with the notebook.
-- **Unticking asks first,** and lifts no lock that a result or a second round holds. Undo takes back a tick like any other change.
-- **A recipe that would lock as soon as it's saved is shown first,** with its total. Enter goes back to editing it. A locked glaze can be renamed, which leaves its recipe as it is.
-- **A deleted round's labels are used again,** so set aside any tiles that bear them. The Delete question says so.
-- **A blend that failed in another round says so,** under the triangle, in the next firing's panel and on its bucket, naming each tile that failed and why. Shading and counts still go by each tile's own firing. A bucket also warns if its own tile failed or is untested. Its warning is printed, stops nothing and changes no weight.
-- **A bucket warns if its own tile has a rough cup,** and names each line that's marked ≈ on that tile's sheet, once. For a poured cup, that includes the sheets of the corner batches that it takes from, and a portion of ≈0 takes nothing. This is printed too, stops nothing and changes no weight.
-- **An open bucket stays on its tile,** even when another blend becomes the safest. It closes if its round is deleted, or its label comes to mean another blend.
+### Recipes and dry sheets
 
-## Limits
+Glazes are blended by dry weight, each scaled to its own total with its additions.
 
-- **Next to nothing matches pure black,** since colors are compared in Oklab. From there, #010101 is a gap of 6.7 and #141414 is 19.1. For a black plate, pick its real dark gray.
-- **A saved notebook that can't be read** is reported until the next change. Its text stays in the browser, where only a programmer can reach it.
-- **A palm that lands on a tile before the pen** paints it, and the pen is ignored until it lifts.
-- **A card of about 45 materials or more** runs on to the next page without its label. The Table layout does repeat its cups' labels, but corner batches are always cards, with Top, Left and Right side by side.
-- **A bucket's warning of a rough cup goes by its round's batch, scale and way of mixing as they're now saved,** and not as they were when the cup was weighed. Changing them can raise or clear it. If they give no sheets, there's no warning.
-- **An amount has at most two decimals.** For 0.125 of cobalt, enter the whole recipe ten times as large.
-- **Undo asks nothing,** even when it drops a printed round, unticks the weighed cups or steps back into a notebook that was replaced.
-- **A comma groups thousands,** so "1,250" is 1250, and "1,5" is refused.
-- **An invisible character counts as a name,** or as part of one, so two materials can look alike, or one can look nameless.
-- **A tab follows the latest round until one is picked,** so a round that another tab lays out takes the place of its sheets, and closes its bucket.
-- **A tab that missed a change can put back its old settings.** Dragging the color or the tolerance saves all of the plate's settings as that tab showed them, and entering a batch saves the scale that it showed.
-- **A pinch paints** the tiles under its first finger, in Paint, and doesn't zoom.
-- **A bucket opens on a 1 g scale,** whatever its round's is.
-- **Forced colors hide the swatches,** as in a high contrast mode, where they're empty circles.
-- **A very long title may save no file,** and nothing says so. That's from about 240 letters, or 80 Japanese characters.
-- **A removed bad amount may leave a notice** that your text wasn't saved, though the glaze is. No steps are known to raise it now, but nothing rules it out.
+Proved:
+- A sheet's weights add up to exactly the batch size, in steps that the scale can read. Each material is there once, and a sheet leaves out just those that its blend has none of.
+- Each weight is less than one step from its exact share, going by the blend and the saved recipes. The weights that are rounded up are those nearest to the next step.
+- The running totals are right, and a weight is marked ≈ just when rounding has moved it by more than 10%.
 
-## The rules it keeps
+Only tested:
+- A cup's or a bucket's sheet gets its own tile's blend and the batch size that you typed. A size that the scale can't read is refused, and not rounded.
+- Materials merge if their names differ only in case or spacing. A hyphen or an accent keeps them apart, and so does a Turkish İ for i.
+- Weights are written as the scale shows them, a round's totals are right, and there's a warning if two tiles weigh out the same.
 
-The rules and their proofs are in site/src/rules. Every proof below has these gaps:
+Limits:
+- A recipe has at most 30 rows, and an amount has at most two decimals. For 0.125 of cobalt, enter the whole recipe ten times as large.
+- A comma groups thousands, so "1,250" is 1250, and "1,5" is refused.
+- An invisible character counts as a name, or as part of one, so two materials can look alike, or one can look nameless.
+- Removing a bad amount may leave a notice that your text wasn't saved, though the glaze is. No steps are known to raise it, but nothing rules it out.
 
-- **The page itself is only tested.** That's how it reads what you type, which tile a click or a key reaches, and all that it draws, prints and saves. Touch and a pen are tested with Chromium's simulated ones, and haven't been tried on a real screen.
-- **Undo, Redo, opening a file and starting afresh replace the whole notebook,** so no lock holds them back. Undo can take away a result, a round or the weighed mark without asking. An "edit" below is any other change, including any kind that's added later.
-- **Which names count as the same material is only tested.**
-- **A proof says that an answer is right, and not that there will be one.** That nothing stops with an error, such as a number that's too large, is only tested.
+### Corner batches
 
-**Each recipe's weights add up to exactly the batch size, in steps that the scale can read.**
-- Proved: that holds for every sheet of dry materials. Each material is there once, and a sheet leaves out just those that its blend has none of.
-- Proved: each weight is less than one step from its material's exact share, going by the blend and the saved recipes. The weights that are rounded up are those nearest to the next step. The running totals are right, and a weight is marked ≈ just when rounding has moved it by more than 10%.
-- Only tested: that a dry cup's or a bucket's sheet is given its own tile's blend and the batch size that you typed. So are how a weight is written out, a round's totals, and the warning that two tiles weigh the same.
+In place of "Each cup dry", a round can be mixed "From corner batches". You weigh just its three corners, Top, Left and Right, add their water, and pour each cup from those. The water is from 0 to 200% of the dry weight, and the spare is from 0 to 100%.
 
-**A corner batch never runs out.**
-- Proved: with its water, a batch holds all that the cups' sheets take from it, plus the spare. What it says is taken and left is right.
-- Proved: all three batches are the same whole number of cups, in dry weight and in water, and one cup fewer wouldn't do. They're refused just when each would have to weigh over 100000 g with its water.
-- Only tested: the totals, the warning that two batches weigh the same, and the weight that a refusal gives.
+Proved:
+- Each batch is its corner tile's blend, weighed like any other dry sheet. Every tile has a cup with its label, whose shares of the batches make exactly that tile's blend before rounding.
+- A cup holds the round's dry batch, and water that's rounded to the nearest step, halves up. Its portions add up to exactly that wet weight.
+- Each portion is beside its corner's name, can be read on the scale, and is less than one step from its exact share. A cup leaves out just the corners that have no share in it.
+- No batch runs out. All three are the same whole number of cups, in dry weight and in water: the fewest that cover the most that's poured from any one, plus the spare. What each says is taken and left is right.
+- The batches are refused just when each would weigh over 100000 g with its water.
+- The way of mixing and its settings belong to the round. Setting them changes nothing else, changing the number of tiles keeps them, and they pass to a round that's laid out from it. A new notebook starts with "Each cup dry", water 80 and spare 10.
 
-**A poured cup is exactly its tile's blend before rounding, in every round, and its portions add up to exactly its wet weight.**
-- Proved: every tile has a cup with its label, whose shares of the three batches make exactly that tile's blend. Each batch is its corner tile's blend, weighed like any other dry sheet.
-- Proved: each portion is beside its corner's name, can be read on the scale, and is less than one step from its exact share. A cup leaves out just the corners that have no share in it. Its water is rounded to the nearest step, halves up.
-- Only tested: which portions are rounded up, ties included, and a cup's running totals and ≈ marks.
+Only tested:
+- Portions are rounded, marked ≈ and totaled as weights are. Ties go to Top and then Left.
+- The batches come first, and are cards in both layouts. A warning, which stops nothing, names any that weigh out the same. Tiles count as the same by their portions.
+- With water, the sheet says to stir, and to thin only the cups. If a cup's water rounds to nothing, the sheets are those for powders, and list no water.
+- The settings are saved and follow Undo, and an older notebook opens with those of a new one. A bad setting gives no sheets and isn't saved, and "Each cup dry" drops it.
+- Batches that are too heavy give no sheets, and the page says what they'd weigh. The settings that led to them are saved, since each is sound by itself.
 
-**A round keeps its own way of mixing.**
-- Proved: setting it changes nothing else, and changing the number of tiles keeps it. A new round has that of the round it came from, and a new notebook starts with "Each cup dry".
-- Only tested: that it's saved and follows Undo, that a bad setting isn't saved, and how older files open.
+### Painting
 
-**Untested tiles never count as successes.**
-- Proved: a tile succeeds exactly when its color and surface are both painted and wanted, and it has no fault. Just those tiles are in the overlap and the ranking. Each quality's region has just the tiles that are known to have it. Every tile of a new round is untested.
-- Only tested: the distance between colors, and so which colors are wanted.
+Proved:
+- A result stays on the tile that it was painted on. A brush changes just what it names, on one tile of one round, and no other edit changes a result, apart from deleting its round.
 
-**A pick is as far from trouble as it says.**
-- Proved: its margin is exactly the distance to the nearest trouble, or 100% if there's none. Trouble is a failure in any round, an untested tile of its own round, or the first row of blends past its triangle's edge. The blends between tiles haven't been fired, and don't count as trouble.
-- Proved: its nearest failure is the right one. Wider margins rank first, and then picks that are farther from a failure.
-- Only tested: the ties that are left after that, and that no tile is listed twice.
-
-**A blend keeps the same recipe through every level of zoom.** A blend is an exact mix of the three glazes, so the same batch on the same scale weighs out the same in any round. A poured cup is the same blend, but is rounded by way of its round's corners.
-- Proved: a new round is smaller than the one it came from, and lies inside it. It has a tile with exactly the chosen blend, as near its middle as the older round's sides allow. It also has a tile for each of the older round's other blends that it covers.
-- Proved: the tiles that are listed as the same blend are just those that are.
-- Proved: no edit changes a tile's blend, apart from changing the number of tiles in round 1. Painting, changing a batch or the way of mixing, and adding a round change no recipe.
-- Only tested: that each blend is drawn in its right place.
-
-**Weighed cups, a result or a second round lock the recipes that have been entered, and round 1's blends.**
-- Proved: no edit then changes round 1's blends or a locked recipe's amounts, and none joins two of the locked materials or splits one. With none of those locks, the recipes and the number of tiles can be changed.
-- Proved: the only edits that change the weighed mark are ticking and unticking. They change nothing else, so they lift no other lock. Ticking works whenever all three recipes are entered.
-- Only tested: that printing ticks the box, that unticking asks, and that the mark is saved.
-- Not covered: what a locked material is called. The page can't tell a corrected name from a different material, and three renames can swap two.
-
-**A rename reaches every row of its material, and no other.**
-- Proved: each of those rows gets the new name, without the spaces at its ends, and keeps its place and amount. Nothing else in the notebook changes.
-- Proved: a rename is refused just when the name is empty or all spaces, the material isn't there, or the name is another material's while the recipes are locked. It then changes nothing.
-- Only tested: that a locked notebook's dry sheets keep every weight, the list of materials, the question before joining, and that the name reaches the screen, the paper and a file. So is Undo, with each row's own spelling.
-
-**A bucket is free of its warning only if its own tile succeeded, and no tile of the same blend failed.**
-- Proved: it warns of its own tile unless that succeeded, of every other tile of that blend that failed in any round, and of no others. The warnings under the triangle and for the next firing have those same other tiles.
-- Only tested: the warning's words, which give the reasons, and that it reaches the screen and the paper.
-
-**A bucket names just the rough lines behind its own tile.**
-- Proved: those are the lines that are marked ≈ on the tile's dry sheet, or else on its poured cup's sheet and on the batches that the cup takes anything from.
-- Only tested: that each is named once, that a round with no sheets gives no warning, and that the warning reaches the screen and the paper.
-
-**While a bucket is open, no painting in any tab changes its tile or its weights.**
-- Proved: painting changes no recipe and no tile's blend.
-- Only tested: that the open bucket keeps to its tile.
-- Not covered: another tab's edit of a recipe that isn't locked yet, which an open bucket follows.
-
-**A recipe doesn't lock as it's saved without a question.**
-- Proved: the check for whether a save would lock a recipe is right, and no save unlocks one.
-- Only tested: that the dialog then asks, what it shows, and that Enter doesn't accept.
-
-**A result stays on the tile that it was painted on.**
-- Proved: a brush changes just what it names, on one tile of one round. No other edit changes a result, apart from deleting its round. Only the last round can be deleted, and never the first.
-- Only tested: which tiles a click, a finger, a pen or a key reaches.
-
-**A notebook's rounds fit together.** The first is the full triangle. Each later one is a smaller and finer triangle inside an earlier round, around a tile that both have. Every result is on a tile of its round, and weighed cups have all three recipes.
-- Proved: every edit keeps that true, so only weighed cups, a second round or a result on a real tile can lock the recipes.
-- Checked each time that a notebook is read: a file that breaks it is refused. If the browser's own copy does, the page says so, and shows an older copy or the example.
-
-**Every weight reaches the paper, on upright A4 or Letter, at 8 points or more.** The printed weights are the screen's, each once. Materials that don't fit side by side carry on in another table, and every page of a table has its tiles' labels and its materials' names. A name may wrap, but a label or a weight doesn't.
-- Proved: splitting the table keeps each material's column once and in order. Going by the page's own estimates of width, no part is too wide, and a table that fits isn't split.
-- Only tested: that those estimates do fit the paper, and all the rest, for cards, corner batches and a bucket too. So are the title and the parts' numbers. The scripts in site/test print from Chromium with its usual margins, and read the PDF back.
-
-**No tab replaces another's saved glaze without asking.**
-- Proved: the glaze that's worked out for a save has each part that was edited, and the rest as it was last saved. A clash is found just when that would lose a name or rows that another tab has saved since the dialog opened.
-- Only tested: that the dialog then asks, and that it goes by the newest notebook, even in a tab that missed the change.
-
-**No tab stops with an error because it missed a change.** This isn't proved.
-- Tested: each way to change a round, after another tab has deleted it, laid it out elsewhere, changed its number of tiles or replaced the notebook.
-
-**Work isn't lost without a question.** None of this is proved.
-- Tested: a change outlasts a reload, and a browser that's killed three seconds later. A title, a batch, or a water or spare setting that's still being typed outlasts a reload. Escape and a reload ask before they drop a glaze's edits or a material's new name, though a phone may not ask at a reload. Another tab's save doesn't close a glaze's dialog.
-- Tested: painting, Undo and Redo in one tab don't erase another's results, even in a tab that missed them. Delete, either Replace, Untick and Join do nothing if another tab has changed the notebook since they asked.
-- Not covered: two tabs that save within milliseconds, and a browser that clears the site's data. Only a saved file outlasts that.
-
-**The second half of a double click or tap never acts on what the first half uncovered or moved there.** None of this is proved.
-- A second half is a press within half a second of the first, and within 8 pixels of it, or 40 for a finger or a pen. Quick presses on one control all count, and so do those on two tiles.
-- Tested: each kind of control behind a question and behind the menu, with a mouse and a finger, and each row's × in a long recipe.
-- Not covered: a first half that the page never hears, in one of the browser's own lists, pickers or print dialogs.
-
-## Where the brief was silent
-
-- Bases are blended by dry weight, each scaled to its own total with its additions.
-- Materials merge if their names differ only in case or spacing. A hyphen, an accent or an invisible character keeps them apart, and so does a Turkish İ for i.
-- A batch size that the scale can't read is refused, and not rounded.
-- A name of more than 296 characters may not fit at the top of every printed page. It gets a number, as in "[7]", and is given in full before its table, whose heading has the number and up to 14 lines of it. On the screen, a heading of more than six lines scrolls.
-- One finger paints at a time, and any other is ignored until it lifts. A tap or a stroke paints only the tiles whose rings it touches.
+Only tested:
+- A click, a key, a finger or a pen reaches the right tile. A tap or a stroke paints only the tiles whose rings it touches. One finger paints at a time, and any other is ignored until it lifts.
 - Changing the round, the step or the notebook puts the brush back to the plate's color. A shade of the plate that a screen can't tell from another isn't offered.
+
+Limits:
+- Touch and a pen are tested with Chromium's simulated ones, and haven't been tried on a real screen.
+- A palm that lands on a tile before the pen paints it, and the pen is ignored until it lifts. A pinch paints the tiles under its first finger, and doesn't zoom.
+- Forced colors hide the swatches, as in a high contrast mode, where they're empty circles.
+
+### Choosing a blend
+
+The distance between two blends is the share of the mix that would have to be swapped. Trouble is a failure in any round, an untested tile of a pick's own round, or the first row of blends past its triangle's edge. The blends between tiles haven't been fired, and don't count.
+
+Proved:
+- A tile succeeds exactly when its color and surface are both painted and wanted, and it has no fault painted. Any fault is a failure.
+- Just the successes are in the overlap and the ranking, and each quality's region has just the tiles that are known to have it.
+- A pick's margin is exactly the distance to the nearest trouble, or 100% if there's none, and its nearest failure is the right one. Wider margins rank first, and then picks that are farther from a failure.
+
+Only tested:
+- Further ties go to the pick with fewer failed or untested tiles at its margin, and then to the closer color. No tile is listed twice.
+- The color gap, which decides the colors that are wanted, is the distance in Oklab, times 100.
 - A notebook that takes another's place opens on its own safest blend, or on none, with the usual outlines and plan for the next firing. That goes for Undo, Redo and other tabs too.
-- Any fault is a failure. A tile with a color, a surface and no fault painted is taken to be sound.
-- The color gap is the distance in Oklab, times 100. It's only as good as the match made by eye on the screen.
-- The distance between blends is the share of the mix that would have to be swapped. A pick's margin ends at a failure, an untested tile, or the first blends past a finer triangle's edge. Ties go to the pick that's farther from a failure, then the one with fewer such tiles at its margin, then the closer color.
-- A round can be laid out around any tile of any round, down to steps of 0.1%. Only the last can be deleted, so the other tiles keep their labels.
 
-## Stet's parts
+Limits:
+- A color gap is only as good as the match made by eye on the screen.
+- Next to nothing matches pure black. From there, #010101 is a gap of 6.7 and #141414 is 19.1. For a black plate, pick its real dark gray.
 
-It uses the look, icons, tabs, menus, dialog, toasts, tooltips, shortcuts, combobox, extra/undo and extra/data_table. These were left:
-- extra/data_table for the recipe cards. Each is a short checklist that has to keep its order and print in one piece. The Table layout does use it.
-- dialog's `confirm` for the question before a recipe locks. It takes only text, so that question is an AlertDialog with a list.
-- combobox for picking the material to rename. That's one of a short, fixed list, so it's a plain select.
-- extra/zoomable. Zooming here lays out new blends, and a drag paints.
-- extra/tree_view. A notebook has a few rounds, in the order of their firings.
+### Rounds
+
+A round can be laid out around any tile of any round, down to steps of 0.1%. A blend is an exact mix of the three glazes, so the same dry batch on the same scale weighs out the same in any round. A poured cup is the same blend, but is rounded by way of its round's corners.
+
+Proved:
+- A new round has a tile with exactly the chosen blend, as near its middle as the older round's sides allow. It also has a tile for each of the older round's other blends that it covers. All of its tiles are untested.
+- The tiles that are listed as the same blend are just those that are.
+- No edit changes a tile's blend, apart from changing the number of tiles in round 1. Painting, changing a batch or the way of mixing, and adding a round change no recipe.
+- Only the last round can be deleted, and never the first, so the other tiles keep their labels.
+- Every edit keeps the rounds fitting together. The first is the full triangle. Each later one is a smaller and finer triangle inside the round that it came from, around a tile that both have. Every result is on a tile of its round.
+
+Only tested:
+- Each blend is drawn in its right place.
+- A deleted round's labels are used again, so the Delete question tells you to set aside any tiles that bear them.
+
+### Buckets and their warnings
+
+A bucket's warnings are printed with it. They stop nothing, and change no weight.
+
+Proved:
+- A bucket warns of its own tile unless that succeeded, of every other tile of that blend that failed in any round, and of no others. The warnings under the triangle and for the next firing have those same other tiles.
+- It also warns if its own tile had a rough cup, and names just the lines that are marked ≈ on that tile's sheet. For a poured cup, that includes the sheets of the batches that it takes from, and a portion of ≈0 takes nothing.
+
+Only tested:
+- The warnings reach the screen and the paper, say why each tile failed, and name each rough line once.
+- An open bucket keeps its tile and its weights, whatever is painted in any tab, and even when another blend becomes the safest. It closes if its round is deleted, or its label comes to mean another blend.
+
+Limits:
+- The warning of a rough cup goes by the round's batch, scale and way of mixing as they're now saved, and not as they were when the cup was weighed. Changing them can raise or clear it. If they give no sheets, there's no warning.
+- A bucket opens on a 1 g scale, whatever its round's is.
+- An open bucket follows another tab's edit of a recipe that isn't locked yet.
+
+### Locks
+
+Weighed cups, a result or a second round lock the number of tiles in round 1, and each recipe that has been entered. The names of glazes and materials, the plate, the batch and the way of mixing are never locked. "These cups are weighed" is a box in round 1's Weigh step.
+
+Proved:
+- Under a lock, no edit changes round 1's blends or a locked recipe's amounts, and none joins two of the locked materials or splits one. With none of those three locks, the recipes and the number of tiles can be changed.
+- Only ticking and unticking change the weighed mark. They change nothing else, so they lift no other lock. Cups can be marked as weighed just when all three recipes are entered.
+- A recipe that's first entered under a lock is locked as soon as it's saved. The check that foresees this is right, and no save unlocks a recipe.
+
+Only tested:
+- Printing round 1's sheets, mixed either way, ticks the box, even if you then cancel. Printing a bucket or a later round doesn't.
+- Unticking asks first. The mark is saved with the notebook, and a tick is a step of Undo.
+- A recipe that would lock as it's saved is shown first, with its total. Enter goes back to editing it.
+
+Limits:
+- The page can't tell a corrected name from a different material, so three renames can swap two locked ones.
+
+### Renaming a material
+
+"Rename a material" is in Set up, and works at any stage once a glaze has a recipe.
+
+Proved:
+- Every row of that material takes the new name, without the spaces at its ends, in all three glazes and whatever its case or spacing was. The rows keep their places and amounts, and nothing else in the notebook changes. Changing only case or spacing counts as a rename.
+- A rename is refused just when the name is blank, the material isn't there, or the name is another material's while the recipes are locked, since the two would be weighed as one. It then changes nothing.
+
+Only tested:
+- Each material is offered once, as the sheets name and order them. The new name reaches the screen, the paper and a file, and a locked notebook's dry sheets keep every weight.
+- With no lock, another material's name asks first, and then joins the two. The other material's rows keep their spelling, and the sheets use whichever comes first.
+- A rename is one step of Undo, which brings back each row's own spelling. One that leaves every row as it was adds no step.
+
+### On paper
+
+In the Table layout, materials that don't fit side by side carry on in another table.
+
+Proved:
+- Splitting the table keeps each material's column once and in order. Going by the page's own estimates of width, no part is too wide, and a table that fits isn't split.
+
+Only tested, by printing from Chromium with its usual margins and reading the PDF back:
+- Every weight on the screen reaches the paper once, on upright A4 or Letter, at 8 points or more. That goes for tables, cards, corner batches and buckets. A name may wrap, but a label or a weight doesn't.
+- The sheets and a bucket begin with the notebook's title, unless it's blank.
+- Every page of a table has its tiles' labels and its materials' names. If the table is split, it also says which part it is, as in "Part 1 of 2".
+- A name of more than 296 characters may not fit at the top of every page. It gets a number, as in "[7]", and is given in full before its table, whose heading has the number and up to 14 lines of it. On the screen, a heading of more than six lines scrolls.
+
+Limits:
+- A card of about 45 materials or more runs on to the next page without its label. The Table layout avoids that for cups, but not for corner batches, which print side by side.
+
+### Keeping your work
+
+Each time that a notebook is read, it's checked that its rounds fit together, and that weighed cups have all three recipes. A file that fails is refused. If the browser's own copy fails, the page says so, and shows an older copy or the example.
+
+Only tested:
+- A change outlasts a reload, and a browser that's killed three seconds later. A title, a batch, or a water or spare setting that's still being typed outlasts a reload.
+- Escape and a reload ask before they drop what's typed for a glaze, even an empty row, or a material's new name. A phone may not ask at a reload.
+- The second half of a double click or tap never acts on what the first half uncovered or moved there. That's a press within half a second of the first, and within 8 pixels of it, or 40 for a finger or a pen. Quick presses on one control all count, and so do those on two tiles.
+
+Limits:
+- Undo asks nothing, even when it takes away a result, drops a printed round, unticks the weighed cups or steps back into a notebook that was replaced.
+- Only a saved file outlasts a browser that clears the site's data. A title of about 240 letters or more, or 80 Japanese characters, may save no file, and nothing says so.
+- A saved notebook that can't be read is reported until the next change. Its text stays in the browser, where only a programmer can reach it.
+- A double click isn't caught if its first half is in one of the browser's own lists, pickers or print dialogs, which the page never hears.
+
+### Two tabs
+
+Proved:
+- The glaze that's worked out for a save has each part that was edited, its name or its rows, and the rest as it was last saved. A clash is found just when that would lose a name or rows that another tab has saved since the dialog opened, so there's none if that tab saved just what's typed.
+
+Only tested:
+- An empty row or a space at a name's end is no edit. Another tab's rename of a material is a change to the rows.
+- Another tab's save doesn't close a glaze's dialog. A clash asks first, and "Keep editing" returns to what was typed. Rows that are locked are refused without the question.
+- A tab that has missed a change catches up before it saves, so its painting, Undo and Redo don't erase another's results.
+- If the round that it showed is gone, then painting, changing the batch or the way of mixing, and laying out a round change nothing and raise no error, and it shows the notebook as it now is. A round is also gone if its number now means other blends, or another notebook has been opened.
+- Delete, either Replace, Untick and Join do nothing if another tab has changed the notebook since they asked.
+
+Limits:
+- A tab that missed a change can put back its old plate settings when the color or the tolerance is dragged, or its old scale when a batch is entered.
+- A tab follows the latest round until one is picked, so a round that another tab lays out takes the place of its sheets, and closes its bucket.
+- If two tabs save within milliseconds, one change may be lost.
+
+## For programmers
+
+    stet test       # with --scripts, it also prints to PDF and kills a browser, which needs Python 3.10
+    stet prove
+    stet release    # writes the site to site/dist
+
+The rules and their proofs are in site/src/rules, and the four steps are in site/src/steps. Every change is saved through site/src/store.stet, which also takes care of Undo and other tabs. Tests sit beside what they test, and share rules/samples.tests and testing.tests. The example above is readme.tests, and the scripts in site/test drive the built page.
+
+Of Stet's parts, the page uses the look, icons, tabs, menus, dialog, toasts, tooltips, shortcuts, combobox, extra/undo and extra/data_table. It leaves these:
+- The recipe cards don't use extra/data_table, since each is a short checklist that has to keep its order and print in one piece.
+- The question before a recipe locks is an AlertDialog with a list, since dialog's `confirm` takes only text.
+- The material to rename is picked from a plain select, and not a combobox, since the list is short and fixed.
+- extra/zoomable doesn't fit, since zooming here lays out new blends, and a drag paints.
+- extra/tree_view doesn't fit, since a notebook has a few rounds, in the order of their firings.
